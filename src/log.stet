@@ -1,0 +1,94 @@
+// Reads the rows of a simulator log from CSV.
+import csv
+import ./geo { Latitude, Longitude, Position }
+
+// These ranges are far beyond any flight. They only keep the arithmetic safe.
+const max_seconds = 1_000_000_000
+const max_reading = 1_000_000
+
+pub type Millis = Int where 0 <= it <= max_seconds * 1000
+pub type Feet = Decimal(1) where -max_reading <= it <= max_reading
+pub type Knots = Int where -max_reading <= it <= max_reading
+
+pub data Sample { position: Position, height: Feet, speed: Knots, is_on_ground: Bool }
+pub type Action = pause | resume | reposition | replay | replay_end
+pub type Event = sample(Sample) | action(Action)
+pub data Row { time: Millis, event: Event }
+
+pub data BadRow { message: Text }
+
+const columns: List<Text> = [
+  "time_s", "latitude", "longitude", "height_ft", "speed_kt", "on_ground", "action",
+]
+
+pub unique type Reader { lines: csv.LineReader }
+
+pub fn Reader.new() -> Reader { Reader { lines: csv.named_line_reader(',') } }
+
+// Returns none for the header, a blank line, or a line that ends inside quotes.
+pub fn Reader.add_line(edit self, line: [u8]) -> Row? {
+  had_header = not @lines.names.is_empty()
+  match @lines.add_line(concat([line, "\n"])) {
+    :row => return @row()
+    :invalid(kind) => fail BadRow { message: "{kind.message()}" }
+    :need_input => {}
+  }
+
+  if not had_header and not @lines.names.is_empty() { @check_header() }
+  none
+}
+
+pub fn Reader.finish(self) {
+  if @lines.is_mid_row() { fail BadRow { message: "the log ends inside quotes" } }
+  if @lines.names.is_empty() { fail BadRow { message: "the log has no header" } }
+}
+
+fn Reader.check_header(self) {
+  if columns.first_where(name => not @lines.names.has(name)) is some(missing) {
+    fail BadRow { message: "the header has no column {missing}" }
+  }
+}
+
+// The measurements beside an action aren't read, since a logger may have taken them either before
+// or after the action.
+fn Reader.row(self) -> Row {
+  seconds = @number("time_s", 0, max_seconds)
+  time = (seconds * 1000).round().to_int(0, max_seconds * 1000) else panic("the time is in range")
+  word = @cell("action")
+  if word.is_empty() { return Row { time, event: :sample(@sample()) } }
+
+  action = Action.from_name(word) else {
+    known = Action.all.map(action => action.name).join(", ")
+    fail BadRow { message: "action must be empty or one of {known}" }
+  }
+
+  Row { time, event: :action(action) }
+}
+
+fn Reader.sample(self) -> Sample {
+  latitude: Latitude = @number("latitude", -90, 90)
+  longitude: Longitude = @number("longitude", -180, 180)
+  tenths = (@number("height_ft", -max_reading, max_reading) * 10).round()
+  knots = @number("speed_kt", -max_reading, max_reading).round()
+  is_on_ground = match @cell("on_ground") {
+    "1" | "true" => true
+    "0" | "false" => false
+    else => fail BadRow { message: "on_ground must be 0, 1, false or true" }
+  }
+
+  Sample {
+    position: Position { latitude, longitude },
+    height: Feet.units(tenths.to_int() else panic("the height is in range")),
+    speed: knots.to_int() else panic("the speed is in range"),
+    is_on_ground,
+  }
+}
+
+fn Reader.cell(self, column: Str) -> Str {
+  (@lines.get(column) else panic("the header was checked")).trim()
+}
+
+fn Reader.number(self, column: Str, low: Int, high: Int) -> F64 {
+  if @cell(column).to_float() is some(number) and F64(low) <= number <= F64(high) { return number }
+  fail BadRow { message: "{column} must be a number from {low} to {high}" }
+}

@@ -1,0 +1,52 @@
+const header = "time_s,latitude,longitude,height_ft,speed_kt,on_ground,action\n"
+
+fn rows_of(text: Str) -> List<Row> {
+  var reader = Reader.new(), rows = List<Row>()
+  for line in text.lines() {
+    if reader.add_line(line) is some(row) { rows.push(row) }
+  }
+
+  reader.finish()
+  rows
+}
+
+fn complaint(text: Str) -> Text {
+  _ = rows_of(text) catch e { return e.message }
+  "accepted"
+}
+
+const sample = Sample {
+  position: Position { latitude: 52.5, longitude: -1.25 },
+  height: 310.3,
+  speed: 66,
+  is_on_ground: false,
+}
+
+test "a row is a sample or an action" {
+  expect rows_of("{header}1.5,52.5,-1.25,310.26,65.7,0,\n\n2,,,,,,pause\n3,1,1,1,1,1,replay_end")
+    == [
+      Row { time: 1500, event: :sample(sample) },
+      Row { time: 2000, event: :action(:pause) },
+      Row { time: 3000, event: :action(:replay_end) },
+    ]
+}
+
+test "columns are found by name, and others are ignored" {
+  text = "action,note,on_ground,speed_kt,height_ft,longitude,latitude,time_s\n"
+    + ",\"two\nlines\",false, 66,310.3,-1.25,52.5,0"
+  expect rows_of(text) == [Row { time: 0, event: :sample(sample) }]
+}
+
+test "a bad log is refused with the reason" {
+  expect complaint("") == "the log has no header"
+  expect complaint("time_s,latitude\n") == "the header has no column longitude"
+  expect complaint("{header}1,0,0,0,0,0,\"") == "the log ends inside quotes"
+  expect complaint("{header}-1,0,0,0,0,0,") == "time_s must be a number from 0 to 1000000000"
+  expect complaint("{header}1,91,0,0,0,0,") == "latitude must be a number from -90 to 90"
+  expect complaint("{header}1,0,0,{each("", "NaN", "inf", "1e300")},0,0,")
+    == "height_ft must be a number from -1000000 to 1000000"
+  expect complaint("{header}1,0,0,0,0,2,") == "on_ground must be 0, 1, false or true"
+  expect complaint("{header}1,,,,,,paws")
+    == "action must be empty or one of pause, resume, reposition, replay, replay_end"
+  expect complaint("{header}1,0,0") == "{csv.ErrorKind.wrong_cell_count.message()}"
+}
