@@ -3,6 +3,7 @@ import cli
 import io
 import system
 import ./log
+import ./timeline { Timeline }
 
 // Lists every approach in a flight simulator lesson, and where it left the school's limits.
 data Options {
@@ -14,20 +15,29 @@ Options is cli.Cli { log as "LOG" }
 // A file that could be read, but doesn't hold what it should.
 data BadInput { message: Text }
 
-fn read_log(file: cli.FileOrDash) -> List<log.Row> {
-  var reader = log.Reader.new(), rows = List<log.Row>(), line_number = 0
+fn read_log(file: cli.FileOrDash) -> Timeline {
+  var reader = log.Reader.new(), lesson = Timeline.new(), line_number = 0
   io.reader_or_stdin(file.path()).each_line(line => {
     line_number += 1
-    if reader.add_line(line) is some(row) { rows.push(row) }
-  }) catch log.BadRow(bad) {
-    fail BadInput { message: "{file.text()}: line {line_number}: {bad.message}" }
+    if reader.add_line(line) is some(row) { lesson.add(row) }
+  }) catch e {
+    message: Text = match e {
+      log.BadRow(bad) => bad.message
+      timeline.Problem(problem) => problem.message
+      io.Error(unreadable) => fail unreadable
+    }
+
+    fail BadInput { message: "{file.text()}: line {line_number}: {message}" }
   }
 
   reader.finish() catch bad { fail BadInput { message: "{file.text()}: {bad.message}" } }
-  rows
+  lesson.finish()
+  lesson
 }
 
-fn debrief(options: Options) -> Text { "{read_log(options.log).size} rows\n" }
+fn debrief(options: Options) -> Text {
+  "Flew for {read_log(options.log).total_flown().ms / 1000} s\n"
+}
 
 fn report_error(exit_code: u8, message: Str) -> u8 {
   io.report(exit_code, "debrief: {system.unquoted_line(message)}")

@@ -4,13 +4,18 @@ import server/scenarios { CommandResult, run_command, start_command }
 const header = "time_s,latitude,longitude,height_ft,speed_kt,on_ground,action\n"
 
 fn with_tool(scene: fn()) {
-  scenarios.run(main, autostart: false, files: [("log.csv", "{header}0,0,0,0,0,1,\n")], scene)
+  scenarios.run(
+    main,
+    autostart: false,
+    files: [("log.csv", "{header}0,0,0,9,0,0,\n2,0,0,9,0,0,\n")],
+    scene,
+  )
 }
 
 test "the log comes from a file or from standard input" with scenarios {
   with_tool(() => {
-    expect run_command("log.csv") == CommandResult { stdout: "1 rows\n" }
-    expect run_command("-", input: header) == CommandResult { stdout: "0 rows\n" }
+    expect run_command("log.csv") == CommandResult { stdout: "Flew for 2 s\n" }
+    expect run_command("-", input: header) == CommandResult { stdout: "Flew for 0 s\n" }
   })
 }
 

@@ -1,0 +1,69 @@
+// A pilot for the tests, who flies straight lines and writes the log. The airfield is where the
+// equator meets the prime meridian. x is meters east, y is meters north, and heights are in feet.
+import ./geo { Position }
+import ./log { Action, Feet, Row, Sample }
+import ./timeline { Timeline }
+
+pub data Pilot {
+  rows: List<Row> = [],
+  time: Int = 0,
+  step_ms: Int = 1000,
+  x: F64 = 0,
+  y: F64 = 0,
+  height: F64 = 0,
+}
+
+pub fn position(x: F64, y: F64) -> Position {
+  Position { latitude: y / 110_574.276, longitude: x / 111_319.491 }
+}
+
+// Logs where the aircraft is. Its wheels touch at a height of 0.
+pub fn Pilot.log(edit self, knots: Int) {
+  sample = Sample {
+    position: position(@x, @y),
+    height: Feet.units(geo.whole(@height * 10)),
+    speed: knots,
+    is_on_ground: @height <= 0,
+  }
+
+  @rows.push(Row { time: @time, event: :sample(sample) })
+}
+
+pub fn Pilot.place(edit self, x: F64, y: F64, height: F64, knots: Int = 65) {
+  (@x, @y, @height) = (x, y, height)
+  @log(knots)
+}
+
+pub fn Pilot.fly_to(edit self, x: F64, y: F64, height: F64, knots: Int = 65) {
+  (from_x, from_y, from_height) = (@x, @y, @height)
+  seconds = max(geo.whole((x - from_x).hypot(y - from_y) / (F64(knots) * geo.knot)), 1)
+  steps = (seconds * 1000).ceil_div(@step_ms)
+  for step in 1..=steps {
+    left = F64(steps - step) / F64(steps)
+    @time += @step_ms
+    @place(
+      x + (from_x - x) * left,
+      y + (from_y - y) * left,
+      height + (from_height - height) * left,
+      knots,
+    )
+  }
+}
+
+pub fn Pilot.wait(edit self, seconds: Int) {
+  for _ in 0..(seconds * 1000).ceil_div(@step_ms) {
+    @time += @step_ms
+    @log(0)
+  }
+}
+
+pub fn Pilot.act(edit self, action: Action) {
+  @rows.push(Row { time: @time, event: :action(action) })
+}
+
+pub fn timeline_of(rows: [Row]) -> Timeline {
+  var result = Timeline.new()
+  for row in rows { result.add(row) }
+  result.finish()
+  result
+}

@@ -1,0 +1,150 @@
+// Cuts a log into stretches of live, unbroken flight. Paused and replayed rows end here, and all
+// later work is done on one stretch at a time, so no maneuver can span a reposition.
+import ./geo { Vector }
+import ./log { Action, Millis, Row, Sample }
+
+// Nothing is known of what was flown in a longer silence.
+const longest_step_ms = 10_000
+
+// Rates are taken over at least this long, so that rounding in the log doesn't swamp them.
+const rate_window_ms = 1000
+
+// How far a step may go beyond what its speed explains, before it's taken for a reposition.
+const jump_slack_meters = 50.0
+const jump_slack_knots = 60.0
+const jump_slack_feet = 30.0
+const fastest_climb_feet_per_second = 150.0
+
+pub data Point {
+  time: Millis,  // on the log's clock
+  sample: Sample,
+  step_ms: Millis = 0,  // live time since the point before
+  step_mm: Int = 0,     // distance from the point before
+  clock: Int = 0,       // live milliseconds since the stretch began
+  velocity: Vector = Vector { east: 0, north: 0 },
+  sink_fpm: Int = 0,
+}
+
+// Why a stretch ended. A jump is a reposition that the log didn't mark.
+pub type Cut = reposition | jump | gap | end_of_log
+pub data Stretch { points: List<Point>, cut: Cut }
+
+pub table Problem | message: Str {
+  time_goes_back  | "time_s goes backward outside a pause or a replay"
+  not_paused      | "resume without a pause, so it isn't known which rows were paused"
+  not_replaying   | "replay_end without a replay, so it isn't known which rows were replayed"
+}
+
+pub type Timeline {
+  pub readonly stretches: List<Stretch> = [],
+  pub readonly is_paused: Bool = false,
+  pub readonly is_replaying: Bool = false,
+  pub readonly live_until: Millis = 0,  // the last time at which the simulator was live
+  points: List<Point> = [],             // the stretch that's still open
+  live_ms: Millis = 0,                  // live time since the last point
+} where live_ms <= live_until
+
+pub fn Timeline.new() -> Timeline { Timeline {} }
+
+pub fn Timeline.is_live(self) -> Bool { not @is_paused and not @is_replaying }
+
+pub fn Timeline.add(edit self, row: Row) {
+  if @is_live() { @run_until(row.time) }
+  match row.event {
+    :sample(sample) => if @is_live() { @add_sample(row.time, sample) }
+    :action(action) => @act(row.time, action)
+  }
+}
+
+pub fn Timeline.finish(edit self) { @cut(:end_of_log) }
+
+fn Timeline.run_until(edit self, time: Millis) {
+  if time < @live_until { fail Problem.time_goes_back }
+  (@live_ms, @live_until) = (@live_ms + time - @live_until, time)
+}
+
+fn Timeline.act(edit self, time: Millis, action: Action) {
+  match action {
+    :pause => @is_paused = true
+    :replay => @is_replaying = true
+    :reposition => @cut(:reposition)
+    :resume => {
+      // Many simulators start out paused, and only log the resume.
+      has_flown = not (@stretches.is_empty() and @points.is_empty())
+      if has_flown and not @is_paused { fail Problem.not_paused }
+      @is_paused = false
+    }
+    :replay_end => {
+      if not @is_replaying { fail Problem.not_replaying }
+      @is_replaying = false
+    }
+  }
+
+  // If this action brought the simulator back to life, the time in between is skipped.
+  if @is_live() {
+    if time < @live_until { fail Problem.time_goes_back }
+    @live_until = time
+  }
+}
+
+fn Timeline.add_sample(edit self, time: Millis, sample: Sample) {
+  // If the aircraft hasn't moved in a long silence, then the logger was paused.
+  is_gap = @live_ms > longest_step_ms
+  step_ms: Millis = if is_gap { 0 } else { @live_ms }
+  if @points.last() is some(last) and is_jump(last.sample, sample, step_ms) {
+    @cut(if is_gap { :gap } else { :jump })
+  }
+
+  @points.push(next_point(@points, time, sample, step_ms))
+  @live_ms = 0
+}
+
+fn Timeline.cut(edit self, cut: Cut) {
+  if @points.is_empty() { return }
+  @stretches.push(Stretch { points: replace(edit @points, []), cut })
+}
+
+// Doubling the speed allows for true airspeed and for a simulator that runs fast.
+fn is_jump(from: Sample, to: Sample, step_ms: Millis) -> Bool {
+  seconds = F64(step_ms) / 1000
+  knots = 2 * F64(max(from.speed.abs(), to.speed.abs())) + jump_slack_knots
+  geo.offset(from.position, to.position).length() > knots * geo.knot * seconds + jump_slack_meters
+    or feet_lost(from, to).abs() > fastest_climb_feet_per_second * seconds + jump_slack_feet
+}
+
+fn feet_lost(from: Sample, to: Sample) -> F64 { F64(from.height.units - to.height.units) / 10 }
+
+fn next_point(points: [Point], time: Millis, sample: Sample, step_ms: Millis) -> Point {
+  last = points.last() else return Point { time, sample }
+  step_mm = geo.whole(geo.offset(last.sample.position, sample.position).length() * 1000)
+  var point = Point { time, sample, step_ms, step_mm, clock: last.clock + step_ms }
+
+  old_enough = points.partition_point(earlier => earlier.clock <= point.clock - rate_window_ms)
+  if old_enough > 0 {
+    earlier = points[old_enough - 1]
+    seconds = F64(point.clock - earlier.clock) / 1000
+    point.velocity = geo.offset(earlier.sample.position, sample.position).divided_by(seconds)
+    point.sink_fpm = geo.whole(feet_lost(earlier.sample, sample) * 60 / seconds)
+  }
+
+  point
+}
+
+pub data Flown { ms: Int = 0, mm: Int = 0 }
+
+// Adds up the steps between these points that began or ended in the air.
+pub fn flown(points: [Point]) -> Flown {
+  var total = Flown {}
+  for at in 1..points.size {
+    if points[at - 1].sample.is_on_ground and points[at].sample.is_on_ground { continue }
+    total.ms += points[at].step_ms
+    total.mm += points[at].step_mm
+  }
+
+  total
+}
+
+pub fn Timeline.total_flown(self) -> Flown {
+  parts = @stretches.map(stretch => flown(stretch.points))
+  Flown { ms: parts.sum(part => part.ms), mm: parts.sum(part => part.mm) }
+}

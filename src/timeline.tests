@@ -1,0 +1,126 @@
+import ./pilot { Pilot, timeline_of }
+
+// Flies 1,000 m east in 30 s.
+fn cruising() -> Pilot {
+  var pilot = Pilot {}
+  pilot.place(0, 0, 1000)
+  pilot.fly_to(1000, 0, 1000)
+  pilot
+}
+
+// The reason for each cut, and the seconds and meters that were flown.
+fn summary(pilot: Pilot) -> (List<Cut>, Int, Int) {
+  lesson = timeline_of(pilot.rows)
+  total = lesson.total_flown()
+  (lesson.stretches.map(stretch => stretch.cut), total.ms / 1000, geo.whole(F64(total.mm) / 1000))
+}
+
+test "time on the ground isn't flying" {
+  var pilot = Pilot {}
+  pilot.wait(20)
+  pilot.fly_to(500, 0, 0)
+  pilot.fly_to(1500, 0, 300)
+  expect summary(pilot) == ([:end_of_log], 30, 1000)
+}
+
+test "rates don't depend on how often the log is written" {
+  var pilot = Pilot { step_ms: each(20, 1000, 5000) }
+  pilot.place(0, 0, 1000)
+  pilot.fly_to(1000, 0, 750)
+  last = timeline_of(pilot.rows).stretches[0].points.last() else panic("it flew")
+  expect last.velocity.east.is_near(33.33, 0.01)
+  expect (last.sink_fpm - 500).abs() <= 6  // A tenth of a foot in a second.
+}
+
+test "a pause adds nothing, whether or not the clock and the logger go on" {
+  var pilot = cruising()
+  pilot.act(:pause)
+  match each("rows", "silence", "frozen clock") {
+    "rows" => pilot.wait(5)
+    "silence" => pilot.time += 600_000
+    else => {}
+  }
+
+  pilot.act(:resume)
+  pilot.fly_to(2000, 0, 1000)
+  expect summary(pilot) == ([:end_of_log], 60, 2000)
+}
+
+test "a replay adds nothing, even with its recorded times and a pause inside it" {
+  var pilot = cruising()
+  recorded = pilot.rows
+  pilot.act(:replay)
+  pilot.act(:pause)
+  pilot.act(:resume)
+  pilot.rows.extend(recorded)
+  pilot.time += 30_000
+  pilot.act(:replay_end)
+  pilot.fly_to(2000, 0, 1000)
+  expect summary(pilot) == ([:end_of_log], 60, 2000)
+}
+
+test "a pause outlasts a replay inside it" {
+  var pilot = cruising()
+  for action in [Action.pause, :replay, :replay_end] { pilot.act(action) }
+  pilot.wait(5)
+  expect summary(pilot) == ([:end_of_log], 30, 1000)
+}
+
+test "a reposition adds no distance, however short it is" {
+  var pilot = cruising()
+  is_paused = each(false, true)
+  if is_paused { pilot.act(:pause) }
+  pilot.act(:reposition)
+  if is_paused { pilot.act(:resume) }
+  pilot.time += 1000
+  pilot.place(1000, each(10.0, 9000.0), 1000)
+  pilot.fly_to(2000, pilot.y, 1000)
+  expect summary(pilot) == ([:reposition, :end_of_log], 60, 2000)
+}
+
+test "a move that can't have been flown is a reposition, even if it isn't marked" {
+  var pilot = cruising()
+  if each(false, true) {
+    pilot.act(:pause)
+    pilot.time += 60_000
+    pilot.act(:resume)
+  }
+
+  pilot.time += 1000
+  (y, height) = each((400.0, 1000.0), (0.0, 500.0))
+  pilot.place(1000, y, height)
+  pilot.fly_to(2000, y, height)
+  expect summary(pilot) == ([:jump, :end_of_log], 60, 2000)
+}
+
+test "a silence is a pause if the aircraft stayed put, and a cut if it didn't" {
+  var pilot = cruising()
+  pilot.time += 11_000
+  has_moved = each(false, true)
+  pilot.place(if has_moved { 1400 } else { 1000 }, 0, 1000)
+  pilot.fly_to(pilot.x + 1000, 0, 1000)
+  expect summary(pilot) == (if has_moved { [:gap, :end_of_log] } else { [:end_of_log] }, 60, 2000)
+}
+
+test "a log that may hide a pause or a replay is refused" {
+  rows = cruising().rows
+  expect timeline_of(rows + rows) fails Problem.time_goes_back
+  expect timeline_of(
+    rows + [Row { time: 40_000, event: :action(:resume) }]
+  ) fails Problem.not_paused
+  expect timeline_of(
+    rows + [Row { time: 40_000, event: :action(:replay_end) }]
+  ) fails Problem.not_replaying
+  expect timeline_of(
+    rows + [
+      Row { time: 40_000, event: :action(:pause) },
+      Row { time: 39_000, event: :action(:resume) },
+    ]
+  ) fails Problem.time_goes_back
+}
+
+test "a log may begin with a resume" {
+  var pilot = cruising()
+  pilot.rows.insert(0, Row { time: 0, event: :action(:resume) })
+  expect summary(pilot) == ([:end_of_log], 30, 1000)
+}
