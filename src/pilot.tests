@@ -1,5 +1,6 @@
 // A pilot for the tests, who flies straight lines and writes the log. The airfield is where the
 // equator meets the prime meridian. x is meters east, y is meters north, and heights are in feet.
+import ./airfield { Airfield, Runway }
 import ./geo { Position }
 import ./log { Action, Feet, Row, Sample }
 import ./timeline { Timeline }
@@ -15,6 +16,22 @@ pub data Pilot {
 
 pub fn position(x: F64, y: F64) -> Position {
   Position { latitude: y / 110_574.276, longitude: x / 111_319.491 }
+}
+
+pub fn strip(name: Str, x: F64, y: F64, end_x: F64, end_y: F64) -> Runway {
+  Runway {
+    name,
+    threshold: position(x, y),
+    end: position(end_x, end_y),
+    width_m: 30,
+    circuit_side: :left,
+    circuit_height_ft: 1000,
+  }
+}
+
+// One strip, which runs 1,000 m east from the origin.
+pub fn field() -> Airfield {
+  Airfield { name: "Test Field", runways: [strip("09", 0, 0, 1000, 0), strip("27", 1000, 0, 0, 0)] }
 }
 
 // Logs where the aircraft is. Its wheels touch at a height of 0.

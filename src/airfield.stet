@@ -1,0 +1,109 @@
+// The runways, and where a point of the flight lies in relation to them.
+import json { Json }
+import ./geo { Position, Vector }
+import ./timeline { Point }
+
+// How far from a runway an aircraft may be and still be flying its circuit or its approach.
+pub const circuit_radius_m = 5 * geo.meters_per_nautical_mile
+
+// The approach is a funnel that widens from the threshold.
+const funnel_half_width_m = 100.0
+const funnel_degrees = 10.0
+const max_degrees_off_course = 30.0
+
+// An aircraft that's higher than this share of the circuit's height is still joining or overflying.
+const approach_ceiling_percent = 80
+
+pub type Side = left | right
+pub type Positive = Int where it > 0, "must be above 0"
+
+// One direction of a strip, so 09 and 27 are two runways.
+pub data Runway {
+  name: Text,
+  threshold: Position,
+  end: Position,
+  width_m: Positive,
+  circuit_side: Side,
+  circuit_height_ft: Positive,
+} where geo.offset(threshold, end).length() >= 1, "a runway's threshold and end must be apart"
+
+pub type Runways = List<Runway> where it.size > 0, "must list a runway"
+pub data Airfield { name: Text, runways: Runways }
+pub Airfield is Json
+
+// A Vector as a pilot who is landing on the runway sees it.
+pub data Aligned { ahead: F64, left: F64 }
+
+pub fn Runway.length(self) -> F64 { geo.offset(@threshold, @end).length() }
+
+pub fn Runway.align(self, vector: Vector) -> Aligned {
+  strip = geo.offset(@threshold, @end)
+  forward = strip.divided_by(strip.length())
+  Aligned {
+    ahead: vector.east * forward.east + vector.north * forward.north,
+    left: vector.north * forward.east - vector.east * forward.north,
+  }
+}
+
+// Meters from the middle of the threshold.
+pub fn Runway.locate(self, point: Point) -> Aligned {
+  @align(geo.offset(@threshold, point.sample.position))
+}
+
+// The angle from the runway's direction to the track over the ground, from -180 to 180.
+pub fn Runway.degrees_left(self, point: Point) -> F64 {
+  velocity = @align(point.velocity)
+  velocity.left.atan2(velocity.ahead).to_degrees()
+}
+
+// This is 0 on or over the runway.
+pub fn Runway.meters_away(self, point: Point) -> F64 {
+  spot = @locate(point)
+  beyond_ends = spot.ahead - spot.ahead.clamp(0, @length())
+  beyond_ends.hypot(@meters_beside(spot))
+}
+
+fn Runway.meters_beside(self, spot: Aligned) -> F64 {
+  (spot.left.abs() - F64(@width_m) / 2).max_ignoring_nan(0)
+}
+
+// Whether the aircraft is moving the runway's way, in its funnel or along its length.
+pub fn Runway.is_lined_up(self, point: Point) -> Bool {
+  spot = @locate(point)
+  to_go = (-spot.ahead).max_ignoring_nan(0)
+  -circuit_radius_m <= spot.ahead <= @length()
+    and @meters_beside(spot) <= funnel_half_width_m + to_go * funnel_degrees.to_radians().tan()
+    and point.velocity.length() > 0
+    and @degrees_left(point).abs() <= max_degrees_off_course
+}
+
+// Past halfway, an aircraft that's lined up is taking off and not arriving.
+pub fn Runway.is_on_final(self, point: Point) -> Bool {
+  @is_lined_up(point)
+    and @locate(point).ahead <= @length() / 2
+    and F64(point.sample.height.units) * 10
+      <= F64(@circuit_height_ft) * F64(approach_ceiling_percent)
+}
+
+pub fn Airfield.is_lined_up(self, point: Point) -> Bool {
+  @runways.any(runway => runway.is_lined_up(point))
+}
+
+pub fn Airfield.is_on_final(self, point: Point) -> Bool {
+  @runways.any(runway => runway.is_on_final(point))
+}
+
+// The runway that the aircraft is using at this point, or else the nearest. Distances are rounded,
+// so that the track decides between the two directions of a strip.
+pub fn Airfield.runway_at(self, point: Point) -> Runway {
+  @runways.min_by(runway => {
+    is_lined_up = runway.is_lined_up(point)
+    meters = if is_lined_up {
+      runway.meters_beside(runway.locate(point))
+    } else {
+      runway.meters_away(point)
+    }
+
+    (not is_lined_up, geo.whole(meters), runway.degrees_left(point).abs())
+  }) else panic("an airfield has a runway")
+}
