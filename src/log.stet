@@ -7,7 +7,8 @@ const max_seconds = 1_000_000_000
 const max_reading = 1_000_000
 
 pub type Millis = Int where 0 <= it <= max_seconds * 1000
-pub type Feet = Decimal(1) where -max_reading <= it <= max_reading
+pub type HeightChange = Decimal(1)
+pub type Feet = HeightChange where -max_reading <= it <= max_reading
 pub type Knots = Int where -max_reading <= it <= max_reading
 
 pub data Sample { position: Position, height: Feet, speed: Knots, is_on_ground: Bool }

@@ -78,6 +78,57 @@ pub fn Pilot.act(edit self, action: Action) {
   @rows.push(Row { time: @time, event: :action(action) })
 }
 
+// The maneuvers below fly a left-hand circuit for runway 09, in the order in which they're listed.
+
+pub fn Pilot.lined_up(step_ms: Int = 1000) -> Pilot {
+  var pilot = Pilot { step_ms }
+  pilot.place(20, 0, 0, knots: 0)
+  pilot.wait(5)
+  pilot
+}
+
+pub fn Pilot.take_off(edit self) {
+  @fly_to(@x + 150, 0, 0, knots: 55)
+  @climb_out()
+}
+
+pub fn Pilot.climb_out(edit self) { @fly_to(2000, 0, @height.max_ignoring_nan(500) + 250) }
+
+// `side` is 1 for a left-hand circuit, and -1 for a right-hand one.
+pub fn Pilot.fly_to_final(edit self, side: F64 = 1, downwind_height: F64 = 1000) {
+  @fly_to(2000, 1200 * side, downwind_height)
+  @fly_to(-2000, 1200 * side, downwind_height, knots: 90)
+  @fly_to(-2000, 0, 550)
+}
+
+// Follows the path that meets the runway 200 m past the threshold.
+pub fn Pilot.descend_to(edit self, height: F64, knots: Int = 65) {
+  @fly_to(200 - 4 * height, 0, height, knots)
+}
+
+pub fn Pilot.bounce(edit self, height: F64) {
+  @fly_to(@x + 25, 0, height, knots: 50)
+  @fly_to(@x + 25, 0, 0, knots: 50)
+}
+
+pub fn Pilot.stop(edit self) {
+  @fly_to(@x + 100, 0, 0, knots: 40)
+  @fly_to(@x + 30, 0, 0, knots: 10)
+}
+
+pub fn Pilot.reposition(edit self, x: F64, y: F64, height: F64, knots: Int = 65) {
+  @act(:reposition)
+  @time += @step_ms
+  @place(x, y, height, knots)
+}
+
+pub fn Pilot.on_final(step_ms: Int = 1000) -> Pilot {
+  var pilot = Pilot.lined_up(step_ms)
+  pilot.take_off()
+  pilot.fly_to_final()
+  pilot
+}
+
 pub fn timeline_of(rows: [Row]) -> Timeline {
   var result = Timeline.new()
   for row in rows { result.add(row) }

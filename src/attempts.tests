@@ -1,0 +1,124 @@
+import ./pilot { Pilot, timeline_of }
+
+// The outcome and the number of bounces of each attempt.
+fn outcomes(pilot: Pilot) -> List<(Outcome, Int)> {
+  timeline_of(pilot.rows).stretches
+    .flat_map(stretch => circuits(stretch.points))
+    .filter_map(circuit => circuit.attempt.map(attempt => (attempt.outcome, attempt.bounces)))
+}
+
+fn touched_down(step_ms: Int = 1000) -> Pilot {
+  var pilot = Pilot.on_final(step_ms)
+  pilot.descend_to(0)
+  pilot
+}
+
+test "several bounces are one landing" {
+  var pilot = touched_down(each(100, 1000))
+  count = each(0..4)
+  for _ in 0..count { pilot.bounce(each(0.1, 49.9)) }
+  stops = each(false, true)
+  if stops { pilot.stop() } else { pilot.take_off() }
+  expect outcomes(pilot) == [(if stops { :full_stop } else { :touch_and_go }, count)]
+}
+
+test "a climb of 50 ft separates two landings" {
+  var pilot = touched_down()
+  pilot.bounce(50)
+  pilot.stop()
+  expect outcomes(pilot) == [(:touch_and_go, 0), (:full_stop, 0)]
+}
+
+test "a stop-and-go is a full stop" {
+  var pilot = touched_down()
+  pilot.stop()
+  pilot.take_off()
+  expect outcomes(pilot) == [(:full_stop, 0)]
+}
+
+test "a skip during a takeoff is neither a landing nor a bounce" {
+  var first = Pilot.lined_up(), second = touched_down()
+  first.fly_to(200, 0, 0, knots: 50)
+  first.bounce(5)
+  first.take_off()
+  expect outcomes(first) == []
+
+  second.fly_to(400, 0, 0, knots: 50)
+  second.bounce(5)
+  second.take_off()
+  expect outcomes(second) == [(:touch_and_go, 0)]
+}
+
+test "a stop in a headwind is a full stop" {
+  var pilot = touched_down()
+  for _ in 0..3 {
+    pilot.time += 1000
+    pilot.log(25)
+  }
+
+  expect outcomes(pilot) == [(:full_stop, 0)]
+}
+
+test "a bounce on a high part of a sloping runway is still a bounce" {
+  var pilot = touched_down()
+  pilot.bounce(10)
+  pilot.stop()
+  for edit row in pilot.rows {
+    if edit row.event is :sample(sample) { sample.height += 70 }
+  }
+
+  expect outcomes(pilot) == [(:full_stop, 1)]
+}
+
+test "a reposition finishes neither a full stop nor a touch-and-go" {
+  var pilot = touched_down()
+  if each(false, true) {
+    pilot.reposition(pilot.x, 0, 0, knots: 0)
+    pilot.wait(10)
+  } else {
+    pilot.reposition(pilot.x, 0, 500)
+    pilot.climb_out()
+  }
+
+  expect outcomes(pilot) == [(:unfinished, 0)]
+}
+
+test "being dropped on the runway isn't a landing" {
+  var pilot = Pilot.lined_up()
+  pilot.take_off()
+  pilot.reposition(20, 0, 3, knots: each(0, 65))
+  pilot.wait(each(0, 10))
+  pilot.height = 0
+  pilot.wait(10)
+  expect outcomes(pilot) == []
+}
+
+test "stale wheel contact after a reposition to final isn't a landing" {
+  var pilot = Pilot.lined_up()
+  pilot.reposition(-2000, 0, 550)
+  if edit pilot.rows[pilot.rows.size - 1].event is :sample(sample) { sample.is_on_ground = true }
+  pilot.descend_to(0)
+  pilot.stop()
+  expect outcomes(pilot) == [(:full_stop, 0)]
+}
+
+test "a pause in the middle of a bounce isn't a stop" {
+  var pilot = touched_down()
+  pilot.act(:pause)
+  pilot.wait(60)
+  pilot.act(:resume)
+  pilot.bounce(5)
+  pilot.take_off()
+  expect outcomes(pilot) == [(:touch_and_go, 1)]
+}
+
+test "a replayed landing isn't another attempt" {
+  var pilot = touched_down()
+  pilot.stop()
+  recorded = pilot.rows
+  pilot.act(:replay)
+  pilot.rows.extend(recorded)
+  pilot.act(:replay_end)
+  pilot.wait(5)
+  expect outcomes(pilot) == [(:full_stop, 0)]
+}
