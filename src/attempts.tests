@@ -1,9 +1,9 @@
-import ./pilot { Pilot, timeline_of }
+import ./pilot { Pilot, field, timeline_of }
 
 // The outcome and the number of bounces of each attempt.
 fn outcomes(pilot: Pilot) -> List<(Outcome, Int)> {
   timeline_of(pilot.rows).stretches
-    .flat_map(stretch => circuits(stretch.points))
+    .flat_map(stretch => circuits(field(), stretch.points))
     .filter_map(circuit => circuit.attempt.map(attempt => (attempt.outcome, attempt.bounces)))
 }
 
@@ -121,4 +121,80 @@ test "a replayed landing isn't another attempt" {
   pilot.act(:replay_end)
   pilot.wait(5)
   expect outcomes(pilot) == [(:full_stop, 0)]
+}
+
+test "an aborted approach is a climb away, and the next one is a new attempt" {
+  var pilot = Pilot.on_final(each(100, 1000))
+  pilot.descend_to(each(500.0, 200.0, 0.1))
+  pilot.climb_out()
+  pilot.fly_to_final()
+  pilot.descend_to(0)
+  pilot.stop()
+  expect outcomes(pilot) == [(:climb_away, 0), (:full_stop, 0)]
+}
+
+test "a climb of less than 200 ft on final is a correction" {
+  var pilot = Pilot.on_final()
+  pilot.fly_to(-1500, 0, 150)
+  is_correction = each(false, true)
+  pilot.fly_to(-1000, 0, if is_correction { 349.9 } else { 350 })
+  pilot.descend_to(0)
+  pilot.stop()
+  expect outcomes(pilot)
+    == if is_correction { [(:full_stop, 0)] } else { [(:climb_away, 0), (:full_stop, 0)] }
+}
+
+test "an approach that's given up without a climb is a climb away" {
+  var pilot = Pilot.on_final()
+  pilot.descend_to(500)
+  pilot.fly_to(2000, 0, 500)
+  pilot.fly_to(2000, 1200, 500)
+  expect outcomes(pilot) == [(:climb_away, 0)]
+}
+
+test "gliding away from final to land elsewhere is one attempt" {
+  var pilot = Pilot.on_final()
+  pilot.descend_to(400)
+  pilot.fly_to(-1400, 1500, 0)
+  pilot.wait(3)
+  expect outcomes(pilot) == [(:full_stop, 0)]
+}
+
+test "sinking after takeoff and overflying at circuit height aren't approaches" {
+  var pilot = Pilot.lined_up()
+  pilot.fly_to(200, 0, 0)
+  pilot.fly_to(900, 0, 400)
+  pilot.fly_to(1500, 0, 200)
+  pilot.fly_to(3000, 2000, 2000)
+  pilot.fly_to(-4000, 0, 2000)
+  pilot.fly_to(2000, 0, 900)
+  expect outcomes(pilot) == []
+}
+
+test "a reposition finishes neither a landing nor a climb away" {
+  var pilot = Pilot.on_final()
+  pilot.descend_to(10)
+  if each(false, true) {
+    pilot.reposition(pilot.x, 0, 0)
+    pilot.stop()
+  } else {
+    pilot.reposition(pilot.x, 0, 1000)
+    pilot.climb_out()
+  }
+
+  expect outcomes(pilot) == [(:unfinished, 0)]
+}
+
+test "a replay in the middle of an approach leaves it one attempt" {
+  var pilot = touched_down()
+  pilot.take_off()
+  pilot.fly_to_final()
+  pilot.descend_to(300)
+  recorded = pilot.rows
+  pilot.act(:replay)
+  pilot.rows.extend(recorded)
+  pilot.act(:replay_end)
+  pilot.descend_to(0)
+  pilot.stop()
+  expect outcomes(pilot) == [(:touch_and_go, 0), (:full_stop, 0)]
 }
