@@ -1,0 +1,97 @@
+// Names the legs that were flown from a departure to an arrival, by the track over the ground.
+import ./airfield { Runway, Side }
+import ./timeline { Point }
+
+// A shorter run is only a wobble or a part of a turn, and belongs to the leg before it.
+const shortest_leg_ms = 5000
+
+// An aircraft that's nearer the centerline than this is flying the runway's reverse.
+const narrowest_downwind_m = 100.0
+
+pub table Leg | title: Str {
+  upwind      | "upwind"
+  crosswind   | "crosswind"
+  downwind    | "downwind"
+  base        | "base"
+  final       | "final"
+  other       | "off the circuit"
+}
+
+// `first` and `last` are indexes into the points that were given to `recognize`.
+pub data Run { leg: Leg, first: Size, last: Size }
+
+// Which way the aircraft is moving, compared with the runway.
+type Course = along | across | against | other
+data CourseRun { course: Course, first: Size, last: Size }
+
+// `has_departed` says that the points begin with a takeoff or a climb away, and `arrives` that they
+// end with a landing attempt.
+pub fn recognize(runway: Runway, points: [Point], has_departed: Bool, arrives: Bool) -> List<Run> {
+  var runs = List<Run>()
+  for run in steady_courses(runway, points) {
+    is_arrival = arrives and run.last == points.size - 1
+    is_departure = has_departed and run.first == 0
+    ends_early = runway.locate(points[run.last]).ahead <= runway.length() / 2
+    was_lined_up = points[run.first..=run.last].any(point => runway.is_lined_up(point))
+    leg: Leg = match run.course {
+      :along if is_arrival or (ends_early and was_lined_up and not is_departure) => :final
+      :along => :upwind
+      :across if ends_early and runs.last()?.leg != :upwind => :base
+      :across => :crosswind
+      :against => :downwind
+      :other => :other
+    }
+
+    runs.push(Run { leg, first: run.first, last: run.last })
+  }
+
+  runs
+}
+
+fn course(runway: Runway, point: Point) -> Course {
+  degrees = runway.degrees_left(point).abs()
+  if runway.meters_away(point) > airfield.circuit_radius_m { return :other }
+  if degrees <= 45 { return :along }
+  if degrees < 135 { return :across }
+  if runway.locate(point).left.abs() < narrowest_downwind_m { :other } else { :against }
+}
+
+fn steady_courses(runway: Runway, points: [Point]) -> List<CourseRun> {
+  courses = points.map(point => course(runway, point))
+  var runs = List<CourseRun>(), first = 0
+  for last, current in courses {
+    is_end = last == points.size - 1
+    if not is_end and courses[last + 1] == current { continue }
+
+    // The last run is kept, since a tight circuit may have only a moment on final.
+    is_brief = not is_end and points[last + 1].clock - points[first].clock < shortest_leg_ms
+    if runs.last() is some(before) and (is_brief or before.course == current) {
+      runs[runs.size - 1].last = last
+    } else {
+      runs.push(CourseRun { course: current, first, last })
+    }
+
+    first = last + 1
+  }
+
+  runs
+}
+
+// Whether all five legs were flown in order, without leaving the circuit.
+pub fn is_whole_circuit(runs: [Run]) -> Bool {
+  order = [Leg.upwind, :crosswind, :downwind, :base, :final]
+  var flown = 0
+  for run in runs {
+    if run.leg is :other { return false }
+    if order.get(flown) == run.leg { flown += 1 }
+  }
+
+  flown == order.size
+}
+
+// The side of the runway on which the last downwind leg lay.
+pub fn side_flown(runway: Runway, points: [Point], runs: [Run]) -> Side? {
+  downwind = try runs.last_where(run => run.leg is :downwind)
+  middle = points[(downwind.first + downwind.last) / 2]
+  if runway.locate(middle).left > 0 { :left } else { :right }
+}
