@@ -1,16 +1,20 @@
 // The command: reads the files, and prints the debrief.
 import cli
 import io
+import json
 import system
+import ./airfield { Airfield }
 import ./log
+import ./report
 import ./timeline { Timeline }
 
 // Lists every approach in a flight simulator lesson, and where it left the school's limits.
 data Options {
   log: cli.FileOrDash,  // the simulator's log, as CSV, or - for standard input
+  airfield: cli.File,   // the runways, as JSON
 }
 
-Options is cli.Cli { log as "LOG" }
+Options is cli.Cli { log as "LOG", airfield as "--airfield FILE" }
 
 // A file that could be read, but doesn't hold what it should.
 data BadInput { message: Text }
@@ -35,8 +39,17 @@ fn read_log(file: cli.FileOrDash) -> Timeline {
   lesson
 }
 
+// A misspelled name is refused, so that no setting is silently left out.
+fn read_json<T: json.Json + Owned>(file: cli.File) -> T {
+  contents = io.read(file.path())
+  json.decode_strict<T>(contents, accepts_non_finite: false) catch e {
+    fail BadInput { message: "{file.text()}: {e}" }
+  }
+}
+
 fn debrief(options: Options) -> Text {
-  "Flew for {read_log(options.log).total_flown().ms / 1000} s\n"
+  field = read_json<Airfield>(options.airfield)
+  report.debrief(field, read_log(options.log))
 }
 
 fn report_error(exit_code: u8, message: Str) -> u8 {

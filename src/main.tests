@@ -1,39 +1,54 @@
 // These tests run the real main on a simulated machine.
-import server/scenarios { CommandResult, run_command, start_command }
+import server/scenarios { CommandResult, run_command, start_command, write_file }
+import ./pilot
 
 const header = "time_s,latitude,longitude,height_ft,speed_kt,on_ground,action\n"
+const short_log = "{header}0,0,0,9,0,0,\n2,0,0,9,0,0,\n"
+const settings = "--airfield field.json"
 
 fn with_tool(scene: fn()) {
   scenarios.run(
     main,
     autostart: false,
-    files: [("log.csv", "{header}0,0,0,9,0,0,\n2,0,0,9,0,0,\n")],
+    files: [("log.csv", short_log), ("field.json", json.encode(pilot.field()))],
     scene,
   )
 }
 
+fn refusal(exit_code: u8, message: Str) -> CommandResult {
+  CommandResult { exit_code, stderr: "debrief: {message}\n" }
+}
+
 test "the log comes from a file or from standard input" with scenarios {
+  stdout = "Debrief at Test Field\n0 attempts\n0 complete circuits\nFlew 0.0 nm in 0:02\n"
   with_tool(() => {
-    expect run_command("log.csv") == CommandResult { stdout: "Flew for 2 s\n" }
-    expect run_command("-", input: header) == CommandResult { stdout: "Flew for 0 s\n" }
+    expect run_command("log.csv {settings}") == CommandResult { stdout }
+    expect run_command("- {settings}", input: short_log) == CommandResult { stdout }
   })
 }
 
 test "a bad log exits with 1, and a missing one with 2" with scenarios {
   with_tool(() => {
-    expect run_command("-", input: "{header}0,0,0,0,0,yes,\n") == CommandResult {
-      exit_code: 1,
-      stderr: "debrief: -: line 2: on_ground must be 0, 1, false or true\n",
-    }
+    expect run_command("- {settings}", input: "{header}0,0,0,0,0,yes,\n")
+      == refusal(1, "-: line 2: on_ground must be 0, 1, false or true")
+    expect run_command("- {settings}", input: "{short_log}1,0,0,9,0,0,\n")
+      == refusal(1, "-: line 4: time_s goes backward outside a pause or a replay")
+    expect run_command("- {settings}", input: "") == refusal(1, "-: the log has no header")
+    expect run_command("x {settings}") == refusal(2, "\"x\": no such file or folder")
+  })
+}
 
-    expect run_command("x")
-      == CommandResult { exit_code: 2, stderr: "debrief: \"x\": no such file or folder\n" }
+test "a bad airfield exits with 1" with scenarios {
+  with_tool(() => {
+    write_file("field.json", `{"name":"x","runways":[]}`)
+    expect run_command("log.csv {settings}")
+      == refusal(1, "field.json: \"runways\": must list a runway")
   })
 }
 
 test "a reader that goes away ends the tool with 141" with scenarios {
   with_tool(() => {
-    process = start_command("log.csv")
+    process = start_command("log.csv {settings}")
     process.close_output()
     expect process.wait_for_exit(1m) == 141
   })

@@ -1,0 +1,90 @@
+// Gathers what's known of each circuit of a lesson: its runway, its legs and its attempt.
+import ./airfield { Airfield, Runway }
+import ./attempts { Circuit, Origin, Outcome }
+import ./legs { Leg, Run }
+import ./log { Millis }
+import ./timeline { Cut, Point, Stretch }
+
+pub data Flight {
+  runway: Runway,
+  origin: Origin,
+  path: [Point],  // from the departure to the arrival, or to the cut if there's no attempt
+  runs: List<Run>,
+  arrival: Arrival?,
+  cut: Cut,  // what ended the stretch that this flight is part of
+  cut_time: Millis,
+}
+
+pub data Arrival {
+  outcome: Outcome,
+  approach: Size,  // where in the path the descent on final began
+  bounces: Int,
+}
+
+pub fn flights(field: Airfield, stretches: [Stretch]) -> List<Flight> {
+  var found = List<Flight>()
+  for stretch in stretches {
+    for circuit in attempts.circuits(field, stretch.points) {
+      runway = runway_used(field, stretch.points, circuit)
+        else (found.last()?.runway else field.runways[0])
+      found.push(flight(runway, stretch, circuit))
+    }
+  }
+
+  found
+}
+
+// This is none if the circuit neither left a runway nor approached one.
+fn runway_used(field: Airfield, points: [Point], circuit: Circuit) -> Runway? {
+  attempt = circuit.attempt else {
+    if circuit.departure.origin is not :takeoff { return none }
+    return field.runway_at(points[circuit.departure.start])
+  }
+
+  arrival = points[attempt.arrival]
+  if arrival.sample.is_on_ground { return field.runway_at(arrival) }
+
+  // The lowest point of a climb away may come after the aircraft has turned aside.
+  aimed = points[attempt.approach..=attempt.arrival].last_where(point => field.is_lined_up(point))
+  field.runway_at(aimed else panic("an approach begins lined up"))
+}
+
+fn flight(take runway: Runway, stretch: Stretch, circuit: Circuit) -> Flight {
+  (origin, start) = (circuit.departure.origin, circuit.departure.start)
+  final_point = stretch.points.size - 1
+  path = stretch.points[start..=(circuit.attempt?.arrival else final_point)]
+  arrival = circuit.attempt.map(attempt => Arrival {
+    outcome: attempt.outcome,
+    approach: attempt.approach - start,
+    bounces: attempt.bounces,
+  })
+
+  runs =
+    legs.recognize(runway, path, has_departed: origin is not :mid_air, arrives: arrival is not none)
+  Flight {
+    runway,
+    origin,
+    path,
+    runs,
+    arrival,
+    cut: stretch.cut,
+    cut_time: stretch.points[final_point].time,
+  }
+}
+
+// The touchdown, or the lowest point of an attempt without one.
+pub fn Flight.last_point(self) -> Point { @path[@path.size - 1] }
+
+pub fn Flight.has_landed(self) -> Bool { @last_point().sample.is_on_ground }
+
+// The rate just before the wheels touched, since the first point on the ground is already slowed.
+pub fn Flight.touchdown_sink_fpm(self) -> Int { @path[@path.size - 2].sink_fpm }
+
+pub fn Flight.is_complete_circuit(self) -> Bool {
+  has_arrived = @has_landed() or @arrival?.outcome == :climb_away
+  @origin is not :mid_air and has_arrived and legs.is_whole_circuit(@runs)
+}
+
+pub fn Flight.leg_at(self, at: Size) -> Leg {
+  (@runs.first_where(run => at <= run.last) else panic("the legs cover the path")).leg
+}

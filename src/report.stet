@@ -1,0 +1,122 @@
+// Words the debrief.
+import printf
+import ./airfield { Airfield, Runway }
+import ./attempts { Outcome }
+import ./flights { Flight }
+import ./geo
+import ./legs
+import ./timeline { Cut, Flown, Point, Timeline }
+
+pub fn debrief(field: Airfield, lesson: Timeline) -> Text {
+  all = flights.flights(field, lesson.stretches)
+  var lines = summary(field, lesson, all), number = 0
+  for flight in all {
+    lines.push("")
+    if flight.arrival is some(arrival) {
+      number += 1
+      lines.append(attempt_lines(number, flight, arrival))
+    } else {
+      lines.append(unattempted_lines(flight))
+    }
+  }
+
+  // Names come from a file, and mustn't reach the terminal as escapes.
+  lines.map(line => "{printf.replace_control_chars(line)}\n").join("")
+}
+
+fn summary(field: Airfield, lesson: Timeline, all: [Flight]) -> List<Text> {
+  outcomes = all.filter_map(flight => flight.arrival?.outcome)
+  counts = Outcome.all.filter_map(outcome => {
+    count = outcomes.count(each => each == outcome)
+    if count > 0 { "{count} {outcome.title}" } else { none }
+  })
+
+  breakdown = if counts.is_empty() { "" } else { ": {counts.join(", ")}" }
+  circuits = all.count(flight => flight.is_complete_circuit())
+  var lines: List<Text> = [
+    "Debrief at {field.name}",
+    "{outcomes.size.with_noun("attempt", "attempts")}{breakdown}",
+    "{circuits.with_noun("complete circuit", "complete circuits")}",
+    "Flew {amount(lesson.total_flown())}",
+  ]
+
+  // A lost resume or replay_end would otherwise hide the rest of the lesson without a word.
+  if not lesson.is_live() {
+    state = if lesson.is_replaying { "a replay" } else { "a pause" }
+    lines.push("The log ends in {state}, so nothing after {clock(lesson.live_until)} counts")
+  }
+
+  lines
+}
+
+fn attempt_lines(number: Int, flight: Flight, arrival: flights.Arrival) -> List<Text> {
+  point = flight.last_point()
+  var lines: List<Text> = [
+    "Attempt {number} at {clock(point.time)}, runway {flight.runway.name}: {arrival.outcome.title}",
+  ]
+  lines.append(route_lines(flight))
+  if flight.has_landed() {
+    bounces = if arrival.bounces == 0 {
+      ""
+    } else {
+      ", {arrival.bounces.with_noun("bounce", "bounces")}"
+    }
+
+    lines.push(
+      "  Touchdown: {place(flight.runway, point)}, {point.sample.speed} kt, "
+        + "sinking {flight.touchdown_sink_fpm()} fpm{bounces}"
+    )
+  } else {
+    lines.push("  Lowest point: {height(point)}, {place(flight.runway, point)}")
+  }
+
+  if arrival.outcome is :unfinished { lines.push(cut_line(flight)) }
+  lines
+}
+
+fn unattempted_lines(flight: Flight) -> List<Text> {
+  var lines: List<Text> = ["No approach from {clock(flight.path[0].time)}"]
+  lines.append(route_lines(flight))
+  lines.push(cut_line(flight))
+  lines
+}
+
+fn route_lines(flight: Flight) -> List<Text> {
+  kind = if flight.is_complete_circuit() { "Complete circuit" } else { "Partial circuit" }
+  side = legs.side_flown(flight.runway, flight.path, flight.runs)
+  hand = side.map(each => ", {each.name}-hand") else ""
+  runs = flight.runs.map(run => "{run.leg.title} {clock(flight.path[run.first].time)}")
+  ["  {kind}{hand}: {amount(timeline.flown(flight.path))}", "  Legs: {runs.join(", ")}"]
+}
+
+fn cut_line(flight: Flight) -> Text {
+  "  Cut off at {clock(flight.cut_time)} by {cause(flight.cut)}"
+}
+
+table cause(cut: Cut) -> Str {
+  :reposition => "a reposition"
+  :jump       => "a jump in position, taken as a reposition"
+  :gap        => "a gap in the log"
+  :end_of_log => "the end of the log"
+}
+
+fn place(runway: Runway, point: Point) -> Text {
+  spot = runway.locate(point)
+  (ahead, left) = (geo.whole(spot.ahead), geo.whole(spot.left))
+  along = "{ahead.abs()} m {if ahead < 0 { "before" } else { "past" }} the threshold"
+  if left == 0 { return "{along}, on the centerline" }
+  "{along}, {left.abs()} m {if left > 0 { "left" } else { "right" }}"
+}
+
+fn height(point: Point) -> Text { "{point.sample.height.to_int(:half_up)} ft" }
+
+fn amount(flown: Flown) -> Text {
+  miles = F64(flown.mm) / 1000 / geo.meters_per_nautical_mile
+  "{miles.to_fixed(1)} nm in {clock(flown.ms)}"
+}
+
+fn clock(ms: Int) -> Text {
+  (minutes, seconds) = (ms / 60_000, (ms / 1000 % 60).zero_pad(2))
+  if minutes < 60 { return "{minutes}:{seconds}" }
+  "{minutes / 60}:{(minutes % 60).zero_pad(2)}:{seconds}"
+}

@@ -1,0 +1,82 @@
+import ./pilot { Pilot, field, timeline_of }
+
+fn text_of(pilot: Pilot) -> Text { debrief(field(), timeline_of(pilot.rows)) }
+
+expect [0, 59_999, 60_000, 3_599_000, 3_725_000].map(ms => clock(ms))
+  == ["0:00", "0:59", "1:00", "59:59", "1:02:05"]
+
+test "a lesson with every outcome" {
+  var pilot = Pilot.on_final()
+  pilot.descend_to(0)
+  pilot.bounce(5)
+  pilot.take_off()
+  pilot.fly_to_final()
+  pilot.descend_to(200)
+  pilot.climb_out()
+  pilot.reposition(-2000, 0, 550)
+  pilot.descend_to(100)
+  pilot.reposition(-2000, 0, 550)
+  pilot.descend_to(0)
+  pilot.stop()
+  pilot.act(:pause)
+  expect text_of(pilot) == """
+    Debrief at Test Field
+    4 attempts: 1 full stop, 1 touch-and-go, 1 climb away, 1 unfinished
+    2 complete circuits
+    Flew 14.3 nm in 12:07
+    The log ends in a pause, so nothing after 12:35 counts
+
+    Attempt 1 at 4:49, runway 09: touch-and-go
+      Complete circuit, left-hand: 5.6 nm in 4:39
+      Legs: upwind 0:10, crosswind 1:06, downwind 1:42, base 3:08, final 3:44
+      Touchdown: 200 m past the threshold, on the centerline, 65 kt, sinking 504 fpm, 1 bounce
+
+    Attempt 2 at 9:04, runway 09: climb away
+      Complete circuit, left-hand: 5.1 nm in 4:08
+      Legs: upwind 4:56, crosswind 5:45, downwind 6:21, base 7:47, final 8:23
+      Lowest point: 200 ft, 600 m before the threshold, on the centerline
+
+    No approach from 9:04
+      Partial circuit: 1.4 nm in 1:18
+      Legs: upwind 9:04
+      Cut off at 10:22 by a reposition
+
+    Attempt 3 at 11:17, runway 09: unfinished
+      Partial circuit: 0.9 nm in 0:52
+      Legs: final 10:25
+      Lowest point: 100 ft, 200 m before the threshold, on the centerline
+      Cut off at 11:17 by a reposition
+
+    Attempt 4 at 12:24, runway 09: full stop
+      Partial circuit: 1.2 nm in 1:04
+      Legs: final 11:20
+      Touchdown: 200 m past the threshold, on the centerline, 65 kt, sinking 504 fpm
+
+    """
+}
+
+test "a lesson with no flying" {
+  expect text_of(each(Pilot {}, Pilot.lined_up()))
+    == "Debrief at Test Field\n0 attempts\n0 complete circuits\nFlew 0.0 nm in 0:00\n"
+}
+
+test "a reposition doesn't complete a circuit, even if it leaves the aircraft where it was" {
+  var pilot = Pilot.on_final()
+  pilot.reposition(pilot.x, pilot.y, pilot.height)
+  pilot.descend_to(0)
+  pilot.stop()
+  expect text_of(pilot).contains("\n1 attempt: 1 full stop\n0 complete circuits\n")
+}
+
+test "an attempt names the runway that it approached" {
+  var pilot = Pilot.lined_up()
+  pilot.reposition(3000, 0, 550)
+  pilot.fly_to(1500, 0, 200)
+  if each(false, true) { pilot.fly_to(800, 0, 0) } else { pilot.fly_to(1500, 600, 150) }
+  expect text_of(pilot).contains(", runway 27: unfinished\n")
+}
+
+test "a name can't send escapes to the terminal" {
+  text = debrief(Airfield { ..field(), name: "a\u{1b}[2J" }, timeline_of([]))
+  expect text.starts_with("Debrief at a\u{fffd}[2J\n")
+}
