@@ -2,6 +2,7 @@
 // equator meets the prime meridian. x is meters east, y is meters north, and heights are in feet.
 import ./airfield { Airfield, Runway }
 import ./geo { Position }
+import ./limits { Limits, Range }
 import ./log { Action, Feet, Row, Sample }
 import ./timeline { Timeline }
 
@@ -32,6 +33,19 @@ pub fn strip(name: Str, x: F64, y: F64, end_x: F64, end_y: F64) -> Runway {
 // One strip, which runs 1,000 m east from the origin.
 pub fn field() -> Airfield {
   Airfield { name: "Test Field", runways: [strip("09", 0, 0, 1000, 0), strip("27", 1000, 0, 0, 0)] }
+}
+
+pub fn school() -> Limits {
+  Limits {
+    downwind_height_error_ft: Range { min: -100, max: 100 },
+    approach_speed_kt: Range { min: 60, max: 75 },
+    approach_sink_fpm: Range { max: 1000 },
+    approach_offset_m: Range { max: 30 },
+    threshold_height_ft: Range { min: 20, max: 80 },
+    touchdown_distance_m: Range { min: 0, max: 400 },
+    touchdown_sink_fpm: Range { max: 300 },
+    bounces: Range { max: 1 },
+  }
 }
 
 // Logs where the aircraft is. Its wheels touch at a height of 0.

@@ -25,6 +25,8 @@ pub data Point {
   sink_fpm: Int = 0,
 }
 
+pub fn Point.feet(self) -> Int { @sample.height.to_int(:half_up) }
+
 // Why a stretch ended. A jump is a reposition that the log didn't mark.
 pub type Cut = reposition | jump | gap | end_of_log
 pub data Stretch { points: List<Point>, cut: Cut }
@@ -112,7 +114,7 @@ fn is_jump(from: Sample, to: Sample, step_ms: Millis) -> Bool {
     or feet_lost(from, to).abs() > fastest_climb_feet_per_second * seconds + jump_slack_feet
 }
 
-fn feet_lost(from: Sample, to: Sample) -> F64 { F64(from.height.units - to.height.units) / 10 }
+pub fn feet_lost(from: Sample, to: Sample) -> F64 { F64(from.height.units - to.height.units) / 10 }
 
 fn next_point(points: [Point], time: Millis, sample: Sample, step_ms: Millis) -> Point {
   last = points.last() else return Point { time, sample }

@@ -1,0 +1,78 @@
+import ./limits { Range }
+import ./pilot { Pilot, field, school, timeline_of }
+
+// The measure, the direction and the worst reading of each finding in the last attempt.
+fn marks(pilot: Pilot, limits: Limits = school()) -> List<(Measure, Direction, Int)> {
+  lesson = timeline_of(pilot.rows)
+  all = flights.flights(field(), lesson.stretches)
+  flight = all.last_where(each => each.arrival is not none) else panic("there was an attempt")
+  findings(limits, flight, flight.arrival else panic("it has an arrival"))
+    .map(finding => (finding.measure, finding.breach.direction, finding.breach.worst))
+}
+
+fn Pilot.flare_and_stop(edit self) {
+  @descend_to(10)
+  @fly_to(280, 0, 0, knots: 50)
+  @stop()
+}
+
+test "a good circuit has no findings" {
+  var pilot = Pilot.on_final(each(100, 1000))
+  pilot.flare_and_stop()
+  expect marks(pilot) == []
+}
+
+test "speed is judged from the gate down to the flare" {
+  var pilot = Pilot.on_final()
+  pilot.descend_to(301, knots: 90)
+  pilot.descend_to(300, knots: each(75, 76))
+  is_fast = pilot.rows[pilot.rows.size - 1].event is :sample(sample) and sample.speed == 76
+  pilot.descend_to(50)
+  pilot.flare_and_stop()
+  expect marks(pilot) == if is_fast { [(:approach_speed, :above, 76)] } else { [] }
+}
+
+test "findings come in the order in which they began" {
+  var pilot = Pilot.lined_up()
+  pilot.take_off()
+  pilot.fly_to_final(downwind_height: 850)
+  pilot.fly_to(-1000, 40, 300)
+  pilot.fly_to(0, 0, 120)
+  pilot.fly_to(500, 0, 0, knots: 55)
+  pilot.bounce(5)
+  pilot.bounce(2)
+  pilot.stop()
+  expect marks(pilot) == [
+    (:downwind_height, :below, -150),
+    (:approach_offset, :above, 40),
+    (:threshold_height, :above, 120),
+    (:approach_speed, :below, 55),
+    (:touchdown_distance, :above, 500),
+    (:touchdown_sink, :above, 396),  // From 13.3 ft to 6.7 ft in a second.
+    (:bounces, :above, 2),
+  ]
+}
+
+test "a climb away is judged down to its lowest point, and has no touchdown" {
+  var pilot = Pilot.on_final()
+  pilot.descend_to(300)
+  pilot.fly_to(-800, 0, 150)
+  pilot.fly_to(1000, 0, 600, knots: 90)
+  expect marks(pilot) == [(:approach_sink, :above, 1500)]
+}
+
+test "a turn to final below the gate is off the centerline" {
+  var pilot = Pilot.lined_up()
+  pilot.reposition(-800, 1200, 480)
+  pilot.fly_to(-800, 400, 300)
+  pilot.fly_to(-800, 0, 250)
+  pilot.flare_and_stop()
+  expect marks(pilot) == [(:approach_offset, :above, 400)]
+}
+
+test "the height at the threshold is found between two rows" {
+  var pilot = Pilot.on_final(step_ms: 5000)
+  pilot.descend_to(0)
+  expect marks(pilot, Limits { threshold_height_ft: Range { max: 0 } })
+    == [(:threshold_height, :above, 50)]
+}
