@@ -4,6 +4,7 @@ import io
 import json
 import system
 import ./airfield { Airfield }
+import ./limits { Limits }
 import ./log
 import ./report
 import ./timeline { Timeline }
@@ -12,9 +13,12 @@ import ./timeline { Timeline }
 data Options {
   log: cli.FileOrDash,  // the simulator's log, as CSV, or - for standard input
   airfield: cli.File,   // the runways, as JSON
+  limits: cli.File,     // the school's limits, as JSON
 }
 
-Options is cli.Cli { log as "LOG", airfield as "--airfield FILE" }
+Options is cli.Cli {
+  log as "LOG", airfield as "--airfield FILE", limits as "--limits FILE"
+}
 
 // A file that could be read, but doesn't hold what it should.
 data BadInput { message: Text }
@@ -49,7 +53,8 @@ fn read_json<T: json.Json + Owned>(file: cli.File) -> T {
 
 fn debrief(options: Options) -> Text {
   field = read_json<Airfield>(options.airfield)
-  report.debrief(field, read_log(options.log))
+  school = read_json<Limits>(options.limits)
+  report.debrief(field, school, read_log(options.log))
 }
 
 fn report_error(exit_code: u8, message: Str) -> u8 {

@@ -4,13 +4,17 @@ import ./pilot
 
 const header = "time_s,latitude,longitude,height_ft,speed_kt,on_ground,action\n"
 const short_log = "{header}0,0,0,9,0,0,\n2,0,0,9,0,0,\n"
-const settings = "--airfield field.json"
+const settings = "--airfield field.json --limits school.json"
 
 fn with_tool(scene: fn()) {
   scenarios.run(
     main,
     autostart: false,
-    files: [("log.csv", short_log), ("field.json", json.encode(pilot.field()))],
+    files: [
+      ("log.csv", short_log),
+      ("field.json", json.encode(pilot.field())),
+      ("school.json", json.encode(pilot.school())),
+    ],
     scene,
   )
 }
@@ -43,6 +47,14 @@ test "a bad airfield exits with 1" with scenarios {
     write_file("field.json", `{"name":"x","runways":[]}`)
     expect run_command("log.csv {settings}")
       == refusal(1, "field.json: \"runways\": must list a runway")
+  })
+}
+
+test "bad limits exit with 1" with scenarios {
+  with_tool(() => {
+    write_file("school.json", `{"bounces":{"min":2,"max":1}}`)
+    expect run_command("log.csv {settings}")
+      == refusal(1, "school.json: \"bounces\": min is above max")
   })
 }
 

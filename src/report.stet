@@ -4,10 +4,12 @@ import ./airfield { Airfield, Runway }
 import ./attempts { Outcome }
 import ./flights { Flight }
 import ./geo
+import ./grading { Finding }
 import ./legs
+import ./limits { Limits }
 import ./timeline { Cut, Flown, Point, Timeline }
 
-pub fn debrief(field: Airfield, lesson: Timeline) -> Text {
+pub fn debrief(field: Airfield, school: Limits, lesson: Timeline) -> Text {
   all = flights.flights(field, lesson.stretches)
   var lines = summary(field, lesson, all), number = 0
   for flight in all {
@@ -15,6 +17,7 @@ pub fn debrief(field: Airfield, lesson: Timeline) -> Text {
     if flight.arrival is some(arrival) {
       number += 1
       lines.append(attempt_lines(number, flight, arrival))
+      lines.append(limit_lines(flight, grading.findings(school, flight, arrival)))
     } else {
       lines.append(unattempted_lines(flight))
     }
@@ -56,6 +59,12 @@ fn attempt_lines(number: Int, flight: Flight, arrival: flights.Arrival) -> List<
   ]
   lines.append(route_lines(flight))
   if flight.has_landed() {
+    label = if flight.runway.meters_away(point) >= 0.5 {
+      "Touchdown off the runway"
+    } else {
+      "Touchdown"
+    }
+
     bounces = if arrival.bounces == 0 {
       ""
     } else {
@@ -63,7 +72,7 @@ fn attempt_lines(number: Int, flight: Flight, arrival: flights.Arrival) -> List<
     }
 
     lines.push(
-      "  Touchdown: {place(flight.runway, point)}, {point.sample.speed} kt, "
+      "  {label}: {place(flight.runway, point)}, {point.sample.speed} kt, "
         + "sinking {flight.touchdown_sink_fpm()} fpm{bounces}"
     )
   } else {
@@ -71,6 +80,28 @@ fn attempt_lines(number: Int, flight: Flight, arrival: flights.Arrival) -> List<
   }
 
   if arrival.outcome is :unfinished { lines.push(cut_line(flight)) }
+  lines
+}
+
+fn limit_lines(flight: Flight, findings: [Finding]) -> List<Text> {
+  if findings.is_empty() { return ["  Left none of the limits"] }
+  var lines: List<Text> = ["  Outside the limits:"]
+  for finding in findings {
+    (breach, unit) = (finding.breach, finding.measure.unit)
+    point = flight.path[breach.first.at]
+    duration = if breach.ms > 0 { " for {breach.ms.ceil_div(1000)} s" } else { "" }
+    lines.push(
+      "    {clock(point.time)} {finding.measure.title} {breach.worst}{unit}, "
+        + "{breach.direction.name} the limit of {breach.limit}{unit}{duration}"
+    )
+    if breach.ms > 0 {
+      lines.push(
+        "      from {flight.leg_at(breach.first.at).title}, {height(point)}, "
+          + place(flight.runway, point)
+      )
+    }
+  }
+
   lines
 }
 
@@ -84,7 +115,13 @@ fn unattempted_lines(flight: Flight) -> List<Text> {
 fn route_lines(flight: Flight) -> List<Text> {
   kind = if flight.is_complete_circuit() { "Complete circuit" } else { "Partial circuit" }
   side = legs.side_flown(flight.runway, flight.path, flight.runs)
-  hand = side.map(each => ", {each.name}-hand") else ""
+  usual = flight.runway.circuit_side
+  hand = match side {
+    none => ""
+    some(flown) if flown == usual => ", {flown.name}-hand"
+    some(flown) => ", {flown.name}-hand instead of {usual.name}-hand"
+  }
+
   runs = flight.runs.map(run => "{run.leg.title} {clock(flight.path[run.first].time)}")
   ["  {kind}{hand}: {amount(timeline.flown(flight.path))}", "  Legs: {runs.join(", ")}"]
 }
@@ -108,7 +145,7 @@ fn place(runway: Runway, point: Point) -> Text {
   "{along}, {left.abs()} m {if left > 0 { "left" } else { "right" }}"
 }
 
-fn height(point: Point) -> Text { "{point.sample.height.to_int(:half_up)} ft" }
+fn height(point: Point) -> Text { "{point.feet()} ft" }
 
 fn amount(flown: Flown) -> Text {
   miles = F64(flown.mm) / 1000 / geo.meters_per_nautical_mile

@@ -1,6 +1,6 @@
-import ./pilot { Pilot, field, timeline_of }
+import ./pilot { Pilot, field, school, timeline_of }
 
-fn text_of(pilot: Pilot) -> Text { debrief(field(), timeline_of(pilot.rows)) }
+fn text_of(pilot: Pilot) -> Text { debrief(field(), school(), timeline_of(pilot.rows)) }
 
 expect [0, 59_999, 60_000, 3_599_000, 3_725_000].map(ms => clock(ms))
   == ["0:00", "0:59", "1:00", "59:59", "1:02:05"]
@@ -30,11 +30,14 @@ test "a lesson with every outcome" {
       Complete circuit, left-hand: 5.6 nm in 4:39
       Legs: upwind 0:10, crosswind 1:06, downwind 1:42, base 3:08, final 3:44
       Touchdown: 200 m past the threshold, on the centerline, 65 kt, sinking 504 fpm, 1 bounce
+      Outside the limits:
+        4:49 touchdown sink rate 504 fpm, above the limit of 300 fpm
 
     Attempt 2 at 9:04, runway 09: climb away
       Complete circuit, left-hand: 5.1 nm in 4:08
       Legs: upwind 4:56, crosswind 5:45, downwind 6:21, base 7:47, final 8:23
       Lowest point: 200 ft, 600 m before the threshold, on the centerline
+      Left none of the limits
 
     No approach from 9:04
       Partial circuit: 1.4 nm in 1:18
@@ -46,11 +49,14 @@ test "a lesson with every outcome" {
       Legs: final 10:25
       Lowest point: 100 ft, 200 m before the threshold, on the centerline
       Cut off at 11:17 by a reposition
+      Left none of the limits
 
     Attempt 4 at 12:24, runway 09: full stop
       Partial circuit: 1.2 nm in 1:04
       Legs: final 11:20
       Touchdown: 200 m past the threshold, on the centerline, 65 kt, sinking 504 fpm
+      Outside the limits:
+        12:24 touchdown sink rate 504 fpm, above the limit of 300 fpm
 
     """
 }
@@ -77,6 +83,27 @@ test "an attempt names the runway that it approached" {
 }
 
 test "a name can't send escapes to the terminal" {
-  text = debrief(Airfield { ..field(), name: "a\u{1b}[2J" }, timeline_of([]))
+  text = debrief(Airfield { ..field(), name: "a\u{1b}[2J" }, school(), timeline_of([]))
   expect text.starts_with("Debrief at a\u{fffd}[2J\n")
+}
+
+test "a finding says when, where and for how long" {
+  var pilot = Pilot.on_final()
+  pilot.descend_to(300)
+  pilot.fly_to(-600, 0, 200, knots: 78)
+  pilot.climb_out()
+  expect text_of(pilot).contains(
+    "    4:14 approach speed 78 kt, above the limit of 75 kt for 10 s\n"
+      + "      from final, 290 ft, 960 m before the threshold, on the centerline\n"
+  )
+}
+
+test "the wrong side of the airfield and a touchdown off the runway are pointed out" {
+  var pilot = Pilot.lined_up()
+  pilot.take_off()
+  pilot.fly_to_final(side: -1)
+  pilot.fly_to(200, -16, 0)
+  text = text_of(pilot)
+  expect text.contains("Complete circuit, right-hand instead of left-hand: ")
+  expect text.contains("Touchdown off the runway: 200 m past the threshold, 16 m right, ")
 }
