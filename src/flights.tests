@@ -1,0 +1,115 @@
+// Flies generated lessons, whose outcomes are known from how they were flown.
+import sim
+import ./log { Row }
+import ./pilot { Pilot, field, timeline_of }
+
+type Bounces = Int where 0 <= it <= 3
+type AbortHeight = Int where 1 <= it <= 450
+
+type Exercise =
+  | stop(Bounces)
+  | touch_and_go(Bounces)
+  | go_around(AbortHeight)
+  | reset_in_the_air(AbortHeight)
+  | reset_on_the_ground(Bounces)
+
+type Exercises = List<Exercise> where it.size <= 4
+
+// The outcome, the bounces, and whether the attempt ended a complete circuit.
+type Result = (Outcome, Int, Bool)
+
+fn Pilot.land(edit self, bounces: Bounces) {
+  @descend_to(0)
+  for _ in 0..bounces { @bounce(8) }
+}
+
+// Each exercise begins and ends at the top of final.
+fn fly(exercises: Exercises) -> (List<Row>, List<Result>) {
+  var pilot = Pilot.on_final(step_ms: 2000), expected = List<Result>(), is_complete = true
+  for exercise in exercises {
+    match exercise {
+      :stop(bounces) => {
+        pilot.land(bounces)
+        pilot.stop()
+        pilot.take_off()
+        expected.push((:full_stop, bounces, is_complete))
+      }
+      :touch_and_go(bounces) => {
+        pilot.land(bounces)
+        pilot.take_off()
+        expected.push((:touch_and_go, bounces, is_complete))
+      }
+      :go_around(height) => {
+        pilot.descend_to(F64(height))
+        pilot.climb_out()
+        expected.push((:climb_away, 0, is_complete))
+      }
+      :reset_in_the_air(height) => {
+        pilot.descend_to(F64(height))
+        expected.push((:unfinished, 0, false))
+      }
+      :reset_on_the_ground(bounces) => {
+        pilot.land(bounces)
+        expected.push((:unfinished, bounces, is_complete))
+      }
+    }
+
+    is_complete = exercise is not (:reset_in_the_air(_) | :reset_on_the_ground(_))
+    if is_complete { pilot.fly_to_final() } else { pilot.reposition(-2000, 0, 550) }
+  }
+
+  (pilot.rows, expected)
+}
+
+fn results(rows: [Row]) -> List<Result> {
+  lesson = timeline_of(rows)
+  flights(field(), lesson.stretches).filter_map(flight => {
+    arrival = try flight.arrival
+    (arrival.outcome, arrival.bounces, flight.is_complete_circuit())
+  })
+}
+
+// Puts a pause or a replay after one row. It shows all the samples so far, and takes ten minutes.
+fn interrupted(rows: [Row], after: Size, is_replay: Bool) -> List<Row> {
+  time = rows[after].time
+  var result = copy rows[..=after]
+  result.push(Row { time, event: :action(if is_replay { :replay } else { :pause }) })
+  result.extend(rows[..=after].filter(row => row.event is :sample(_)))
+  result.push(Row {
+    time: time + 600_000,
+    event: :action(if is_replay { :replay_end } else { :resume }),
+  })
+
+  result.extend(rows[after + 1..].map(row => Row { ..row, time: row.time + 600_000 }))
+  result
+}
+
+test "every approach appears once, with the outcome that was flown" (exercises: Exercises) {
+  (rows, expected) = fly(exercises)
+  expect results(rows) == expected
+}
+
+test "a pause or a replay anywhere changes no attempt, time or distance" (
+  exercises: Exercises,
+  is_replay: Bool,
+) {
+  (rows, expected) = fly(exercises)
+  changed = interrupted(rows, Sim.below(rows.size), is_replay)
+  expect results(changed) == expected
+  expect timeline_of(changed).total_flown() == timeline_of(rows).total_flown()
+}
+
+test "a reposition anywhere finishes no attempt that was still open" (exercises: Exercises) {
+  (rows, _) = fly(exercises)
+  before = rows[..Sim.below(rows.size) + 1]
+  var pilot = Pilot { rows: copy before, time: before[before.size - 1].time }
+  if Sim.below(2) == 0 {
+    pilot.reposition(300, 0, 0)
+    pilot.stop()
+  } else {
+    pilot.reposition(300, 0, 600)
+    pilot.climb_out()
+  }
+
+  expect results(pilot.rows) == results(before)
+}
