@@ -31,6 +31,21 @@ test "the log comes from a file or from standard input" with scenarios {
   })
 }
 
+const example_log: [u8] = embed "../example/lesson.csv"
+const example_airfield: [u8] = embed "../example/airfield.json"
+const example_limits: [u8] = embed "../example/school.json"
+const example_debrief: [u8] = embed "../example/debrief.txt"
+
+test "the example lesson" with scenarios {
+  with_tool(() => {
+    write_file("log.csv", example_log)
+    write_file("field.json", example_airfield)
+    write_file("school.json", example_limits)
+    expect run_command("log.csv {settings}")
+      == CommandResult { stdout: example_debrief.utf8_lossy() }
+  })
+}
+
 test "a bad log exits with 1, and a missing one with 2" with scenarios {
   with_tool(() => {
     expect run_command("- {settings}", input: "{header}0,0,0,0,0,yes,\n")

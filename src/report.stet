@@ -31,7 +31,7 @@ fn summary(field: Airfield, lesson: Timeline, all: [Flight]) -> List<Text> {
   outcomes = all.filter_map(flight => flight.arrival?.outcome)
   counts = Outcome.all.filter_map(outcome => {
     count = outcomes.count(each => each == outcome)
-    if count > 0 { "{count} {outcome.title}" } else { none }
+    if count > 0 { "{count.with_commas()} {outcome.title}" } else { none }
   })
 
   breakdown = if counts.is_empty() { "" } else { ": {counts.join(", ")}" }
@@ -96,7 +96,7 @@ fn limit_lines(flight: Flight, findings: [Finding]) -> List<Text> {
     )
     if breach.ms > 0 {
       lines.push(
-        "      from {flight.leg_at(breach.first.at).title}, {height(point)}, "
+        "      began at {height(point)} ({flight.leg_at(breach.first.at).title}), "
           + place(flight.runway, point)
       )
     }
@@ -106,7 +106,7 @@ fn limit_lines(flight: Flight, findings: [Finding]) -> List<Text> {
 }
 
 fn unattempted_lines(flight: Flight) -> List<Text> {
-  var lines: List<Text> = ["No approach from {clock(flight.path[0].time)}"]
+  var lines: List<Text> = ["Flight from {clock(flight.path[0].time)}, with no approach"]
   lines.append(route_lines(flight))
   lines.push(cut_line(flight))
   lines

@@ -39,7 +39,7 @@ test "a lesson with every outcome" {
       Lowest point: 200 ft, 600 m before the threshold, on the centerline
       Left none of the limits
 
-    No approach from 9:04
+    Flight from 9:04, with no approach
       Partial circuit: 1.4 nm in 1:18
       Legs: upwind 9:04
       Cut off at 10:22 by a reposition
@@ -94,7 +94,7 @@ test "a finding says when, where and for how long" {
   pilot.climb_out()
   expect text_of(pilot).contains(
     "    4:14 approach speed 78 kt, above the limit of 75 kt for 10 s\n"
-      + "      from final, 290 ft, 960 m before the threshold, on the centerline\n"
+      + "      began at 290 ft (final), 960 m before the threshold, on the centerline\n"
   )
 }
 
