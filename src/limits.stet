@@ -57,6 +57,21 @@ pub type Direction = below | above
 pub data Breach { direction: Direction, limit: Int, first: Reading, worst: Int, ms: Int }
 
 pub fn breach(range: Range, direction: Direction, readings: [Reading]) -> Breach? {
+  claim (result is not none) == readings.any(reading => is_outside(range, direction, reading.value))
+  claim if result is some(found) {
+    any at in 0..readings.size {
+      readings[at] == found.first
+        and is_outside(range, direction, found.first.value)
+        and every before in 0..at { not is_outside(range, direction, readings[before].value) }
+    }
+  }
+
+  claim if result is some(found) {
+    readings.any(reading => reading.value == found.worst) and every reading in readings {
+      if direction is :below { found.worst <= reading.value } else { reading.value <= found.worst }
+    }
+  }
+
   limit = try if direction is :below { range.min } else { range.max }
   start = try readings.find_where(reading => is_past(reading.value, direction, limit))
   var worst = readings[start].value, ms = 0
@@ -66,6 +81,13 @@ pub fn breach(range: Range, direction: Direction, readings: [Reading]) -> Breach
   }
 
   Breach { direction, limit, first: readings[start], worst, ms }
+}
+
+spec fn is_outside(range: Range, direction: Direction, value: Int) -> Bool {
+  match direction {
+    :below => range.min is some(least) and value < least
+    :above => range.max is some(most) and value > most
+  }
 }
 
 fn is_past(value: Int, direction: Direction, limit: Int) -> Bool {

@@ -51,11 +51,54 @@ pub fn Timeline.new() -> Timeline { Timeline {} }
 pub fn Timeline.is_live(self) -> Bool { not @is_paused and not @is_replaying }
 
 pub fn Timeline.add(edit self, row: Row) {
+  spec was_held = old @is_paused or old @is_replaying
+
+  // A pause or a replay lasts from its own action until the one that ends it.
+  claim if succeeds {
+    @is_paused
+      == (row.event is :action(:pause) or (old @is_paused and row.event is not :action(:resume)))
+  }
+
+  claim if succeeds {
+    @is_replaying
+      == (row.event is :action(:replay)
+        or (old @is_replaying and row.event is not :action(:replay_end)))
+  }
+
+  // A paused or replayed sample leaves no trace, and no time passes, even on the closing row.
+  claim if was_held and row.event is :sample(_) { succeeds and identical(self, old self) }
+  claim if was_held { @live_ms == old @live_ms }
+  claim if succeeds and @is_live() { @live_until == row.time }
+
+  // A reposition closes the stretch just as it was, and no other action touches the flight.
+  claim if succeeds and row.event is :action(:reposition) {
+    @points.is_empty() and identical(@stretches, closed(old @stretches, old @points, :reposition))
+  }
+
+  claim if row.event is :action(action) and action is not :reposition {
+    identical(@points, old @points) and identical(@stretches, old @stretches)
+  }
+
+  // A live sample is kept, with no more time than has passed live since the last one. If it opens a
+  // stretch, it has no time and no distance.
+  claim if not was_held and row.event is :sample(sample) and row.time >= old @live_until {
+    succeeds
+      and @points.last() is some(point)
+      and identical(point.sample, sample)
+      and point.step_ms <= old @live_ms + row.time - old @live_until
+      and @live_ms == 0
+      and (@points.size > 1 or (point.step_ms == 0 and point.step_mm == 0))
+  }
+
   if @is_live() { @run_until(row.time) }
   match row.event {
     :sample(sample) => if @is_live() { @add_sample(row.time, sample) }
     :action(action) => @act(row.time, action)
   }
+}
+
+spec fn closed(stretches: [Stretch], points: List<Point>, cut: Cut) -> [Stretch] {
+  if points.is_empty() { stretches } else { stretches + [Stretch { points, cut }] }
 }
 
 pub fn Timeline.finish(edit self) { @cut(:end_of_log) }
