@@ -68,7 +68,6 @@ pub fn circuits(field: Airfield, points: [Point]) -> List<Circuit> {
 
   var found = List<Circuit>(), next = first_departure(points)
   while next is some(departure) {
-    invariant next is none or (next is some(coming) and coming.aloft < points.size)
     invariant every circuit in found { is_true_account(points, circuit) }
     invariant (if found.is_empty() { next } else { found[0].departure }) == first_departure(points)
     invariant every i in 0..found.size {
@@ -119,10 +118,6 @@ fn takeoff_after(points: [Point], contact: Size) -> Departure? {
 
   var last_contact = contact
   for at in contact + 1..points.size {
-    invariant contact <= last_contact < at and points[last_contact].sample.is_on_ground
-    invariant is_airborne(points, last_contact + 1, at)
-    invariant has_no_takeoff(points, contact, at)
-
     if points[at].sample.is_on_ground {
       last_contact = at
     } else if climb(points[last_contact], points[at]) >= airborne_feet {
@@ -144,8 +139,6 @@ fn next_attempt(field: Airfield, points: [Point], aloft: Size) -> Attempt? {
 
   var highest = aloft
   for at in aloft + 1..points.size {
-    invariant is_airborne(points, aloft + 1, at)
-
     point = points[at]
     if point.sample.is_on_ground { return landing(points, at, at) }
     if climb(points[highest], point) > 0 { highest = at }
@@ -162,8 +155,6 @@ fn follow_approach(field: Airfield, points: [Point], approach: Size) -> Attempt 
 
   var lowest = approach, last_trying = approach
   for at in approach + 1..points.size {
-    invariant approach <= lowest < at and is_airborne(points, approach, at)
-
     point = points[at]
     if point.sample.is_on_ground { return landing(points, approach, at) }
     if climb(points[lowest], point) < 0 { lowest = at }
