@@ -15,7 +15,9 @@ const max_degrees_off_course = 30.0
 const approach_ceiling_percent = 80
 
 pub type Side = left | right
-pub type Positive = Int where it > 0, "must be above 0"
+
+// The upper end only keeps the arithmetic safe.
+pub type Positive = Int where 1 <= it <= 1_000_000, "must be from 1 to 1000000"
 
 // One direction of a strip, so 09 and 27 are two runways.
 pub data Runway {

@@ -47,3 +47,8 @@ test "an airfield needs a runway, and a runway needs a length" {
     text.replace("{position(1000, 0).longitude}", "0")
   ) fails json.Error { .. }
 }
+
+test "a circuit height that would overflow is refused" {
+  text = json.encode(field()).replace("_ft\":1000", "_ft\":{Int.max_value()}")
+  expect json.decode_strict<Airfield>(text) fails json.Error { .. }
+}

@@ -107,3 +107,24 @@ test "the wrong side of the airfield and a touchdown off the runway are pointed 
   expect text.contains("Complete circuit, right-hand instead of left-hand: ")
   expect text.contains("Touchdown off the runway: 200 m past the threshold, 16 m right, ")
 }
+
+type Coordinate = Int where -20 <= it <= 30
+type Level = Int where 0 <= it <= 8
+data Waypoint { x: Coordinate, y: Coordinate, level: Level, is_slow: Bool, is_reposition: Bool }
+type Route = List<Waypoint> where it.size <= 12
+
+test "any flying at all gets a debrief that lists as many attempts as it counts" (route: Route) {
+  var pilot = Pilot.lined_up(step_ms: 3000)
+  for waypoint in route {
+    (x, y) = (F64(waypoint.x * 100), F64(waypoint.y * waypoint.y.abs()))
+    (height, knots) = (F64(waypoint.level.pow(3)), if waypoint.is_slow { 14 } else { 90 })
+    if waypoint.is_reposition {
+      pilot.reposition(x, y, height, knots)
+    } else {
+      pilot.fly_to(x, y, height, knots)
+    }
+  }
+
+  lines = text_of(pilot).lines()
+  expect lines[1].starts_with("{lines.count(line => line.starts_with("Attempt "))} attempt")
+}
