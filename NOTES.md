@@ -15,3 +15,40 @@
 4. Paused time never counts as flying.
 5. A replay never creates another attempt.
 6. An attempt is marked for a limit if it left that limit, and never if it didn't.
+
+## Other rules
+The log
+- Pauses and replays have to be marked. A log is refused if its time goes backward while live, or if
+  it has a `replay_end` or a `resume` with no start, since it may hide one. A `resume` before the
+  first sample is allowed. One bad row refuses the whole log, and the message gives its line.
+- A pause and a replay are independent, and the flight goes on only when both have ended. If the log
+  ends inside one, the debrief says so.
+- A step that can't have been flown is a reposition, even if it isn't marked. That's 50 m more than
+  twice the airspeed plus 60 kt would cover, or 30 ft more than 9,000 fpm would.
+- More than 10 s without a sample isn't flying time. It's a pause if the aircraft stayed put, and
+  otherwise it cuts the flight as a reposition does.
+- No maneuver is recognized in the first 2 s of the log or after a cut, while the simulator settles.
+- Times in the debrief are the log's own. Durations leave out pauses and replays, and the distance
+  and time flown leave out the ground roll.
+
+Attempts
+- An approach begins when the aircraft is descending, has lost 50 ft, is no higher than 80% of the
+  circuit's height, and tracks within 30° of a runway inside its funnel. That runs from 5 nm out to
+  the runway's middle, and reaches 100 m beyond each edge, widening by 10° from the threshold. So
+  breaking off on base isn't an attempt.
+- A landing is any wheel contact after flight, with or without an approach, on or off a runway.
+- A landing lasts until the aircraft is 50 ft above its last wheel contact. Each new contact is a
+  bounce, until the wheels have stayed down for 3 s.
+- A full stop is an airspeed or a ground speed of 15 kt or less on the wheels, so a stop-and-go is one.
+- A climb away is a gain of 200 ft from the approach's lowest point, or 20 s in which the aircraft is
+  neither lined up with a runway nor getting any lower.
+
+Circuits and limits
+- A circuit is complete if it runs from a takeoff or a climb away through all five legs, in order, to
+  a touchdown or a climb away, within 5 nm of the runway and with no cut. A leg of under 5 s joins
+  the one before it, unless it's the first or the last.
+- Flight that leads to no attempt is listed with its legs, but isn't compared with the limits. An
+  attempt is compared up to its touchdown or its lowest point, even if it's unfinished.
+- Readings are rounded to whole units before they're compared. Each end of a limit is reported once
+  for an attempt, with where it was first passed, the worst reading and the total time outside.
+- A circuit on the wrong side and a touchdown off the runway are always pointed out.
