@@ -69,6 +69,9 @@ pub fn Timeline.add(edit self, row: Row) {
   claim if was_held and row.event is :sample(_) { succeeds and identical(self, old self) }
   claim if was_held { @live_ms == old @live_ms }
   claim if succeeds and @is_live() { @live_until == row.time }
+  claim if succeeds and not was_held and row.event is :action(_) {
+    @live_ms == old @live_ms + row.time - old @live_until
+  }
 
   // A reposition closes the stretch just as it was, and no other action touches the flight.
   claim if succeeds and row.event is :action(:reposition) {
