@@ -46,6 +46,35 @@ test "the example lesson" with scenarios {
   })
 }
 
+// Each lesson is a log, NAME.csv, with its debrief in NAME.txt.
+const golden = embed "golden/"
+
+fn golden_file(name: Str) -> [u8] {
+  (golden.first_where(file => file.0 == name) else panic("there's no such golden file")).1
+}
+
+fn expect_golden_debrief(lesson: Str) {
+  with_tool(() => {
+    write_file("log.csv", golden_file("{lesson}.csv"))
+    write_file("field.json", golden_file("airfield.json"))
+    write_file("school.json", `{"downwind_height_error_ft":{"min":-100,"max":100}}`)
+    expect run_command("log.csv {settings}")
+      == CommandResult { stdout: golden_file("{lesson}.txt").utf8_lossy() }
+  })
+}
+
+test "an orbit is part of the downwind leg, whose height is marked" with scenarios {
+  expect_golden_debrief(each("high_downwind", "low_downwind", "paused_orbit"))
+}
+
+test "an orbit across the centerline keeps its legs, and hides no height" with scenarios {
+  expect_golden_debrief("across_the_centerline")
+}
+
+test "only the last downwind leg that comes abeam is judged" with scenarios {
+  expect_golden_debrief(each("overhead_join", "long_detour"))
+}
+
 test "a bad log exits with 1, and a missing one with 2" with scenarios {
   with_tool(() => {
     expect run_command("- {settings}", input: "{header}0,0,0,0,0,yes,\n")
