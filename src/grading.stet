@@ -1,6 +1,7 @@
 // Takes each measurement of an attempt, and finds those that left the school's limits.
 import ./flights { Arrival, Flight }
 import ./geo
+import ./legs
 import ./limits { Breach, Direction, Limits, Measure, Reading }
 import ./timeline { Point }
 
@@ -8,10 +9,24 @@ pub data Finding { measure: Measure, breach: Breach }
 
 // The findings are in the order in which they began.
 pub fn findings(school: Limits, flight: Flight, arrival: Arrival) -> List<Finding> {
+  // The height is marked exactly when it left the limit on the circuit's downwind.
+  claim every end: Direction {
+    marks_height(result, end) == was_height_outside(school, flight, end)
+  }
+
   var found = List<Finding>()
-  for measure in Measure.all {
+  for done, measure in Measure.all {
+    invariant every end: Direction {
+      marks_height(found, end) == (done > 0 and was_height_outside(school, flight, end))
+    }
+
     series = readings(measure, school.stable_below_ft, flight, arrival)
-    for direction in Direction.all {
+    for tried, direction in Direction.all {
+      invariant every end: Direction {
+        marks_height(found, end)
+          == ((done > 0 or Int(end) < tried) and was_height_outside(school, flight, end))
+      }
+
       if limits.breach(school.range(measure), direction, series) is some(breach) {
         found.push(Finding { measure, breach })
       }
@@ -22,6 +37,15 @@ pub fn findings(school: Limits, flight: Flight, arrival: Arrival) -> List<Findin
 }
 
 fn readings(measure: Measure, gate_ft: Int, flight: Flight, arrival: Arrival) -> List<Reading> {
+  claim if measure is :downwind_height {
+    every school: Limits {
+      every end: Direction {
+        result.any(reading => limits.is_outside(school.range(measure), end, reading.value))
+          == was_height_outside(school, flight, end)
+      }
+    }
+  }
+
   runway = flight.runway
   stable = stable_part(gate_ft, flight, arrival)
   match measure {
@@ -48,6 +72,8 @@ fn at_touchdown(flight: Flight, value: Int) -> List<Reading> {
 // The ends of the downwind leg are left out, since a pilot may still be climbing or already
 // descending there.
 fn abeam_runway(flight: Flight) -> List<Size> {
+  claim every at: Size { result.has(at) == is_height_judged(flight, at) }
+
   downwind = flight.runs.last_where(run => run.leg is :downwind) else return []
   places_where(flight, downwind.first, downwind.last, point => {
     0 <= flight.runway.locate(point).ahead <= flight.runway.length()
@@ -66,6 +92,10 @@ fn stable_part(gate_ft: Int, flight: Flight, arrival: Arrival) -> List<Size> {
 }
 
 fn places_where(flight: Flight, first: Size, last: Size, test: fn(Point) -> Bool) -> List<Size> {
+  claim every at: Size {
+    result.has(at) == (first <= at <= last and test(flight.path[at]))
+  }
+
   var places = List<Size>()
   for at in first..=last {
     if test(flight.path[at]) { places.push(at) }
@@ -87,4 +117,31 @@ fn threshold_crossing(flight: Flight) -> Reading? {
   }
 
   none
+}
+
+// The terms of the claims.
+
+spec fn marks_height(found: [Finding], end: Direction) -> Bool {
+  found.any(finding => finding.measure is :downwind_height and finding.breach.direction == end)
+}
+
+spec fn was_height_outside(school: Limits, flight: Flight, end: Direction) -> Bool {
+  any at in 0..flight.path.size {
+    error = flight.path[at].feet() - flight.runway.circuit_height_ft
+    is_height_judged(flight, at) and limits.is_outside(school.downwind_height_error_ft, end, error)
+  }
+}
+
+// Whether this place is abeam the runway, on the last downwind leg that comes abeam it.
+spec fn is_height_judged(flight: Flight, at: Int) -> Bool {
+  (runway, path, runs) = (flight.runway, flight.path, flight.runs)
+  0 <= at < path.size
+    and 0 <= runway.locate(path[at]).ahead <= runway.length()
+    and any i in 0..runs.size {
+      runs[i].first <= at <= runs[i].last
+        and legs.is_downwind_abeam(runway, path, runs[i])
+        and every later in i + 1..runs.size {
+          not legs.is_downwind_abeam(runway, path, runs[later])
+        }
+    }
 }

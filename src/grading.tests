@@ -1,5 +1,5 @@
 import ./limits { Range }
-import ./pilot { Pilot, field, school, timeline_of }
+import ./pilot { Detour, Pilot, field, school, timeline_of }
 
 // The measure, the direction and the worst reading of each finding in the last attempt.
 fn marks(pilot: Pilot, limits: Limits = school()) -> List<(Measure, Direction, Int)> {
@@ -75,4 +75,58 @@ test "the height at the threshold is found between two rows" {
   pilot.descend_to(0)
   expect marks(pilot, Limits { threshold_height_ft: Range { max: 0 } })
     == [(:threshold_height, :above, 50)]
+}
+
+type HeightError = Int where -300 <= it <= 300
+
+fn height_marks(error: HeightError) -> List<(Measure, Direction, Int)> {
+  if error.abs() <= 100 { return [] }
+  [(:downwind_height, if error < 0 { :below } else { :above }, error)]
+}
+
+// These are in hundreds of meters. An orbit toward the airfield stays 200 m from the centerline.
+type Downwind = Int where -18 <= it <= 18
+type Abeam = Int where 1 <= it <= 9
+type Radius = Int where 3 <= it <= 5
+data Orbit { x: Downwind, radius: Radius, is_to_left: Bool, is_paused: Bool }
+type Orbits = List<Orbit> where it.size <= 3
+
+test "orbits anywhere on downwind neither hide a height error nor make one" (
+  orbits: Orbits,
+  error: HeightError,
+  error_x: Abeam,
+  is_left_hand: Bool,
+) {
+  y = if is_left_hand { 1200.0 } else { -1200.0 }
+  var pilot = Pilot.lined_up()
+  pilot.take_off()
+  pilot.fly_to(2000, y, 1000)
+  for x in reverse -20..20 {
+    pilot.fly_to(F64(x * 100), y, F64(if x == error_x { 1000 + error } else { 1000 }))
+    for orbit in orbits.filter(each => each.x == x) {
+      start = pilot.rows.size
+      pilot.orbit(180, F64(orbit.radius * if orbit.is_to_left { 100 } else { -100 }))
+      if orbit.is_paused { pilot.pause_after((start + pilot.rows.size) / 2) }
+    }
+  }
+
+  pilot.fly_to(-2000, 0, 550)
+  pilot.flare_and_stop()
+  expect marks(pilot) == height_marks(error)
+}
+
+test "no flying short of the runway hides the downwind's height" (
+  detour: Detour,
+  error: HeightError,
+) {
+  var pilot = Pilot.lined_up(step_ms: 2000)
+  pilot.take_off()
+  pilot.fly_to(2000, 1200, F64(1000 + error))
+  pilot.fly_to(-500, 1200, F64(1000 + error))
+  pilot.fly_to(-1000, 1200, 1000)
+  pilot.fly_detour(detour)
+  pilot.fly_to(-3000, 0, 1000)
+  pilot.descend_to(550)
+  pilot.flare_and_stop()
+  expect marks(pilot) == height_marks(error)
 }

@@ -27,6 +27,11 @@ data CourseRun { course: Course, first: Size, last: Size }
 // `has_departed` says that the points begin with a takeoff or a climb away, and `arrives` that they
 // end with a landing attempt.
 pub fn recognize(runway: Runway, points: [Point], has_departed: Bool, arrives: Bool) -> List<Run> {
+  // An orbit never splits a downwind leg in two.
+  claim every i in 0..result.size {
+    every j in i + 2..result.size { not is_split_by_orbit(runway, points, result, i, j) }
+  }
+
   var runs = List<Run>()
   for run in steady_courses(runway, points) {
     is_arrival = arrives and run.last == points.size - 1
@@ -94,4 +99,28 @@ pub fn side_flown(runway: Runway, points: [Point], runs: [Run]) -> Side? {
   downwind = try runs.last_where(run => run.leg is :downwind)
   middle = points[(downwind.first + downwind.last) / 2]
   if runway.locate(middle).left > 0 { :left } else { :right }
+}
+
+// The terms of the claims. They repeat the 3 minutes and the 100 m, so that a slip in a constant is
+// caught.
+
+// Whether legs i and j are downwind legs with nothing but an orbit between them.
+spec fn is_split_by_orbit(runway: Runway, points: [Point], runs: [Run], i: Int, j: Int) -> Bool {
+  if not (0 <= i < j < runs.size) { return false }
+  (left, back) = (runs[i + 1].first, runs[j].first)
+  runs[i].leg is :downwind
+    and runs[j].leg is :downwind
+    and (every k in i + 1..j { runs[k].leg is not (:downwind | :other) })
+    and left <= back < points.size
+    and points[back].clock - points[left].clock <= 180_000
+    and ((every at in left..=back { runway.locate(points[at]).left >= 100 })
+      or (every at in left..=back { runway.locate(points[at]).left <= -100 }))
+}
+
+// Whether this is a downwind leg that lies neither wholly before the runway nor wholly beyond it.
+pub spec fn is_downwind_abeam(runway: Runway, points: [Point], run: Run) -> Bool {
+  run.leg is :downwind
+    and run.last < points.size
+    and (any at in run.first..=run.last { runway.locate(points[at]).ahead >= 0 })
+    and (any at in run.first..=run.last { runway.locate(points[at]).ahead <= runway.length() })
 }

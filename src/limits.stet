@@ -58,6 +58,7 @@ pub data Breach { direction: Direction, limit: Int, first: Reading, worst: Int, 
 
 pub fn breach(range: Range, direction: Direction, readings: [Reading]) -> Breach? {
   claim (result is not none) == readings.any(reading => is_outside(range, direction, reading.value))
+  claim if result is some(found) { found.direction == direction }
   claim if result is some(found) {
     any at in 0..readings.size {
       readings[at] == found.first
@@ -83,7 +84,7 @@ pub fn breach(range: Range, direction: Direction, readings: [Reading]) -> Breach
   Breach { direction, limit, first: readings[start], worst, ms }
 }
 
-spec fn is_outside(range: Range, direction: Direction, value: Int) -> Bool {
+pub spec fn is_outside(range: Range, direction: Direction, value: Int) -> Bool {
   match direction {
     :below => range.min is some(least) and value < least
     :above => range.max is some(most) and value > most

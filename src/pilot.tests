@@ -81,6 +81,17 @@ pub fn Pilot.fly_to(edit self, x: F64, y: F64, height: F64, knots: Int = 65) {
   }
 }
 
+// Flies one level turn, and ends where it began. `heading` is in degrees to the left of east, and a
+// negative radius turns to the right.
+pub fn Pilot.orbit(edit self, heading: F64, radius: F64) {
+  start = heading.to_radians()
+  (center_x, center_y) = (@x - radius * start.sin(), @y + radius * start.cos())
+  for step in 1..=24 {
+    angle = start + F64(if radius > 0 { step * 15 } else { step * -15 }).to_radians()
+    @fly_to(center_x + radius * angle.sin(), center_y - radius * angle.cos(), @height)
+  }
+}
+
 pub fn Pilot.wait(edit self, seconds: Int) {
   for _ in 0..(seconds * 1000).ceil_div(@step_ms) {
     @time += @step_ms
@@ -90,6 +101,24 @@ pub fn Pilot.wait(edit self, seconds: Int) {
 
 pub fn Pilot.act(edit self, action: Action) {
   @rows.push(Row { time: @time, event: :action(action) })
+}
+
+// Puts a pause of ten minutes after a row that's already in the log.
+pub fn Pilot.pause_after(edit self, at: Size) {
+  time = @rows[at].time
+  for edit row in @rows[at + 1..] { row.time += 600_000 }
+  @rows.insert(at + 1, Row { time, event: :action(:pause) })
+  @rows.insert(at + 2, Row { time: time + 600_000, event: :action(:resume) })
+  @time += 600_000
+}
+
+// Level flight that stays short of runway 09's threshold. The places are in steps of 500 m.
+pub type Short = Int where -8 <= it <= -1
+pub type Aside = Int where -3 <= it <= 3
+pub type Detour = List<(Short, Aside)> where it.size <= 6
+
+pub fn Pilot.fly_detour(edit self, detour: Detour) {
+  for (x, y) in detour { @fly_to(F64(x * 500), F64(y * 500), @height) }
 }
 
 // The maneuvers below fly a left-hand circuit for runway 09, in the order in which they're listed.
