@@ -12,9 +12,11 @@
 1. Every approach appears in the debrief once, with the outcome that was really flown.
 2. Several bounces in one arrival count as one landing.
 3. Repositioning the aircraft never adds distance or completes a maneuver.
-4. Paused time never counts as flying.
+4. Paused time never counts as flying, and so never toward an orbit's 3 minutes.
 5. A replay never creates another attempt.
 6. An attempt is marked for a limit if it left that limit, and never if it didn't.
+7. An orbit never hides a downwind that was flown outside the height limit, within the limits that
+   README.md gives.
 
 ## Other rules
 The log

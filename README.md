@@ -45,7 +45,7 @@ numbers. A reading right on a limit is within it, and a limit that's left out is
 
 | Limit | What's measured |
 |-|-|
-| `downwind_height_error_ft` | Height above the circuit's (negative if below), while abeam the runway on the last downwind leg |
+| `downwind_height_error_ft` | Height above the circuit's (negative if below), while abeam the runway on the circuit's downwind |
 | `approach_speed_kt`, `approach_sink_fpm`, `approach_offset_m` | Airspeed, rate of descent and distance from the centerline, from `stable_below_ft` (300 unless it's given) down to 50 ft |
 | `threshold_height_ft` | Height over the threshold |
 | `touchdown_distance_m` | How far past the threshold the wheels first touched |
@@ -53,6 +53,26 @@ numbers. A reading right on a limit is within it, and a limit that's left out is
 | `bounces` | How often the wheels touched again |
 
 [NOTES.md](NOTES.md) says exactly what counts as an approach, a bounce and a circuit.
+
+## Orbits
+A track can't always show what the pilot meant, so the debrief follows simple rules.
+
+If the aircraft leaves a downwind leg and is on downwind again within 3 minutes, all of it is one
+downwind leg. It's listed once, with its first time, and its height is judged wherever it's abeam
+the runway, in the turn too. Several orbits join in the same way, and each has its own 3 minutes.
+- The time runs from the start of the leg that followed to the start of the new downwind. Exactly 3
+  minutes is within it, and pauses and replays don't count.
+- The aircraft has to stay at least 100 m to one side of the extended centerline for all that time,
+  and no leg in between may be off the circuit.
+- Any other turn, such as an orbit on final, is listed as the legs that it looks like.
+
+The circuit's downwind is the last downwind leg that comes abeam the runway, that is, between its
+two ends. The height is judged on that leg alone, so an overhead join isn't marked, and the
+circuit's side is taken from it. If none comes abeam, the side is that of the last downwind leg.
+
+These rules have limits. If a turn takes over 3 minutes, comes within 100 m of the centerline or
+leaves the circuit, and the downwind after it comes abeam too, the height before the turn isn't
+judged. And a join that's within the rules counts as an orbit, so its height is judged.
 
 ## What's proved, and what's tested
 The log is first cut into stretches of unbroken flight, and attempts are found in one stretch at a

@@ -74,7 +74,7 @@ fn at_touchdown(flight: Flight, value: Int) -> List<Reading> {
 fn abeam_runway(flight: Flight) -> List<Size> {
   claim every at: Size { result.has(at) == is_height_judged(flight, at) }
 
-  downwind = flight.runs.last_where(run => run.leg is :downwind) else return []
+  downwind = legs.circuit_downwind(flight.runway, flight.path, flight.runs) else return []
   places_where(flight, downwind.first, downwind.last, point => {
     0 <= flight.runway.locate(point).ahead <= flight.runway.length()
   })

@@ -77,6 +77,21 @@ test "the height at the threshold is found between two rows" {
     == [(:threshold_height, :above, 50)]
 }
 
+test "the height is judged in an orbit's turn, where that's abeam the runway" {
+  x = each(500.0, -500.0)
+  var pilot = Pilot.lined_up()
+  pilot.take_off()
+  pilot.fly_to(2000, 1200, 1000)
+  pilot.fly_to(x, 1200, 1000)
+  pilot.fly_to(x, 1800, 1250)
+  pilot.fly_to(x + 300, 1800, 1000)
+  pilot.fly_to(x + 300, 1200, 1000)
+  pilot.fly_to(-2000, 1200, 1000)
+  pilot.fly_to(-2000, 0, 550)
+  pilot.flare_and_stop()
+  expect marks(pilot) == if x > 0 { [(:downwind_height, :above, 250)] } else { [] }
+}
+
 type HeightError = Int where -300 <= it <= 300
 
 fn height_marks(error: HeightError) -> List<(Measure, Direction, Int)> {

@@ -8,6 +8,9 @@ const shortest_leg_ms = 5000
 // An aircraft that's nearer the centerline than this is flying the runway's reverse.
 const narrowest_downwind_m = 100.0
 
+// An aircraft that's back on downwind within this long has only orbited.
+const longest_orbit_ms = 180_000
+
 pub table Leg | title: Str {
   upwind      | "upwind"
   crosswind   | "crosswind"
@@ -47,10 +50,27 @@ pub fn recognize(runway: Runway, points: [Point], has_departed: Bool, arrives: B
       :other => :other
     }
 
-    runs.push(Run { leg, first: run.first, last: run.last })
+    if leg is :downwind
+        and runs.find_last_where(earlier => earlier.leg is :downwind) is some(before)
+        and is_orbit(runway, points, runs[before + 1..], run.first) {
+      runs.truncate(before + 1)
+      runs[before].last = run.last
+    } else {
+      runs.push(Run { leg, first: run.first, last: run.last })
+    }
   }
 
   runs
+}
+
+// Whether the legs that were flown between leaving downwind and being `back` on it are an orbit.
+fn is_orbit(runway: Runway, points: [Point], between: [Run], back: Size) -> Bool {
+  start = (between.first() else return false).first
+  turn = points[start..=back]
+  points[back].clock - points[start].clock <= longest_orbit_ms
+    and between.all(run => run.leg is not :other)
+    and (turn.all(point => runway.locate(point).left >= narrowest_downwind_m)
+      or turn.all(point => runway.locate(point).left <= -narrowest_downwind_m))
 }
 
 fn course(runway: Runway, point: Point) -> Course {
@@ -94,9 +114,21 @@ pub fn is_whole_circuit(runs: [Run]) -> Bool {
   flown == order.size
 }
 
-// The side of the runway on which the last downwind leg lay.
+// The last downwind leg that comes abeam the runway. Its ends are looked at separately, since a
+// sparse log may have no row between the ends of a short runway.
+pub fn circuit_downwind(runway: Runway, points: [Point], runs: [Run]) -> Run? {
+  runs.last_where(run => {
+    flown = points[run.first..=run.last]
+    run.leg is :downwind
+      and flown.any(point => runway.locate(point).ahead >= 0)
+      and flown.any(point => runway.locate(point).ahead <= runway.length())
+  })
+}
+
+// The side of the runway on which the circuit's downwind lay, or else the last downwind leg.
 pub fn side_flown(runway: Runway, points: [Point], runs: [Run]) -> Side? {
-  downwind = try runs.last_where(run => run.leg is :downwind)
+  downwind =
+    try (circuit_downwind(runway, points, runs) else runs.last_where(run => run.leg is :downwind))
   middle = points[(downwind.first + downwind.last) / 2]
   if runway.locate(middle).left > 0 { :left } else { :right }
 }

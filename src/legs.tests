@@ -70,3 +70,71 @@ test "a trip away from the airfield isn't a circuit" {
   expect flown(pilot)
     == ([:upwind, :crosswind, :other, :crosswind, :downwind, :base, :final], false, :left)
 }
+
+const split_downwind: List<Leg> = [:downwind, :base, :downwind]
+
+// Flies west from abeam the runway, and stops where an orbit would begin.
+fn Pilot.on_downwind(y: F64, step_ms: Int = 1000) -> Pilot {
+  var pilot = Pilot { step_ms }
+  pilot.place(1000, y, 1000)
+  pilot.fly_to(-1000, y, 1000)
+  pilot
+}
+
+fn legs_of(pilot: Pilot) -> List<Leg> { flown(pilot, has_departed: false).0 }
+
+test "orbits join one downwind leg, however long they take together" {
+  y = each(1200.0, -1200.0)
+  radius = each(500.0, -500.0)
+  var pilot = Pilot.on_downwind(y)
+  for _ in 0..each(1, 4) { pilot.orbit(180, radius) }
+  pilot.fly_to(-2000, y, 1000)
+  pilot.fly_to(-2000, 0, 550)
+  pilot.descend_to(0)
+  expect legs_of(pilot) == [:downwind, :base, :final]
+}
+
+test "exactly 3 minutes away from downwind is an orbit, and a pause adds nothing to it" {
+  last_step_ms = each(1000, 1001)
+  var pilot = Pilot.on_downwind(1200)
+  for _ in 0..180 { pilot.fly_to(-1000, pilot.y + 30, 1000) }
+  if each(false, true) { pilot.pause_after(pilot.rows.size - 90) }
+  pilot.step_ms = last_step_ms
+  pilot.fly_to(-2000, pilot.y, 1000)
+  expect legs_of(pilot) == if last_step_ms == 1000 { [:downwind] } else { split_downwind }
+}
+
+test "an orbit has to stay 100 m from the centerline, on one side" {
+  side = each(1.0, -1.0)
+  nearest = each(100.01, 99.99, -500.0)
+  var pilot = Pilot.on_downwind(600 * side)
+  pilot.fly_to(-1000, nearest * side, 1000)
+  pilot.fly_to(-1000, 600 * side, 1000)
+  pilot.fly_to(-2000, 600 * side, 1000)
+  expect legs_of(pilot) == if nearest >= 100 { [:downwind] } else { split_downwind }
+}
+
+test "stepping over the centerline between two rows isn't staying on one side" {
+  var pilot = Pilot.on_downwind(750, step_ms: 9000)
+  pilot.fly_to(-1000, -750, 1000)
+  pilot.fly_to(-2000, -750, 1000)
+  expect legs_of(pilot) == split_downwind
+}
+
+test "a turn that goes off the circuit isn't an orbit" {
+  var pilot = Pilot.on_downwind(8500)
+  pilot.fly_to(-1000, 9500, 1000)
+  pilot.fly_to(-1000, 8500, 1000)
+  pilot.fly_to(-2000, 8500, 1000)
+  expect legs_of(pilot) == [:downwind, :base, :other, :base, :downwind]
+}
+
+test "the side is that of the last downwind leg that comes abeam, or else of the last one" {
+  (start_x, side) = each((1000.0, Side.left), (-300.0, Side.right))
+  var pilot = Pilot {}
+  pilot.place(start_x, 1200, 1000)
+  pilot.fly_to(-1000, 1200, 1000)
+  pilot.fly_to(-1000, -1200, 1000)
+  pilot.fly_to(-2000, -1200, 1000)
+  expect flown(pilot, has_departed: false) == (split_downwind, false, side)
+}
