@@ -75,6 +75,10 @@ test "only the last downwind leg that comes abeam is judged" with scenarios {
   expect_golden_debrief(each("overhead_join", "long_detour"))
 }
 
+test "an orbit on a long final isn't a complete circuit" with scenarios {
+  expect_golden_debrief("orbit_on_final")
+}
+
 test "a bad log exits with 1, and a missing one with 2" with scenarios {
   with_tool(() => {
     expect run_command("- {settings}", input: "{header}0,0,0,0,0,yes,\n")
