@@ -81,6 +81,11 @@ pub fn Flight.has_landed(self) -> Bool { @last_point().sample.is_on_ground }
 pub fn Flight.touchdown_sink_fpm(self) -> Int { @path[@path.size - 2].sink_fpm }
 
 pub fn Flight.is_complete_circuit(self) -> Bool {
+  // Turning through a circuit's headings somewhere else doesn't complete one.
+  claim if result {
+    @runs.any(run => legs.is_downwind_abeam(@runway, @path, run))
+  }
+
   has_arrived = @has_landed() or @arrival?.outcome == :climb_away
   @origin is not :mid_air and has_arrived and legs.is_whole_circuit(@runs)
 }

@@ -1,7 +1,7 @@
 // Flies generated lessons, whose outcomes are known from how they were flown.
 import sim
 import ./log { Row }
-import ./pilot { Pilot, field, timeline_of }
+import ./pilot { Detour, Pilot, field, timeline_of }
 
 type Bounces = Int where 0 <= it <= 3
 type AbortHeight = Int where 1 <= it <= 450
@@ -112,4 +112,22 @@ test "a reposition anywhere finishes no attempt that was still open" (exercises:
   }
 
   expect results(pilot.rows) == results(before)
+}
+
+type OrbitRadius = Int where -900 <= it <= 900 and it.abs() >= 300
+
+test "no flying that stays short of the runway completes a circuit" (
+  radius: OrbitRadius,
+  detour: Detour,
+) {
+  var pilot = Pilot { step_ms: 2000 }
+  pilot.place(-5000, 0, 900)
+  pilot.fly_to(-3500, 0, 600)
+  pilot.fly_to(-3000, 0, 1000)
+  pilot.orbit(0, F64(radius))
+  pilot.fly_detour(detour)
+  pilot.fly_to(-3000, 0, 1000)
+  pilot.descend_to(0)
+  pilot.stop()
+  expect results(pilot.rows) == [(:climb_away, 0, false), (:full_stop, 0, false)]
 }
