@@ -17,6 +17,7 @@
 6. An attempt is marked for a limit if it left that limit, and never if it didn't.
 7. An orbit never hides a downwind that was flown outside the height limit, within the limits that
    README.md gives.
+8. A circuit is complete only if its downwind came abeam the runway.
 
 ## Other rules
 The log
@@ -47,8 +48,10 @@ Attempts
 
 Circuits and limits
 - A circuit is complete if it runs from a takeoff or a climb away through all five legs, in order, to
-  a touchdown or a climb away, within 5 nm of the runway and with no cut. A leg of under 5 s joins
-  the one before it, unless it's the first or the last.
+  a touchdown or a climb away, within 5 nm of the runway and with no cut, and a downwind leg comes
+  abeam the runway. A leg of under 5 s joins the one before it, unless it's the first or the last.
+- A downwind leg that passes the whole runway between two rows has come abeam it, though there's no
+  height to judge.
 - Flight that leads to no attempt is listed with its legs, but isn't compared with the limits. An
   attempt is compared up to its touchdown or its lowest point, even if it's unfinished.
 - Readings are rounded to whole units before they're compared. Each end of a limit is reported once

@@ -68,7 +68,8 @@ the runway, in the turn too. Several orbits join in the same way, and each has i
 
 The circuit's downwind is the last downwind leg that comes abeam the runway, that is, between its
 two ends. The height is judged on that leg alone, so an overhead join isn't marked, and the
-circuit's side is taken from it. If none comes abeam, the side is that of the last downwind leg.
+circuit's side is taken from it. If none comes abeam, the circuit is partial, and its side is that
+of the last downwind leg.
 
 These rules have limits. If a turn takes over 3 minutes, comes within 100 m of the centerline or
 leaves the circuit, and the downwind after it comes abeam too, the height before the turn isn't

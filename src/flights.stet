@@ -87,7 +87,10 @@ pub fn Flight.is_complete_circuit(self) -> Bool {
   }
 
   has_arrived = @has_landed() or @arrival?.outcome == :climb_away
-  @origin is not :mid_air and has_arrived and legs.is_whole_circuit(@runs)
+  @origin is not :mid_air
+    and has_arrived
+    and legs.is_whole_circuit(@runs)
+    and legs.circuit_downwind(@runway, @path, @runs) is not none
 }
 
 pub fn Flight.leg_at(self, at: Size) -> Leg {

@@ -1,7 +1,7 @@
 // Flies generated lessons, whose outcomes are known from how they were flown.
 import sim
 import ./log { Row }
-import ./pilot { Detour, Pilot, field, timeline_of }
+import ./pilot { Detour, Pilot, field, strip, timeline_of }
 
 type Bounces = Int where 0 <= it <= 3
 type AbortHeight = Int where 1 <= it <= 450
@@ -130,4 +130,27 @@ test "no flying that stays short of the runway completes a circuit" (
   pilot.descend_to(0)
   pilot.stop()
   expect results(pilot.rows) == [(:climb_away, 0, false), (:full_stop, 0, false)]
+}
+
+test "a circuit is complete if its downwind only just comes abeam the runway" {
+  turn_x = each(100.0, -100.0)
+  var pilot = Pilot.on_final()
+  pilot.descend_to(400)
+  pilot.fly_to(turn_x, 0, 1000)
+  pilot.fly_to(turn_x, 1200, 1000)
+  pilot.fly_to(-2000, 1200, 1000)
+  pilot.fly_to(-2000, 0, 550)
+  pilot.descend_to(0)
+  pilot.stop()
+  expect results(pilot.rows) == [(:climb_away, 0, true), (:full_stop, 0, turn_x > 0)]
+}
+
+test "a downwind comes abeam a short runway that lies between two of its rows" {
+  var pilot = Pilot.on_final(step_ms: 10_000)
+  pilot.descend_to(0)
+
+  // The downwind has a row at 222 m and the next at -222 m.
+  lesson = timeline_of(pilot.rows)
+  all = flights(Airfield { ..field(), runways: [strip("09", 0, 0, 210, 0)] }, lesson.stretches)
+  expect all.map(each => each.is_complete_circuit()) == [true]
 }
