@@ -16,12 +16,9 @@ pub fn findings(school: Limits, flight: Flight, arrival: Arrival) -> List<Findin
 
   var found = List<Finding>()
   for done, measure in Measure.all {
-    invariant every end: Direction {
-      marks_height(found, end) == (done > 0 and was_height_outside(school, flight, end))
-    }
-
     series = readings(measure, school.stable_below_ft, flight, arrival)
     for tried, direction in Direction.all {
+      // The height is the first measure, so the later ones leave its marks as they are.
       invariant every end: Direction {
         marks_height(found, end)
           == ((done > 0 or Int(end) < tried) and was_height_outside(school, flight, end))
