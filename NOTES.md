@@ -1,12 +1,7 @@
 # Notes
 
 ## Open questions
-- SPEC.md names no simulator and no file format. The log is a CSV of our own, and the airfield and
-  the school's limits are JSON. A real simulator's export has to be converted.
-- SPEC.md gives three outcomes, but an approach that's cut off by a reposition has none of them. It's
-  listed as *unfinished*, so that the instructor can still discuss it. Should it be left out?
-- A bounce that's followed by a go-around is a touch-and-go, since the wheels touched. Some schools
-  would call it a climb away.
+None.
 
 ## Rules that must always hold
 1. Every approach appears in the debrief once, with the outcome that was really flown.
@@ -42,6 +37,7 @@ Attempts
 - A landing is any wheel contact after flight, with or without an approach, on or off a runway.
 - A landing lasts until the aircraft is 50 ft above its last wheel contact. Each new contact is a
   bounce, until the wheels have stayed down for 3 s.
+- A bounce that's followed by a go-around is a touch-and-go, since the wheels touched.
 - A full stop is an airspeed or a ground speed of 15 kt or less on the wheels, so a stop-and-go is one.
 - A climb away is a gain of 200 ft from the approach's lowest point, or 20 s in which the aircraft is
   neither lined up with a runway nor getting any lower.

@@ -73,7 +73,8 @@ of the last downwind leg.
 
 These rules have limits. If a turn takes over 3 minutes, comes within 100 m of the centerline or
 leaves the circuit, and the downwind after it comes abeam too, the height before the turn isn't
-judged. And a join that's within the rules counts as an orbit, so its height is judged.
+judged. And any other turn that meets the rules counts as an orbit, even in a join, so the heights
+before it and in it are judged.
 
 ## What's proved, and what's tested
 The log is first cut into stretches of unbroken flight, and attempts are found in one stretch at a
@@ -88,10 +89,17 @@ time. These are proved:
   touch-and-go if it took off without that, and otherwise unfinished. A climb away has no wheel contact.
 - A series of readings breaches a limit exactly when one of them is past it, and the breach names
   the first such reading and the worst.
+- Of the legs that are recognized, no two downwind legs have just an orbit between them, by the
+  rules above. That nothing else is joined is only tested.
+- An attempt is marked for its downwind height exactly when a row of the circuit's downwind is abeam
+  the runway and outside the limit.
+- A circuit is complete only if one of its downwind legs came abeam the runway. That a real circuit
+  is counted is only tested.
 
 The rest is only tested: reading the files, the geometry, spotting an unmarked reposition, what
 counts as slow, when a stretch is first taken to be flying, recognizing approaches, climbs away and
-legs, counting bounces, taking the readings, the totals and the wording. The tests fly generated
-lessons with a pause, a replay or a reposition at any row. None uses a real simulator's log.
+legs, the circuit's side, counting bounces, taking the other readings, the totals and the wording.
+The tests fly generated lessons with a pause, a replay or a reposition at any row, and with orbits
+and detours. None uses a real simulator's log.
 
 Ten hours at 50 rows a second take about a second and 175 MB.
