@@ -1,7 +1,10 @@
 # Notes
 
 ## Open questions
-None.
+- Does any simulator write a replay's recorded actions with new times? Such a row can't be told from
+  something that the instructor did during the replay, so it's taken as that. A `reposition` then
+  cuts the flight, and an approach that the replay interrupted is listed twice, against rule 5.
+  Ignoring it would put rule 3 at risk instead.
 
 ## Rules that must always hold
 1. Every approach appears in the debrief once, with the outcome that was really flown.
@@ -21,6 +24,10 @@ The log
   first sample is allowed. One bad row refuses the whole log, and the message gives its line.
 - A pause and a replay are independent, and the flight goes on only when both have ended. If the log
   ends inside one, the debrief says so.
+- In a replay, a `pause`, `resume` or `reposition` that repeats the time and the action of a row
+  outside any replay is part of the recording, and is ignored. Any other action is the instructor's.
+  So is a repeat whose time isn't before the flight stopped, since the clock may be standing still,
+  unless it's a `resume` with no pause to end. A recording can't hold another replay.
 - A step that can't have been flown is a reposition, even if it isn't marked. That's 50 m more than
   twice the airspeed plus 60 kt would cover, or 30 ft more than 9,000 fpm would.
 - More than 10 s without a sample isn't flying time. It's a pause if the aircraft stayed put, and

@@ -33,7 +33,7 @@ least one row a second, and more to catch short bounces.
 | `height_ft` | Height above the airfield |
 | `speed_kt` | Airspeed |
 | `on_ground` | `1` or `true` if any wheel touches, and otherwise `0` or `false` |
-| `action` | Empty, or what the instructor did: `pause`, `resume`, `replay`, `replay_end` or `reposition`. Of a row with an action, only the time is read, so the rest may be empty. |
+| `action` | Empty, or what the instructor did: `pause`, `resume`, `replay`, `replay_end` or `reposition`. Of a row with an action, only the time is read, so the rest may be empty. If a replay shows an earlier action again, that row has to keep its time. |
 
 ## The airfield
 See [example/airfield.json](example/airfield.json). List each direction of a strip as its own

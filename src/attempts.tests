@@ -185,6 +185,16 @@ test "a reposition finishes neither a landing nor a climb away" {
   expect outcomes(pilot) == [(:unfinished, 0)]
 }
 
+test "a replay that shows the reposition to final leaves the approach one attempt" {
+  var pilot = Pilot.lined_up()
+  pilot.reposition(-2000, 0, 550)
+  pilot.descend_to(300)
+  pilot.replay(copy pilot.rows)
+  pilot.descend_to(0)
+  pilot.stop()
+  expect outcomes(pilot) == [(:full_stop, 0)]
+}
+
 test "a replay in the middle of an approach leaves it one attempt" {
   var pilot = touched_down()
   pilot.take_off()

@@ -69,12 +69,13 @@ fn results(rows: [Row]) -> List<Result> {
   })
 }
 
-// Puts a pause or a replay after one row. It shows all the samples so far, and takes ten minutes.
+// Puts a pause or a replay after one row, which takes ten minutes. It shows all the samples so far,
+// and a replay shows the actions too.
 fn interrupted(rows: [Row], after: Size, is_replay: Bool) -> List<Row> {
   time = rows[after].time
   var result = copy rows[..=after]
   result.push(Row { time, event: :action(if is_replay { :replay } else { :pause }) })
-  result.extend(rows[..=after].filter(row => row.event is :sample(_)))
+  result.extend(rows[..=after].filter(row => is_replay or row.event is :sample(_)))
   result.push(Row {
     time: time + 600_000,
     event: :action(if is_replay { :replay_end } else { :resume }),
@@ -97,6 +98,24 @@ test "a pause or a replay anywhere changes no attempt, time or distance" (
   changed = interrupted(rows, Sim.below(rows.size), is_replay)
   expect results(changed) == expected
   expect timeline_of(changed).total_flown() == timeline_of(rows).total_flown()
+}
+
+test "a replay of any part of a lesson, with its actions, changes nothing that was flown" (
+  exercises: Exercises,
+  is_paused: Bool,
+) {
+  (rows, expected) = fly(exercises)
+  lesson = interrupted(rows, Sim.below(rows.size), is_replay: false)
+  resume = lesson.find_where(row => row.event is :action(:resume)) else panic("it was paused")
+  after = resume + Sim.below(lesson.size - resume)
+  var pilot = Pilot { rows: copy lesson[..=after], time: lesson[after].time }
+  if is_paused { pilot.act(:pause) }
+  to = Sim.below(pilot.rows.size + 1)
+  pilot.replay(copy pilot.rows[Sim.below(to + 1)..to])
+  if is_paused { pilot.act(:resume) }
+  pilot.rows.extend(lesson[after + 1..].map(row => Row { ..row, time: row.time + 60_000 }))
+  expect results(pilot.rows) == expected
+  expect timeline_of(pilot.rows).total_flown() == timeline_of(rows).total_flown()
 }
 
 test "a reposition anywhere finishes no attempt that was still open" (exercises: Exercises) {

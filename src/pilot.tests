@@ -103,6 +103,14 @@ pub fn Pilot.act(edit self, action: Action) {
   @rows.push(Row { time: @time, event: :action(action) })
 }
 
+// Shows these rows in a replay that takes a minute.
+pub fn Pilot.replay(edit self, recorded: [Row]) {
+  @act(:replay)
+  @rows.extend(recorded)
+  @time += 60_000
+  @act(:replay_end)
+}
+
 // Puts a pause of ten minutes after a row that's already in the log.
 pub fn Pilot.pause_after(edit self, at: Size) {
   time = @rows[at].time

@@ -41,9 +41,10 @@ pub type Timeline {
   pub readonly stretches: List<Stretch> = [],
   pub readonly is_paused: Bool = false,
   pub readonly is_replaying: Bool = false,
-  pub readonly live_until: Millis = 0,  // the last time at which the simulator was live
-  points: List<Point> = [],             // the stretch that's still open
-  live_ms: Millis = 0,                  // live time since the last point
+  pub readonly live_until: Millis = 0,   // the last time at which the simulator was live
+  points: List<Point> = [],              // the stretch that's still open
+  live_ms: Millis = 0,                   // live time since the last point
+  taken: Set<(Millis, Action)> = Set(),  // the actions outside replays, which one may show again
 } where live_ms <= live_until
 
 pub fn Timeline.new() -> Timeline { Timeline {} }
@@ -52,14 +53,28 @@ pub fn Timeline.is_live(self) -> Bool { not @is_paused and not @is_replaying }
 
 pub fn Timeline.add(edit self, row: Row) {
   spec was_held = old @is_paused or old @is_replaying
+  spec is_new = not is_shown_again(old self, row)
+
+  // An action that a replay only shows again leaves no trace. Just those that were taken outside a
+  // replay can be shown again.
+  claim if not is_new { succeeds and identical(self, old self) }
+  claim if succeeds {
+    every time: Millis {
+      every action: Action {
+        @taken.has((time, action))
+          == ((old @taken).has((time, action))
+            or (not old @is_replaying and row.time == time and row.event == :action(action)))
+      }
+    }
+  }
 
   // A pause or a replay lasts from its own action until the one that ends it.
-  claim if succeeds {
+  claim if succeeds and is_new {
     @is_paused
       == (row.event is :action(:pause) or (old @is_paused and row.event is not :action(:resume)))
   }
 
-  claim if succeeds {
+  claim if succeeds and is_new {
     @is_replaying
       == (row.event is :action(:replay)
         or (old @is_replaying and row.event is not :action(:replay_end)))
@@ -74,7 +89,7 @@ pub fn Timeline.add(edit self, row: Row) {
   }
 
   // A reposition closes the stretch just as it was, and no other action touches the flight.
-  claim if succeeds and row.event is :action(:reposition) {
+  claim if succeeds and is_new and row.event is :action(:reposition) {
     @points.is_empty() and identical(@stretches, closed(old @stretches, old @points, :reposition))
   }
 
@@ -96,8 +111,15 @@ pub fn Timeline.add(edit self, row: Row) {
   if @is_live() { @run_until(row.time) }
   match row.event {
     :sample(sample) => if @is_live() { @add_sample(row.time, sample) }
-    :action(action) => @act(row.time, action)
+    :action(action) => if not @is_recorded(row.time, action) { @act(row.time, action) }
   }
+}
+
+spec fn is_shown_again(before: Timeline, row: Row) -> Bool {
+  before.is_replaying
+    and row.event is :action(action)
+    and before.taken.has((row.time, action))
+    and (row.time < before.live_until or (action is :resume and not before.is_paused))
 }
 
 spec fn closed(stretches: [Stretch], points: List<Point>, cut: Cut) -> [Stretch] {
@@ -111,7 +133,15 @@ fn Timeline.run_until(edit self, time: Millis) {
   (@live_ms, @live_until) = (@live_ms + time - @live_until, time)
 }
 
+// Whether this action is one of a replay's recorded rows. A clock that stands still gives new
+// actions the time at which the flight stopped, so a repeat from then on is new if it can be.
+fn Timeline.is_recorded(self, time: Millis, action: Action) -> Bool {
+  can_be_new = time >= @live_until and (@is_paused or action is not :resume)
+  @is_replaying and @taken.has((time, action)) and not can_be_new
+}
+
 fn Timeline.act(edit self, time: Millis, action: Action) {
+  if not @is_replaying { @taken.add((time, action)) }
   match action {
     :pause => @is_paused = true
     :replay => @is_replaying = true

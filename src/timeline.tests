@@ -59,6 +59,69 @@ test "a replay adds nothing, even with its recorded times and a pause inside it"
   expect summary(pilot) == ([:end_of_log], 60, 2000)
 }
 
+test "a recorded reposition doesn't cut the flight again" {
+  var pilot = cruising()
+  pilot.reposition(0, 5000, 1000)
+  pilot.fly_to(500, 5000, 1000)
+  pilot.replay(copy pilot.rows)
+  pilot.fly_to(1000, 5000, 1000)
+  expect summary(pilot) == ([:reposition, :end_of_log], 60, 2000)
+}
+
+test "a recorded pause or resume neither begins nor ends a pause" {
+  var pilot = cruising()
+  pilot.pause_after(10)
+  (from, to) = each((0, 12), (12, 20), (0, 20))  // The pause is row 11, and the resume row 12.
+  recorded = copy pilot.rows[from..to]
+  is_paused = each(false, true)
+  if is_paused { pilot.act(:pause) }
+  pilot.replay(recorded)
+  if is_paused {
+    pilot.wait(5)
+    pilot.act(:resume)
+  }
+
+  pilot.fly_to(2000, 0, 1000)
+  expect summary(pilot) == ([:end_of_log], 60, 2000)
+}
+
+test "a replay may show the resume that came just before it" {
+  var pilot = cruising()
+  pilot.pause_after(pilot.rows.size - 1)
+  pilot.replay(copy pilot.rows)
+  pilot.fly_to(2000, 0, 1000)
+  expect summary(pilot) == ([:end_of_log], 60, 2000)
+}
+
+test "a new reposition in a replay cuts the flight, whatever the clock shows" {
+  var pilot = cruising()
+  pilot.replay([Row { time: each(10_000, 30_000, 35_000), event: :action(:reposition) }])
+  pilot.time += 1000
+  pilot.place(1000, 10, 1000)
+  pilot.fly_to(2000, 10, 1000)
+  expect summary(pilot) == ([:reposition, :end_of_log], 60, 2000)
+}
+
+test "a new resume in a replay ends a pause, and is refused without one" {
+  var pilot = cruising()
+  resume = Row { time: each(10_000, 30_000, 35_000), event: :action(:resume) }
+  var unpaused = copy pilot
+  unpaused.replay([resume])
+  expect timeline_of(unpaused.rows) fails Problem.not_paused
+
+  pilot.act(:pause)
+  pilot.replay([resume])
+  pilot.fly_to(2000, 0, 1000)
+  expect summary(pilot) == ([:end_of_log], 60, 2000)
+}
+
+test "a repeated action is new if the clock has stood still since the first" {
+  var pilot = cruising()
+  for action in [Action.pause, :resume, :pause, :replay, :resume, :replay_end] { pilot.act(action) }
+  pilot.fly_to(2000, 0, 1000)
+  expect summary(pilot) == ([:end_of_log], 60, 2000)
+}
+
 test "a pause outlasts a replay inside it" {
   var pilot = cruising()
   for action in [Action.pause, :replay, :replay_end] { pilot.act(action) }
