@@ -46,6 +46,11 @@ pub type Timeline {
   live_ms: Millis = 0,                   // live time since the last point
   taken: Set<(Millis, Action)> = Set(),  // the actions outside replays, which one may show again
 } where live_ms <= live_until
+  // In every stretch, the steps and the clock account for just the flight from point to point.
+  claim is_unbroken(@points)
+  claim every stretch in @stretches {
+    not stretch.points.is_empty() and is_unbroken(stretch.points)
+  }
 
 pub fn Timeline.new() -> Timeline { Timeline {} }
 
@@ -54,6 +59,9 @@ pub fn Timeline.is_live(self) -> Bool { not @is_paused and not @is_replaying }
 pub fn Timeline.add(edit self, row: Row) {
   spec was_held = old @is_paused or old @is_replaying
   spec is_new = not is_shown_again(old self, row)
+
+  // A row is refused only if it may hide a pause or a replay.
+  claim fails == (is_new and may_hide_a_hold(old self, row))
 
   // An action that a replay only shows again leaves no trace. Just those that were taken outside a
   // replay can be shown again.
@@ -83,7 +91,10 @@ pub fn Timeline.add(edit self, row: Row) {
   // A paused or replayed sample leaves no trace, and no time passes, even on the closing row.
   claim if was_held and row.event is :sample(_) { succeeds and identical(self, old self) }
   claim if was_held { @live_ms == old @live_ms }
-  claim if succeeds and @is_live() { @live_until == row.time }
+  claim if succeeds {
+    @live_until == if was_held and not @is_live() { old @live_until } else { row.time }
+  }
+
   claim if succeeds and not was_held and row.event is :action(_) {
     @live_ms == old @live_ms + row.time - old @live_until
   }
@@ -97,15 +108,27 @@ pub fn Timeline.add(edit self, row: Row) {
     identical(@points, old @points) and identical(@stretches, old @stretches)
   }
 
-  // A live sample is kept, with no more time than has passed live since the last one. If it opens a
-  // stretch, it has no time and no distance.
+  // A live sample is kept, and so is every earlier point. Its step takes the live time since the
+  // last one, or none after a silence of over 10 s. It opens a stretch if that step can't be flown.
   claim if not was_held and row.event is :sample(sample) and row.time >= old @live_until {
+    live_ms = old @live_ms + row.time - old @live_until
+    step_ms = if live_ms > 10_000 { 0 } else { live_ms }
     succeeds
-      and @points.last() is some(point)
-      and identical(point.sample, sample)
-      and point.step_ms <= old @live_ms + row.time - old @live_until
       and @live_ms == 0
-      and (@points.size > 1 or (point.step_ms == 0 and point.step_mm == 0))
+      and @points.last() is some(point)
+      and point.time == row.time
+      and identical(point.sample, sample)
+      and if (old @points).last() is some(last) and not is_jump(last.sample, sample, step_ms) {
+        identical(@points, old @points + [point])
+          and identical(@stretches, old @stretches)
+          and point.step_ms == step_ms
+      } else {
+        @points.size == 1
+          and identical(
+            @stretches,
+            closed(old @stretches, old @points, if live_ms > 10_000 { :gap } else { :jump }),
+          )
+      }
   }
 
   if @is_live() { @run_until(row.time) }
@@ -122,11 +145,41 @@ spec fn is_shown_again(before: Timeline, row: Row) -> Bool {
     and (row.time < before.live_until or (action is :resume and not before.is_paused))
 }
 
+// Whether the row ends what never began, or takes the time backward while the simulator is live.
+spec fn may_hide_a_hold(before: Timeline, row: Row) -> Bool {
+  has_flown = before.stretches.size > 0 or before.points.size > 0
+  goes_back = row.time < before.live_until
+  match row.event {
+    :action(:resume) =>
+      (has_flown and not before.is_paused) or (goes_back and not before.is_replaying)
+    :action(:replay_end) => not before.is_replaying or (goes_back and not before.is_paused)
+    else => goes_back and not before.is_paused and not before.is_replaying
+  }
+}
+
 spec fn closed(stretches: [Stretch], points: List<Point>, cut: Cut) -> [Stretch] {
   if points.is_empty() { stretches } else { stretches + [Stretch { points, cut }] }
 }
 
-pub fn Timeline.finish(edit self) { @cut(:end_of_log) }
+// The first point has no time and no distance. Each later one has the distance from the point
+// before, and the clock goes on by its step and by nothing else.
+spec fn is_unbroken(points: [Point]) -> Bool {
+  (if points.first() is some(first) {
+    first.step_ms == 0 and first.step_mm == 0 and first.clock == 0
+  })
+    and every at in 1..points.size {
+      points[at].clock == points[at - 1].clock + points[at].step_ms
+        and points[at].step_mm == millimeters_between(points[at - 1].sample, points[at].sample)
+    }
+}
+
+pub fn Timeline.finish(edit self) {
+  // The last stretch isn't lost.
+  claim @points.is_empty()
+    and identical(@stretches, closed(old @stretches, old @points, :end_of_log))
+
+  @cut(:end_of_log)
+}
 
 fn Timeline.run_until(edit self, time: Millis) {
   if time < @live_until { fail Problem.time_goes_back }
@@ -192,9 +245,13 @@ fn is_jump(from: Sample, to: Sample, step_ms: Millis) -> Bool {
 
 pub fn feet_lost(from: Sample, to: Sample) -> F64 { F64(from.height.units - to.height.units) / 10 }
 
+fn millimeters_between(from: Sample, to: Sample) -> Int {
+  geo.whole(geo.offset(from.position, to.position).length() * 1000)
+}
+
 fn next_point(points: [Point], time: Millis, sample: Sample, step_ms: Millis) -> Point {
   last = points.last() else return Point { time, sample }
-  step_mm = geo.whole(geo.offset(last.sample.position, sample.position).length() * 1000)
+  step_mm = millimeters_between(last.sample, sample)
   var point = Point { time, sample, step_ms, step_mm, clock: last.clock + step_ms }
 
   old_enough = points.partition_point(earlier => earlier.clock <= point.clock - rate_window_ms)

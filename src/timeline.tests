@@ -187,3 +187,19 @@ test "a log may begin with a resume" {
   pilot.rows.insert(0, Row { time: 0, event: :action(:resume) })
   expect summary(pilot) == ([:end_of_log], 30, 1000)
 }
+
+test "a step has the distance over the ground, and the clock leaves out a pause" {
+  var pilot = Pilot {}
+  pilot.place(0, 0, 1000)
+  pilot.time += 1500
+  pilot.place(30, 40, 1100)
+  pilot.time += 400
+  pilot.act(:pause)
+  pilot.time += 60_000
+  pilot.act(:resume)
+  pilot.time += 600
+  pilot.place(30, 65, 1100)
+  points = timeline_of(pilot.rows).stretches[0].points
+  expect points.map(point => (point.time, point.clock, point.step_ms, point.step_mm))
+    == [(0, 0, 0, 0), (1500, 1500, 1500, 50_000), (62_500, 2500, 1000, 25_000)]
+}
