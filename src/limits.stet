@@ -58,7 +58,16 @@ pub data Breach { direction: Direction, limit: Int, first: Reading, worst: Int, 
 
 pub fn breach(range: Range, direction: Direction, readings: [Reading]) -> Breach? {
   claim (result is not none) == readings.any(reading => is_outside(range, direction, reading.value))
-  claim if result is some(found) { found.direction == direction }
+  claim if result is some(found) {
+    found.direction == direction
+      and found.limit == (if direction is :below { range.min } else { range.max })
+      and found.ms == readings.sum(reading => if is_outside(range, direction, reading.value) {
+        reading.ms
+      } else {
+        0
+      })
+  }
+
   claim if result is some(found) {
     any at in 0..readings.size {
       readings[at] == found.first

@@ -161,16 +161,18 @@ spec fn closed(stretches: [Stretch], points: List<Point>, cut: Cut) -> [Stretch]
   if points.is_empty() { stretches } else { stretches + [Stretch { points, cut }] }
 }
 
-// The first point has no time and no distance. Each later one has the distance from the point
-// before, and the clock goes on by its step and by nothing else.
+// The first point has no time and no distance.
 spec fn is_unbroken(points: [Point]) -> Bool {
-  (if points.first() is some(first) {
-    first.step_ms == 0 and first.step_mm == 0 and first.clock == 0
-  })
-    and every at in 1..points.size {
-      points[at].clock == points[at - 1].clock + points[at].step_ms
-        and points[at].step_mm == millimeters_between(points[at - 1].sample, points[at].sample)
-    }
+  first = points.first() else return true
+  first.step_ms == 0 and first.step_mm == 0 and first.clock == 0 and follows_on(points)
+}
+
+// Each step has the distance from the point before, and the clock goes on by just the step's time.
+spec fn follows_on(points: [Point]) -> Bool {
+  every at in 1..points.size {
+    points[at].clock == points[at - 1].clock + points[at].step_ms
+      and points[at].step_mm == millimeters_between(points[at - 1].sample, points[at].sample)
+  }
 }
 
 pub fn Timeline.finish(edit self) {
@@ -269,6 +271,13 @@ pub data Flown { ms: Int = 0, mm: Int = 0 }
 
 // Adds up the steps between these points that began or ended in the air.
 pub fn flown(points: [Point]) -> Flown {
+  claim result.ms == airborne_ms(points) and result.mm == airborne_mm(points)
+
+  // Nobody is credited with more time than the flight's clock ran, which leaves out every pause.
+  claim if points.size > 0 and follows_on(points) {
+    0 <= result.ms <= points[points.size - 1].clock - points[0].clock
+  }
+
   var total = Flown {}
   for at in 1..points.size {
     if points[at - 1].sample.is_on_ground and points[at].sample.is_on_ground { continue }
@@ -280,6 +289,25 @@ pub fn flown(points: [Point]) -> Flown {
 }
 
 pub fn Timeline.total_flown(self) -> Flown {
+  // Each stretch counts once, and nothing between two stretches does.
+  claim result.ms == @stretches.sum(stretch => airborne_ms(stretch.points))
+  claim result.mm == @stretches.sum(stretch => airborne_mm(stretch.points))
+
   parts = @stretches.map(stretch => flown(stretch.points))
   Flown { ms: parts.sum(part => part.ms), mm: parts.sum(part => part.mm) }
+}
+
+spec fn airborne_ms(points: [Point]) -> Int {
+  range_list(1, points.size)
+    .sum(at => if is_airborne_step(points, at) { points[at].step_ms } else { 0 })
+}
+
+spec fn airborne_mm(points: [Point]) -> Int {
+  range_list(1, points.size)
+    .sum(at => if is_airborne_step(points, at) { points[at].step_mm } else { 0 })
+}
+
+spec fn is_airborne_step(points: [Point], to: Int) -> Bool {
+  0 < to < points.size
+    and (not points[to - 1].sample.is_on_ground or not points[to].sample.is_on_ground)
 }

@@ -23,6 +23,17 @@ test "time on the ground isn't flying" {
   expect summary(pilot) == ([:end_of_log], 30, 1000)
 }
 
+test "the steps of a lift-off and a touchdown are flying" {
+  var pilot = Pilot {}
+  pilot.place(0, 0, 0)
+  for (x, height) in [(10.0, 0.0), (30.0, 5.0), (70.0, 0.0), (100.0, 0.0)] {
+    pilot.time += 1000
+    pilot.place(x, 0, height)
+  }
+
+  expect summary(pilot) == ([:end_of_log], 2, 60)
+}
+
 test "rates don't depend on how often the log is written" {
   var pilot = Pilot { step_ms: each(20, 1000, 5000) }
   pilot.place(0, 0, 1000)
