@@ -30,10 +30,26 @@ data CourseRun { course: Course, first: Size, last: Size }
 // `has_departed` says that the points begin with a takeoff or a climb away, and `arrives` that they
 // end with a landing attempt.
 pub fn recognize(runway: Runway, points: [Point], has_departed: Bool, arrives: Bool) -> List<Run> {
+  spec named = named_legs(runway, points, has_departed, arrives)
+  claim are_consecutive(result, points.size)
+
   // An orbit never splits a downwind leg in two.
   claim every i in 0..result.size {
     every j in i + 2..result.size { not is_split_by_orbit(runway, points, result, i, j) }
   }
+
+  // Nothing but an orbit is joined: every other leg is still listed, and no leg is made up.
+  claim every k in 0..named.size {
+    is_in_orbit(runway, points, named, k) or is_listed(result, named[k])
+  }
+
+  claim every run in result { is_listed(named, run) }
+
+  join_orbits(runway, points, named_legs(runway, points, has_departed, arrives))
+}
+
+fn named_legs(runway: Runway, points: [Point], has_departed: Bool, arrives: Bool) -> List<Run> {
+  claim are_consecutive(result, points.size)
 
   var runs = List<Run>()
   for run in steady_courses(runway, points) {
@@ -50,14 +66,54 @@ pub fn recognize(runway: Runway, points: [Point], has_departed: Bool, arrives: B
       :other => :other
     }
 
-    if leg is :downwind
+    runs.push(Run { leg, first: run.first, last: run.last })
+  }
+
+  runs
+}
+
+fn join_orbits(runway: Runway, points: [Point], named: [Run]) -> List<Run> {
+  proved require are_consecutive(named, points.size)
+  claim are_consecutive(result, points.size)
+  claim every i in 0..result.size {
+    every j in i + 2..result.size { not is_split_by_orbit(runway, points, result, i, j) }
+  }
+
+  claim every k in 0..named.size {
+    is_in_orbit(runway, points, named, k) or is_listed(result, named[k])
+  }
+
+  claim every run in result { is_listed(named, run) }
+
+  var runs = List<Run>()
+  spec var tail = 0  // how many legs have followed the last downwind
+  for done, run in named {
+    invariant are_consecutive(runs, if done == 0 { 0 } else { named[done - 1].last + 1 })
+    invariant 0 <= tail <= runs.size <= done
+    invariant every k in 1..=tail {
+      runs[runs.size - k] == named[done - k] and named[done - k].leg is not :downwind
+    }
+
+    invariant tail == runs.size
+      or (runs[runs.size - tail - 1].leg is :downwind and named[done - tail - 1].leg is :downwind)
+    invariant every k in 0..done - tail {
+      is_in_orbit(runway, points, named, k) or is_listed(runs[..runs.size - tail], named[k])
+    }
+
+    invariant every each in runs { is_listed(named, each) }
+
+    if run.leg is :downwind
         and runs.find_last_where(earlier => earlier.leg is :downwind) is some(before)
         and is_orbit(runway, points, runs[before + 1..], run.first) {
+      prove before == runs.size - tail - 1
+      prove is_split_by_orbit(runway, points, named, done - tail - 1, done)
       runs.truncate(before + 1)
       runs[before].last = run.last
     } else {
-      runs.push(Run { leg, first: run.first, last: run.last })
+      runs.push(run)
     }
+
+    spec tail = if run.leg is :downwind { 0 } else { tail + 1 }
   }
 
   runs
@@ -82,9 +138,20 @@ fn course(runway: Runway, point: Point) -> Course {
 }
 
 fn steady_courses(runway: Runway, points: [Point]) -> List<CourseRun> {
+  claim result.is_empty() == points.is_empty()
+  claim every i in 0..result.size {
+    result[i].first == (if i == 0 { 0 } else { result[i - 1].last + 1 })
+      and result[i].first <= result[i].last < points.size
+  }
+
+  claim if result.last() is some(run) { run.last == points.size - 1 }
+
   courses = points.map(point => course(runway, point))
   var runs = List<CourseRun>(), first = 0
   for last, current in courses {
+    invariant first == (runs.last().map(run => run.last + 1) else 0)
+    invariant first <= last and (last < points.size or first == last)
+
     is_end = last == points.size - 1
     if not is_end and courses[last + 1] == current { continue }
 
@@ -135,6 +202,26 @@ pub fn side_flown(runway: Runway, points: [Point], runs: [Run]) -> Side? {
 
 // The terms of the claims. They repeat the 3 minutes and the 100 m, so that a slip in a constant is
 // caught.
+
+// Whether each of this many points is on exactly one leg, and the legs are in order.
+pub spec fn are_consecutive(runs: [Run], size: Int) -> Bool {
+  (if runs.last() is some(run) { run.last + 1 == size } else { size == 0 })
+    and every i in 0..runs.size {
+      runs[i].first == (if i == 0 { 0 } else { runs[i - 1].last + 1 })
+        and runs[i].first <= runs[i].last < size
+    }
+}
+
+spec fn is_listed(runs: [Run], run: Run) -> Bool {
+  runs.any(listed => listed.leg == run.leg and listed.first == run.first)
+}
+
+// Whether leg k is part of an orbit, or is the downwind that follows one.
+spec fn is_in_orbit(runway: Runway, points: [Point], runs: [Run], k: Int) -> Bool {
+  any i in 0..k {
+    any j in max(k, i + 2)..runs.size { is_split_by_orbit(runway, points, runs, i, j) }
+  }
+}
 
 // Whether legs i and j are downwind legs with nothing but an orbit between them.
 spec fn is_split_by_orbit(runway: Runway, points: [Point], runs: [Run], i: Int, j: Int) -> Bool {
