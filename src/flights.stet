@@ -86,6 +86,13 @@ pub fn Flight.is_complete_circuit(self) -> Bool {
     @runs.any(run => legs.is_downwind_abeam(@runway, @path, run))
   }
 
+  // Every circuit that was flown from a departure to an arrival counts, and no other flight does.
+  claim result
+    == (@origin is :takeoff | :climb_away
+      and (@path[@path.size - 1].sample.is_on_ground or @arrival?.outcome == :climb_away)
+      and legs.is_five_legs(@runs)
+      and @runs.any(run => legs.is_downwind_abeam(@runway, @path, run)))
+
   has_arrived = @has_landed() or @arrival?.outcome == :climb_away
   @origin is not :mid_air
     and has_arrived

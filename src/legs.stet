@@ -45,14 +45,42 @@ pub fn recognize(runway: Runway, points: [Point], has_departed: Bool, arrives: B
 
   claim every run in result { is_listed(named, run) }
 
+  // Flying round the airfield gives the five legs, if the turn off downwind is at the near end.
+  claim if has_departed
+      and arrives
+      and is_rectangle(runway, points, steady_courses(runway, points)) {
+    result.size == 5 and begins_a_circuit(result)
+  }
+
   join_orbits(runway, points, named_legs(runway, points, has_departed, arrives))
 }
 
 fn named_legs(runway: Runway, points: [Point], has_departed: Bool, arrives: Bool) -> List<Run> {
+  spec steady = steady_courses(runway, points)
   claim are_consecutive(result, points.size)
 
+  // Just flight against the runway's direction is downwind, and no leg is dropped.
+  claim result.size == steady.size and every i in 0..steady.size {
+    (result[i].first, result[i].last) == (steady[i].first, steady[i].last)
+      and match steady[i].course {
+        :along => result[i].leg is :upwind | :final
+        :across => result[i].leg is :crosswind | :base
+        :against => result[i].leg is :downwind
+        :other => result[i].leg is :other
+      }
+  }
+
+  claim if has_departed and arrives and is_rectangle(runway, points, steady) {
+    result.size == 5 and begins_a_circuit(result)
+  }
+
   var runs = List<Run>()
-  for run in steady_courses(runway, points) {
+  for done, run in steady_courses(runway, points) {
+    invariant runs.size == done
+    invariant if has_departed and arrives and is_rectangle(runway, points, steady) {
+      begins_a_circuit(runs)
+    }
+
     is_arrival = arrives and run.last == points.size - 1
     is_departure = has_departed and run.first == 0
     ends_early = runway.locate(points[run.last]).ahead <= runway.length() / 2
@@ -84,6 +112,7 @@ fn join_orbits(runway: Runway, points: [Point], named: [Run]) -> List<Run> {
   }
 
   claim every run in result { is_listed(named, run) }
+  claim if begins_a_circuit(named) { result == named }
 
   var runs = List<Run>()
   spec var tail = 0  // how many legs have followed the last downwind
@@ -101,6 +130,7 @@ fn join_orbits(runway: Runway, points: [Point], named: [Run]) -> List<Run> {
     }
 
     invariant every each in runs { is_listed(named, each) }
+    invariant if begins_a_circuit(named) { runs == named[..done] }
 
     if run.leg is :downwind
         and runs.find_last_where(earlier => earlier.leg is :downwind) is some(before)
@@ -146,14 +176,30 @@ fn steady_courses(runway: Runway, points: [Point]) -> List<CourseRun> {
 
   claim if result.last() is some(run) { run.last == points.size - 1 }
 
+  // A course that's held for 5 s is never lost, and a briefer one never begins a leg.
+  claim every run in result { is_steady(runway, points, run) }
+  claim every i in 1..result.size { result[i].course != result[i - 1].course }
+
   courses = points.map(point => course(runway, point))
   var runs = List<CourseRun>(), first = 0
   for last, current in courses {
     invariant first == (runs.last().map(run => run.last + 1) else 0)
     invariant first <= last and (last < points.size or first == last)
+    invariant last == points.size or every at in first..=last { courses[at] == courses[first] }
+    invariant first == 0 or first == points.size or courses[first - 1] != courses[first]
+    invariant every run in runs { is_steady(runway, points, run) }
+    invariant every i in 1..runs.size { runs[i].course != runs[i - 1].course }
 
     is_end = last == points.size - 1
     if not is_end and courses[last + 1] == current { continue }
+
+    prove is_held(runway, points, first, last)
+      == (is_end or points[last + 1].clock - points[first].clock >= 5000)
+    prove every from in first..=last {
+      every to in from..points.size {
+        if is_held(runway, points, from, to) { from == first and to == last }
+      }
+    }
 
     // The last run is kept, since a tight circuit may have only a moment on final.
     is_brief = not is_end and points[last + 1].clock - points[first].clock < shortest_leg_ms
@@ -171,9 +217,14 @@ fn steady_courses(runway: Runway, points: [Point]) -> List<CourseRun> {
 
 // Whether all five legs were flown in order, without leaving the circuit.
 pub fn is_whole_circuit(runs: [Run]) -> Bool {
+  claim result == is_five_legs(runs)
+
   order = [Leg.upwind, :crosswind, :downwind, :base, :final]
   var flown = 0
-  for run in runs {
+  for done, run in runs {
+    invariant 0 <= flown <= 5
+      and every count in 0..=5 { has_legs(runs, done, count) == (count <= flown) }
+
     if run.leg is :other { return false }
     if order.get(flown) == run.leg { flown += 1 }
   }
@@ -210,6 +261,62 @@ pub spec fn are_consecutive(runs: [Run], size: Int) -> Bool {
       runs[i].first == (if i == 0 { 0 } else { runs[i - 1].last + 1 })
         and runs[i].first <= runs[i].last < size
     }
+}
+
+// Whether the run begins with its course, and no other course is held in it.
+spec fn is_steady(runway: Runway, points: [Point], run: CourseRun) -> Bool {
+  run.first <= run.last < points.size
+    and run.course == course(runway, points[run.first])
+    and (run.first == 0
+      or any last in run.first..=run.last { is_held(runway, points, run.first, last) })
+    and every first in run.first..=run.last {
+      every last in first..points.size {
+        if is_held(runway, points, first, last) {
+          last <= run.last and course(runway, points[first]) == run.course
+        }
+      }
+    }
+}
+
+// Whether one course began at `first` and ended at `last`, and lasted 5 s or to the end.
+spec fn is_held(runway: Runway, points: [Point], first: Int, last: Int) -> Bool {
+  if not (0 <= first <= last < points.size) { return false }
+  held = course(runway, points[first])
+  (every at in first..=last { course(runway, points[at]) == held })
+    and (first == 0 or course(runway, points[first - 1]) != held)
+    and (last + 1 == points.size
+      or (course(runway, points[last + 1]) != held
+        and points[last + 1].clock - points[first].clock >= 5000))
+}
+
+// Whether the track went round four sides, and crossed back before the runway's middle.
+spec fn is_rectangle(runway: Runway, points: [Point], steady: [CourseRun]) -> Bool {
+  [upwind, crosswind, downwind, base, final] = steady else return false
+  (upwind.course, crosswind.course, downwind.course, base.course, final.course)
+      is (:along, :across, :against, :across, :along)
+    and base.last < points.size
+    and runway.locate(points[base.last]).ahead <= runway.length() / 2
+}
+
+spec fn begins_a_circuit(runs: [Run]) -> Bool {
+  order = [Leg.upwind, :crosswind, :downwind, :base, :final]
+  every i in 0..runs.size { order.get(i) == runs[i].leg }
+}
+
+// Whether the five legs come in order, with any others in between except one off the circuit.
+pub spec fn is_five_legs(runs: [Run]) -> Bool {
+  runs.all(run => run.leg is not :other) and has_legs(runs, runs.size, 5)
+}
+
+// Whether a circuit's first `count` legs are found, in order, among the runs before `end`.
+spec fn has_legs(runs: [Run], end: Int, count: Int) -> Bool {
+  decreases count
+
+  if count <= 0 { return true }
+  order = [Leg.upwind, :crosswind, :downwind, :base, :final]
+  any at in 0..min(end, runs.size) {
+    order.get(count - 1) == runs[at].leg and has_legs(runs, at, count - 1)
+  }
 }
 
 spec fn is_listed(runs: [Run], run: Run) -> Bool {

@@ -22,6 +22,42 @@ test "a circuit has five legs, on either side" {
   expect flown(pilot) == (five_legs, true, side)
 }
 
+test "a course that's held for 5 s is a leg, and a briefer one isn't" {
+  last_step_ms = each(999, 1000)
+  var pilot = Pilot {}
+  pilot.place(2000, 1200, 1000)
+  pilot.fly_to(3000, 1200, 1000)
+  for _ in 0..5 { pilot.fly_to(3000, pilot.y + 30, 1000) }
+  pilot.time += last_step_ms
+  pilot.place(3060, pilot.y, 1000)
+  pilot.fly_to(4000, pilot.y, 1000)
+  expect legs_of(pilot)
+    == if last_step_ms < 1000 { [:final] } else { [:upwind, :crosswind, :final] }
+}
+
+fn runs_of(legs: [Leg]) -> List<Run> {
+  List.filled_by(legs.size, at => Run { leg: legs[at], first: at, last: at })
+}
+
+test "a circuit needs all five legs in order, and none off the circuit" {
+  expect is_whole_circuit(runs_of(five_legs))
+  expect is_whole_circuit(runs_of([
+    :base,
+    :upwind,
+    :crosswind,
+    :upwind,
+    :downwind,
+    :base,
+    :final,
+    :base,
+  ]))
+  expect not is_whole_circuit(runs_of(five_legs.reversed()))
+
+  at = each(0..5)
+  expect not is_whole_circuit(runs_of(five_legs[..at] + five_legs[at + 1..]))
+  expect not is_whole_circuit(runs_of(five_legs[..=at] + [:other] + five_legs[at + 1..]))
+}
+
 test "an oval circuit with a wobble has the same legs" {
   var pilot = Pilot.lined_up()
   pilot.take_off()
