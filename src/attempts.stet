@@ -54,7 +54,9 @@ pub data Attempt {
 pub data Circuit { departure: Departure, attempt: Attempt? }
 
 pub fn circuits(field: Airfield, points: [Point]) -> List<Circuit> {
-  claim every circuit in result { is_true_account(points, circuit) }
+  claim every circuit in result {
+    is_in_order(points, circuit) and is_true_account(points, circuit)
+  }
 
   // No flying is skipped: each circuit begins where the one before it left off, to the very end.
   claim result.first()?.departure == first_departure(points)
@@ -68,7 +70,11 @@ pub fn circuits(field: Airfield, points: [Point]) -> List<Circuit> {
 
   var found = List<Circuit>(), next = first_departure(points)
   while next is some(departure) {
-    invariant every circuit in found { is_true_account(points, circuit) }
+    invariant every circuit in found {
+      is_in_order(points, circuit) and is_true_account(points, circuit)
+    }
+
+    invariant if next is some(coming) { coming.start <= coming.aloft < points.size }
     invariant (if found.is_empty() { next } else { found[0].departure }) == first_departure(points)
     invariant every i in 0..found.size {
       found[i].attempt?.next == if i + 1 < found.size { found[i + 1].departure } else { next }
@@ -96,7 +102,7 @@ fn is_slow(point: Point) -> Bool {
 }
 
 fn first_departure(points: [Point]) -> Departure? {
-  claim if result is some(departure) { departure.aloft < points.size }
+  claim if result is some(departure) { departure.start <= departure.aloft < points.size }
 
   for at, point in points {
     if point.clock < settling_ms { continue }
@@ -111,7 +117,9 @@ fn first_departure(points: [Point]) -> Departure? {
 fn takeoff_after(points: [Point], contact: Size) -> Departure? {
   require contact < points.size and points[contact].sample.is_on_ground
   claim if result is some(takeoff) {
-    contact <= takeoff.start and is_takeoff(points, takeoff.start, takeoff.aloft)
+    takeoff.origin is :takeoff
+      and contact <= takeoff.start
+      and is_takeoff(points, takeoff.start, takeoff.aloft)
   }
 
   claim has_no_takeoff(points, contact, result?.aloft else points.size)
@@ -172,7 +180,9 @@ fn follow_approach(field: Airfield, points: [Point], approach: Size) -> Attempt 
 // A landing lasts until the next takeoff, so it takes in all of its bounces.
 fn landing(points: [Point], approach: Size, touchdown: Size) -> Attempt {
   require touchdown < points.size and points[touchdown].sample.is_on_ground
-  claim result.arrival == touchdown and is_true_landing(points, result)
+  claim result.approach == approach
+    and result.arrival == touchdown
+    and is_true_landing(points, result)
 
   next = takeoff_after(points, touchdown)
   last = next?.aloft else (points.size - 1)
@@ -239,7 +249,9 @@ spec fn is_true_landing(points: [Point], attempt: Attempt) -> Bool {
   0 <= attempt.arrival < until <= points.size
     and has_no_takeoff(points, attempt.arrival, until)
     and (if attempt.next is some(takeoff) {
-      attempt.arrival <= takeoff.start and is_takeoff(points, takeoff.start, takeoff.aloft)
+      takeoff.origin is :takeoff
+        and attempt.arrival <= takeoff.start
+        and is_takeoff(points, takeoff.start, takeoff.aloft)
     })
     and if attempt.outcome is :full_stop {
       attempt.arrival <= attempt.end < until and is_stopped(points[attempt.end])
@@ -251,7 +263,7 @@ spec fn is_true_landing(points: [Point], attempt: Attempt) -> Bool {
 
 // The first wheel contact after `aloft` is a landing, and an attempt with none is no landing.
 spec fn was_flown(points: [Point], aloft: Int, attempt: Attempt) -> Bool {
-  if not (0 <= aloft < attempt.arrival < points.size) { return false }
+  if not (0 <= aloft < attempt.approach <= attempt.arrival < points.size) { return false }
   if points[attempt.arrival].sample.is_on_ground {
     return is_airborne(points, aloft + 1, attempt.arrival) and is_true_landing(points, attempt)
   }
@@ -259,9 +271,17 @@ spec fn was_flown(points: [Point], aloft: Int, attempt: Attempt) -> Bool {
   match attempt.next {
     none => attempt.outcome is :unfinished and is_airborne(points, aloft + 1, points.size)
     some(next) => attempt.outcome is :climb_away
-      and attempt.arrival <= next.aloft < points.size
+      and next.origin is :climb_away
+      and attempt.arrival == next.start <= next.aloft < points.size
       and is_airborne(points, aloft + 1, next.aloft + 1)
   }
+}
+
+pub spec fn is_in_order(points: [Point], circuit: Circuit) -> Bool {
+  circuit.departure.start <= circuit.departure.aloft < points.size
+    and if circuit.attempt is some(attempt) {
+      circuit.departure.aloft < attempt.approach <= attempt.arrival < points.size
+    }
 }
 
 spec fn is_true_account(points: [Point], circuit: Circuit) -> Bool {

@@ -5,15 +5,18 @@ import ./legs { Leg, Run }
 import ./log { Millis }
 import ./timeline { Cut, Point, Stretch }
 
-pub data Flight {
-  runway: Runway,
-  origin: Origin,
-  path: [Point],  // from the departure to the arrival, or to the cut if there's no attempt
-  runs: List<Run>,
-  arrival: Arrival?,
-  cut: Cut,  // what ended the stretch that this flight is part of
-  cut_time: Millis,
+pub type Flight {
+  pub readonly runway: Runway,
+  pub readonly origin: Origin,
+  pub readonly path: [Point],  // from the departure to the arrival, or else to the cut
+  pub readonly runs: List<Run>,
+  pub readonly arrival: Arrival?,
+  pub readonly cut: Cut,  // what ended the stretch that this flight is part of
+  pub readonly cut_time: Millis,
 }
+  // The legs are those of this very path.
+  claim @path.size > 0 and legs.are_consecutive(@runs, @path.size)
+  claim @runs == legs.recognize(@runway, @path, @origin is not :mid_air, @arrival is not none)
 
 pub data Arrival {
   outcome: Outcome,
@@ -22,9 +25,26 @@ pub data Arrival {
 }
 
 pub fn flights(field: Airfield, stretches: [Stretch]) -> List<Flight> {
+  // Every circuit of every stretch is listed once, in order, with its own path and outcome.
+  claim identical(
+    result.map(each => listed(each)),
+    stretches.flat_map(stretch => flown_in(field, stretch)),
+  )
+
   var found = List<Flight>()
-  for stretch in stretches {
-    for circuit in attempts.circuits(field, stretch.points) {
+  for done, stretch in stretches {
+    invariant identical(
+      found.map(each => listed(each)),
+      stretches[..done].flat_map(each => flown_in(field, each)),
+    )
+
+    spec before = found.map(each => listed(each))
+    for count, circuit in attempts.circuits(field, stretch.points) {
+      invariant identical(
+        found.map(each => listed(each)),
+        before + flown_in(field, stretch)[..count],
+      )
+
       runway = runway_used(field, stretch.points, circuit)
         else (found.last()?.runway else field.runways[0])
       found.push(flight(runway, stretch, circuit))
@@ -50,6 +70,9 @@ fn runway_used(field: Airfield, points: [Point], circuit: Circuit) -> Runway? {
 }
 
 fn flight(take runway: Runway, stretch: Stretch, circuit: Circuit) -> Flight {
+  proved require attempts.is_in_order(stretch.points, circuit)
+  claim identical(listed(result), flown(stretch, circuit))
+
   (origin, start) = (circuit.departure.origin, circuit.departure.start)
   final_point = stretch.points.size - 1
   path = stretch.points[start..=(circuit.attempt?.arrival else final_point)]
@@ -102,4 +125,32 @@ pub fn Flight.is_complete_circuit(self) -> Bool {
 
 pub fn Flight.leg_at(self, at: Size) -> Leg {
   (@runs.first_where(run => at <= run.last) else panic("the legs cover the path")).leg
+}
+
+// The terms of the claims.
+
+// What a circuit and its flight have to agree on. The attempt is its outcome, the place in the path
+// where its approach began, and its bounces.
+pub spec data Account { origin: Origin, path: [Point], attempt: (Outcome, Int, Int)?, cut: Cut }
+
+pub spec fn listed(flight: Flight) -> Account {
+  attempt = flight.arrival.map(arrival => (arrival.outcome, Int(arrival.approach), arrival.bounces))
+  Account { origin: flight.origin, path: flight.path, attempt, cut: flight.cut }
+}
+
+pub spec fn flown_in(field: Airfield, stretch: Stretch) -> [Account] {
+  attempts.circuits(field, stretch.points).map(circuit => flown(stretch, circuit))
+}
+
+spec fn flown(stretch: Stretch, circuit: Circuit) -> Account {
+  (start, size) = (circuit.departure.start, stretch.points.size)
+  end = circuit.attempt.map(attempt => attempt.arrival + 1) else size
+  Account {
+    origin: circuit.departure.origin,
+    path: if start <= end <= size { stretch.points[start..end] } else { [] },
+    attempt: circuit.attempt.map(
+      attempt => (attempt.outcome, attempt.approach - start, attempt.bounces)
+    ),
+    cut: stretch.cut,
+  }
 }
