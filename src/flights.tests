@@ -1,7 +1,8 @@
 // Flies generated lessons, whose outcomes are known from how they were flown.
 import sim
 import ./log { Row }
-import ./pilot { Detour, Pilot, field, strip, timeline_of }
+import ./pilot { Detour, Pilot, field, school, strip, timeline_of }
+import ./report
 
 type Bounces = Int where 0 <= it <= 3
 type AbortHeight = Int where 1 <= it <= 450
@@ -88,6 +89,19 @@ fn interrupted(rows: [Row], after: Size, is_replay: Bool) -> List<Row> {
 test "every approach appears once, with the outcome that was flown" (exercises: Exercises) {
   (rows, expected) = fly(exercises)
   expect results(rows) == expected
+}
+
+test "the printed debrief numbers every attempt, and gives its outcome" (exercises: Exercises) {
+  (rows, expected) = fly(exercises)
+  text = report.debrief(field(), school(), timeline_of(rows))
+  headings = text.lines().filter(line => line.starts_with("Attempt "))
+  expect headings.size == expected.size
+  for at, (outcome, _, _) in expected {
+    expect headings[at].starts_with("Attempt {at + 1} at ")
+    expect headings[at].ends_with(", runway 09: {outcome.title}")
+    count = expected.count(each => each.0 == outcome)
+    expect text.lines()[1].contains(" {count} {outcome.title}")
+  }
 }
 
 test "a pause or a replay anywhere changes no attempt, time or distance" (

@@ -10,24 +10,65 @@ import ./limits { Limits }
 import ./timeline { Cut, Flown, Point, Timeline }
 
 pub fn debrief(field: Airfield, school: Limits, lesson: Timeline) -> Text {
-  all = flights.flights(field, lesson.stretches)
-  var lines = summary(field, lesson, all), number = 0
-  for flight in all {
-    lines.push("")
-    if flight.arrival is some(arrival) {
-      number += 1
-      lines.append(attempt_lines(number, flight, arrival))
-      lines.append(limit_lines(flight, grading.findings(school, flight, arrival)))
-    } else {
-      lines.append(unattempted_lines(flight))
+  // Names come from a file, and mustn't reach the terminal as escapes.
+  paragraphs(field, school, lesson)
+    .map(lines => lines.map(line => "{printf.replace_control_chars(line)}\n").join(""))
+    .join("\n")
+}
+
+// The lines of the summary, and then those of each flight.
+fn paragraphs(field: Airfield, school: Limits, lesson: Timeline) -> List<List<Text>> {
+  spec flown = lesson.stretches.flat_map(stretch => flights.flown_in(field, stretch))
+  spec listed = flights.flights(field, lesson.stretches)
+
+  // Every attempt of every stretch has one paragraph, which gives its number and its outcome.
+  claim result.size == 1 + flown.size and every i in 0..flown.size {
+    is_headed(
+      result[i + 1],
+      flown[..=i].count(each => each.attempt is not none),
+      flown[i].attempt?.0,
+    )
+  }
+
+  // It ends with the limits that this attempt left.
+  claim every i in 0..listed.size {
+    if listed[i].arrival is some(arrival) {
+      ends_with(result[i + 1], limit_lines(listed[i], grading.findings(school, listed[i], arrival)))
     }
   }
 
-  // Names come from a file, and mustn't reach the terminal as escapes.
-  lines.map(line => "{printf.replace_control_chars(line)}\n").join("")
+  claim result[0] == summary(field, lesson, listed)
+
+  all = flights.flights(field, lesson.stretches)
+  var found: List<List<Text>> = [summary(field, lesson, all)], number = 0
+  for done, flight in all {
+    invariant found.size == 1 + done
+      and number == flown[..done].count(each => each.attempt is not none)
+
+    prove identical(flights.listed(flight), flown[done])
+    if flight.arrival is some(arrival) {
+      number += 1
+      findings = grading.findings(school, flight, arrival)
+      found.push(attempt_lines(number, flight, arrival) + limit_lines(flight, findings))
+    } else {
+      found.push(unattempted_lines(flight))
+    }
+  }
+
+  found
 }
 
 fn summary(field: Airfield, lesson: Timeline, all: [Flight]) -> List<Text> {
+  // The counts are of the flights that are listed.
+  claim result.size >= 4
+    and result[1].starts_with(
+      decimal_with_commas(all.count(flight => flight.arrival is not none)) + " attempt"
+    )
+    and result[2].starts_with(
+      decimal_with_commas(all.count(flight => flight.is_complete_circuit())) + " complete"
+    )
+    and result[3] == "Flew {amount(lesson.total_flown())}"
+
   outcomes = all.filter_map(flight => flight.arrival?.outcome)
   counts = Outcome.all.filter_map(outcome => {
     count = outcomes.count(each => each == outcome)
@@ -53,6 +94,8 @@ fn summary(field: Airfield, lesson: Timeline, all: [Flight]) -> List<Text> {
 }
 
 fn attempt_lines(number: Int, flight: Flight, arrival: flights.Arrival) -> List<Text> {
+  claim is_headed(result, number, arrival.outcome)
+
   point = flight.last_point()
   var lines: List<Text> = [
     "Attempt {number} at {clock(point.time)}, runway {flight.runway.name}: {arrival.outcome.title}",
@@ -84,20 +127,21 @@ fn attempt_lines(number: Int, flight: Flight, arrival: flights.Arrival) -> List<
 }
 
 fn limit_lines(flight: Flight, findings: [Finding]) -> List<Text> {
+  // Every finding has its line, and an attempt is only cleared if it has none.
+  claim result.first()
+    == if findings.is_empty() { "  Left none of the limits" } else { "  Outside the limits:" }
+  claim every finding in findings { result.has(finding_line(flight, finding)) }
+  claim result.size == 1 + findings.size + findings.count(finding => finding.breach.ms > 0)
+
   if findings.is_empty() { return ["  Left none of the limits"] }
   var lines: List<Text> = ["  Outside the limits:"]
   for finding in findings {
-    (breach, unit) = (finding.breach, finding.measure.unit)
-    point = flight.path[breach.first.at]
-    duration = if breach.ms > 0 { " for {breach.ms.ceil_div(1000)} s" } else { "" }
-    lines.push(
-      "    {clock(point.time)} {finding.measure.title} {breach.worst}{unit}, "
-        + "{breach.direction.name} the limit of {breach.limit}{unit}{duration}"
-    )
-    if breach.ms > 0 {
+    lines.push(finding_line(flight, finding))
+    if finding.breach.ms > 0 {
+      at = finding.breach.first.at
+      point = flight.path[at]
       lines.push(
-        "      began at {height(point)} ({flight.leg_at(breach.first.at).title}), "
-          + place(flight.runway, point)
+        "      began at {height(point)} ({flight.leg_at(at).title}), {place(flight.runway, point)}"
       )
     }
   }
@@ -105,7 +149,16 @@ fn limit_lines(flight: Flight, findings: [Finding]) -> List<Text> {
   lines
 }
 
+fn finding_line(flight: Flight, finding: Finding) -> Text {
+  (breach, unit) = (finding.breach, finding.measure.unit)
+  duration = if breach.ms > 0 { " for {breach.ms.ceil_div(1000)} s" } else { "" }
+  "    {clock(flight.path[breach.first.at].time)} {finding.measure.title} {breach.worst}{unit}, "
+    + "{breach.direction.name} the limit of {breach.limit}{unit}{duration}"
+}
+
 fn unattempted_lines(flight: Flight) -> List<Text> {
+  claim is_headed(result, 0, none)
+
   var lines: List<Text> = ["Flight from {clock(flight.path[0].time)}, with no approach"]
   lines.append(route_lines(flight))
   lines.push(cut_line(flight))
@@ -156,4 +209,20 @@ fn clock(ms: Int) -> Text {
   (minutes, seconds) = (ms / 60_000, (ms / 1000 % 60).zero_pad(2))
   if minutes < 60 { return "{minutes}:{seconds}" }
   "{minutes / 60}:{(minutes % 60).zero_pad(2)}:{seconds}"
+}
+
+// The terms of the claims.
+
+// Whether the lines begin as those of this attempt, or of a flight that has none.
+spec fn is_headed(lines: [Text], number: Int, outcome: Outcome?) -> Bool {
+  heading = lines.first() else return false
+  match outcome {
+    none => heading.starts_with("Flight from ")
+    some(flown) =>
+      heading.starts_with("Attempt {number} at ") and heading.ends_with(": {flown.title}")
+  }
+}
+
+spec fn ends_with(lines: [Text], end: [Text]) -> Bool {
+  end.size <= lines.size and lines[lines.size - end.size..] == end
 }

@@ -87,6 +87,29 @@ test "a name can't send escapes to the terminal" {
   expect text.starts_with("Debrief at a\u{fffd}[2J\n")
 }
 
+test "a name can't add a line that looks like an attempt" {
+  text = debrief(Airfield { ..field(), name: "a\nAttempt 1" }, school(), timeline_of([]))
+  expect text.starts_with("Debrief at a\u{fffd}Attempt 1\n0 attempts\n")
+}
+
+test "an unfinished attempt says what cut it off" {
+  var pilot = Pilot.on_final()
+  pilot.descend_to(300)
+  (silence_ms, why) =
+    each((1000, "a jump in position, taken as a reposition"), (11_000, "a gap in the log"))
+
+  pilot.time += silence_ms
+  pilot.place(20, 0, 0)
+  expect text_of(pilot).contains("\n  Cut off at 4:13 by {why}\n")
+}
+
+test "a replay that never ends is pointed out" {
+  var pilot = Pilot.lined_up()
+  pilot.act(:replay)
+  pilot.take_off()
+  expect text_of(pilot).ends_with("\nThe log ends in a replay, so nothing after 0:05 counts\n")
+}
+
 test "a finding says when, where and for how long" {
   var pilot = Pilot.on_final()
   pilot.descend_to(300)
