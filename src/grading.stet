@@ -9,23 +9,40 @@ pub data Finding { measure: Measure, breach: Breach }
 
 // The findings are in the order in which they began.
 pub fn findings(school: Limits, flight: Flight, arrival: Arrival) -> List<Finding> {
-  // The height is marked exactly when it left the limit on the circuit's downwind.
-  claim every end: Direction {
-    marks_height(result, end) == was_height_outside(school, flight, end)
+  // Each end of each limit is marked once if the attempt left it, and otherwise not at all.
+  claim every measure: Measure {
+    every end: Direction {
+      marks(result, measure, end)
+        == if has_left(school, flight, arrival, measure, end) { 1 } else { 0 }
+    }
   }
+
+  claim every finding in result { is_true_finding(school, flight, arrival, finding) }
+  claim every i in 1..result.size { result[i - 1].breach.first.at <= result[i].breach.first.at }
 
   var found = List<Finding>()
   for done, measure in Measure.all {
+    invariant every finding in found { is_true_finding(school, flight, arrival, finding) }
+    invariant every each: Measure {
+      every end: Direction {
+        marks(found, each, end)
+          == if Int(each) < done and has_left(school, flight, arrival, each, end) { 1 } else { 0 }
+      }
+    }
+
     series = readings(measure, school.stable_below_ft, flight, arrival)
     for tried, direction in Direction.all {
-      // The height is the first measure, so the later ones leave its marks as they are.
-      invariant every end: Direction {
-        marks_height(found, end)
-          == ((done > 0 or Int(end) < tried) and was_height_outside(school, flight, end))
+      invariant every finding in found { is_true_finding(school, flight, arrival, finding) }
+      invariant every each: Measure {
+        every end: Direction {
+          is_done = Int(each) < done or (each == measure and Int(end) < tried)
+          marks(found, each, end)
+            == if is_done and has_left(school, flight, arrival, each, end) { 1 } else { 0 }
+        }
       }
 
-      if limits.breach(school.range(measure), direction, series) is some(breach) {
-        found.push(Finding { measure, breach })
+      if compare(school, flight, arrival, measure, direction, series) is some(finding) {
+        found.push(finding)
       }
     }
   }
@@ -33,15 +50,79 @@ pub fn findings(school: Limits, flight: Flight, arrival: Arrival) -> List<Findin
   found.sorted_by(finding => finding.breach.first.at)
 }
 
-fn readings(measure: Measure, gate_ft: Int, flight: Flight, arrival: Arrival) -> List<Reading> {
-  claim if measure is :downwind_height {
-    every school: Limits {
-      every end: Direction {
-        result.any(reading => limits.is_outside(school.range(measure), end, reading.value))
-          == was_height_outside(school, flight, end)
-      }
-    }
+fn compare(
+  school: Limits,
+  flight: Flight,
+  arrival: Arrival,
+  measure: Measure,
+  direction: Direction,
+  series: [Reading],
+) -> Finding? {
+  proved require are_readings(series, measure, school.stable_below_ft, flight, arrival)
+  claim (result is not none) == has_left(school, flight, arrival, measure, direction)
+  claim if result is some(finding) {
+    finding.measure == measure
+      and finding.breach.direction == direction
+      and is_true_finding(school, flight, arrival, finding)
   }
+
+  prove school.range(measure) == range_for(school, measure)
+  prove every reading in series {
+    limits.is_outside(school.range(measure), direction, reading.value)
+      == is_outside_at(school, flight, arrival, measure, direction, reading.at)
+  }
+
+  breach = try limits.breach(school.range(measure), direction, series)
+  proof sum_by_place(
+    series,
+    flight.path.size,
+    reading => if limits.is_outside(school.range(measure), direction, reading.value) {
+      reading.ms
+    } else {
+      0
+    },
+    at => if is_outside_at(school, flight, arrival, measure, direction, at) {
+      held_ms(flight, measure, at)
+    } else {
+      0
+    },
+  )
+  Finding { measure, breach }
+}
+
+// A sum over readings is a sum over places, if the places with no reading add nothing.
+proof fn sum_by_place(
+  series: [Reading],
+  size: Int,
+  of_reading: fn(Reading) -> Int,
+  of_place: fn(Int) -> Int,
+) {
+  require size >= 0
+  require every j in 0..series.size {
+    every i in 0..j { series[i].at < series[j].at }
+  }
+
+  require every reading in series {
+    reading.at < size and of_reading(reading) == of_place(reading.at)
+  }
+
+  require every at in 0..size { of_place(at) == 0 or series.any(reading => reading.at == at) }
+  claim series.sum(of_reading) == range_list(0, size).sum(of_place)
+  decreases size
+
+  if size > 0 {
+    is_read = series.last()?.at == size - 1
+    sum_by_place(
+      if is_read { series[..series.size - 1] } else { series },
+      size - 1,
+      of_reading,
+      of_place,
+    )
+  }
+}
+
+fn readings(measure: Measure, gate_ft: Int, flight: Flight, arrival: Arrival) -> List<Reading> {
+  claim are_readings(result, measure, gate_ft, flight, arrival)
 
   runway = flight.runway
   stable = stable_part(gate_ft, flight, arrival)
@@ -69,7 +150,7 @@ fn at_touchdown(flight: Flight, value: Int) -> List<Reading> {
 // The ends of the downwind leg are left out, since a pilot may still be climbing or already
 // descending there.
 fn abeam_runway(flight: Flight) -> List<Size> {
-  claim every at: Size { result.has(at) == is_height_judged(flight, at) }
+  claim is_rising(result) and every at: Size { result.has(at) == is_height_judged(flight, at) }
 
   downwind = legs.circuit_downwind(flight.runway, flight.path, flight.runs) else return []
   places_where(flight, downwind.first, downwind.last, point => {
@@ -79,6 +160,10 @@ fn abeam_runway(flight: Flight) -> List<Size> {
 
 // The descent from the gate to the flare. It takes in base, so that a low turn to final is seen.
 fn stable_part(gate_ft: Int, flight: Flight, arrival: Arrival) -> List<Size> {
+  claim is_rising(result) and every at: Size {
+    result.has(at) == is_approach_judged(gate_ft, flight, arrival, at)
+  }
+
   before_base = flight.runs.last_where(run => run.leg is not (:base | :final))
   highest = flight.path[..=arrival.approach].find_max_by(point => point.sample.height)
     else panic("the slice has a point")
@@ -89,7 +174,7 @@ fn stable_part(gate_ft: Int, flight: Flight, arrival: Arrival) -> List<Size> {
 }
 
 fn places_where(flight: Flight, first: Size, last: Size, test: fn(Point) -> Bool) -> List<Size> {
-  claim every at: Size {
+  claim is_rising(result) and every at: Size {
     result.has(at) == (first <= at <= last and test(flight.path[at]))
   }
 
@@ -101,32 +186,203 @@ fn places_where(flight: Flight, first: Size, last: Size, test: fn(Point) -> Bool
   places
 }
 
-// The height is interpolated, since a log may have no row near the threshold.
 fn threshold_crossing(flight: Flight) -> Reading? {
+  claim every at: Size { is_threshold_judged(flight, at) == (result?.at == at) }
+  claim if result is some(reading) {
+    reading.ms == 0 and reading.value == threshold_height(flight, reading.at)
+  }
+
   final = try flight.runs.last_where(run => run.leg is :final)
   for at in reverse max(final.first, 1)..final.last + 1 {
     (before, after) = (flight.path[at - 1], flight.path[at])
     (short, past) = (flight.runway.locate(before).ahead, flight.runway.locate(after).ahead)
     if short < 0 <= past and flight.runway.is_lined_up(after) {
-      lost = timeline.feet_lost(before.sample, after.sample) * past / (past - short)
-      return Reading { at, value: geo.whole(F64(after.sample.height.units) / 10 + lost) }
+      return Reading { at, value: threshold_height(flight, at) }
     }
   }
 
   none
 }
 
-// The terms of the claims.
-
-spec fn marks_height(found: [Finding], end: Direction) -> Bool {
-  found.any(finding => finding.measure is :downwind_height and finding.breach.direction == end)
+// The height is interpolated, since a log may have no row near the threshold.
+fn threshold_height(flight: Flight, at: Size) -> Int {
+  (before, after) = (flight.path[at - 1], flight.path[at])
+  (short, past) = (flight.runway.locate(before).ahead, flight.runway.locate(after).ahead)
+  lost = timeline.feet_lost(before.sample, after.sample) * past / (past - short)
+  geo.whole(F64(after.sample.height.units) / 10 + lost)
 }
 
-spec fn was_height_outside(school: Limits, flight: Flight, end: Direction) -> Bool {
-  any at in 0..flight.path.size {
-    error = flight.path[at].feet() - flight.runway.circuit_height_ft
-    is_height_judged(flight, at) and limits.is_outside(school.downwind_height_error_ft, end, error)
+// The terms of the claims. They follow README.md's table of limits, and repeat the 50 ft.
+
+spec fn marks(found: [Finding], measure: Measure, end: Direction) -> Int {
+  found.count(finding => finding.measure == measure and finding.breach.direction == end)
+}
+
+spec fn has_left(
+  school: Limits,
+  flight: Flight,
+  arrival: Arrival,
+  measure: Measure,
+  end: Direction,
+) -> Bool {
+  any at in 0..flight.path.size { is_outside_at(school, flight, arrival, measure, end, at) }
+}
+
+// Whether the finding has the school's limit, the first place outside it, the worst reading, and
+// all the time outside.
+spec fn is_true_finding(
+  school: Limits,
+  flight: Flight,
+  arrival: Arrival,
+  finding: Finding,
+) -> Bool {
+  (measure, breach) = (finding.measure, finding.breach)
+  end = breach.direction
+  range = range_for(school, measure)
+  breach.limit == (if end is :below { range.min } else { range.max })
+    and is_outside_at(school, flight, arrival, measure, end, breach.first.at)
+    and (any at in 0..flight.path.size {
+      is_outside_at(school, flight, arrival, measure, end, at)
+        and value_at(flight, arrival, measure, at) == breach.worst
+    })
+    and (every at in 0..flight.path.size {
+      if is_outside_at(school, flight, arrival, measure, end, at) {
+        value = value_at(flight, arrival, measure, at)
+        breach.first.at <= at
+          and if end is :below { breach.worst <= value } else { value <= breach.worst }
+      }
+    })
+    and breach.ms
+      == range_list(0, flight.path.size)
+        .sum(at => if is_outside_at(school, flight, arrival, measure, end, at) {
+          held_ms(flight, measure, at)
+        } else {
+          0
+        })
+}
+
+spec fn is_outside_at(
+  school: Limits,
+  flight: Flight,
+  arrival: Arrival,
+  measure: Measure,
+  end: Direction,
+  at: Int,
+) -> Bool {
+  is_judged(school.stable_below_ft, flight, arrival, measure, at)
+    and limits.is_outside(range_for(school, measure), end, value_at(flight, arrival, measure, at))
+}
+
+spec fn range_for(school: Limits, measure: Measure) -> limits.Range {
+  match measure {
+    :downwind_height => school.downwind_height_error_ft
+    :approach_speed => school.approach_speed_kt
+    :approach_sink => school.approach_sink_fpm
+    :approach_offset => school.approach_offset_m
+    :threshold_height => school.threshold_height_ft
+    :touchdown_distance => school.touchdown_distance_m
+    :touchdown_sink => school.touchdown_sink_fpm
+    :bounces => school.bounces
   }
+}
+
+// Whether there's one reading for each place where the measure is judged, in order.
+spec fn are_readings(
+  series: [Reading],
+  measure: Measure,
+  gate_ft: Int,
+  flight: Flight,
+  arrival: Arrival,
+) -> Bool {
+  (every j in 0..series.size {
+    every i in 0..j { series[i].at < series[j].at }
+  })
+    and (every at in 0..flight.path.size {
+      if is_judged(gate_ft, flight, arrival, measure, at) {
+        series.any(reading => reading.at == at)
+      }
+    })
+    and every reading in series {
+      is_judged(gate_ft, flight, arrival, measure, reading.at)
+        and reading.value == value_at(flight, arrival, measure, reading.at)
+        and reading.ms == held_ms(flight, measure, reading.at)
+    }
+}
+
+spec fn is_rising(places: [Size]) -> Bool {
+  every j in 0..places.size {
+    every i in 0..j { places[i] < places[j] }
+  }
+}
+
+spec fn value_at(flight: Flight, arrival: Arrival, measure: Measure, at: Int) -> Int {
+  point = flight.path.get(at) else return 0
+  match measure {
+    :downwind_height => point.feet() - flight.runway.circuit_height_ft
+    :approach_speed => point.sample.speed
+    :approach_sink => point.sink_fpm
+    :approach_offset => geo.whole(flight.runway.locate(point).left).abs()
+    :threshold_height => threshold_height(flight, at)
+    :touchdown_distance => geo.whole(flight.runway.locate(point).ahead)
+    :touchdown_sink => flight.path.get(at - 1)?.sink_fpm else 0
+    :bounces => arrival.bounces
+  }
+}
+
+// A reading along the way stands for the step that led to it, and the others for an instant.
+spec fn held_ms(flight: Flight, measure: Measure, at: Int) -> Int {
+  point = flight.path.get(at) else return 0
+  if measure is :threshold_height | :touchdown_distance | :touchdown_sink | :bounces {
+    0
+  } else {
+    point.step_ms
+  }
+}
+
+spec fn is_judged(
+  gate_ft: Int,
+  flight: Flight,
+  arrival: Arrival,
+  measure: Measure,
+  at: Int,
+) -> Bool {
+  0 <= at < flight.path.size and match measure {
+    :downwind_height => is_height_judged(flight, at)
+    :approach_speed | :approach_sink | :approach_offset =>
+      is_approach_judged(gate_ft, flight, arrival, at)
+    :threshold_height => is_threshold_judged(flight, at)
+    :touchdown_distance | :touchdown_sink | :bounces =>
+      at == flight.path.size - 1 and flight.path[at].sample.is_on_ground
+  }
+}
+
+// Whether this place is in the air between the gate and the flare, and either on the approach, or
+// on the closing base and final legs once the aircraft has reached its highest before the approach.
+spec fn is_approach_judged(gate_ft: Int, flight: Flight, arrival: Arrival, at: Int) -> Bool {
+  path = flight.path
+  0 <= at < path.size
+    and arrival.approach < path.size
+    and not path[at].sample.is_on_ground
+    and 50 <= path[at].feet() <= gate_ft
+    and (arrival.approach <= at
+      or (flight.runs.all(run => run.last < at or run.leg is :base | :final) and any top in 0..=at {
+        every other in 0..=arrival.approach { path[other].sample.height <= path[top].sample.height }
+      }))
+}
+
+// Whether this is where the last final leg last crossed the threshold.
+spec fn is_threshold_judged(flight: Flight, at: Int) -> Bool {
+  final = flight.runs.last_where(run => run.leg is :final) else return false
+  final.first <= at <= final.last
+    and crosses_threshold(flight, at)
+    and every later in at + 1..=final.last { not crosses_threshold(flight, later) }
+}
+
+spec fn crosses_threshold(flight: Flight, to: Int) -> Bool {
+  (runway, path) = (flight.runway, flight.path)
+  0 < to < path.size
+    and runway.locate(path[to - 1]).ahead < 0 <= runway.locate(path[to]).ahead
+    and runway.is_lined_up(path[to])
 }
 
 // Whether this place is abeam the runway, on the last downwind leg that comes abeam it.

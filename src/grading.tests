@@ -1,12 +1,17 @@
+import json
 import ./limits { Range }
 import ./pilot { Detour, Pilot, field, school, timeline_of }
 
-// The measure, the direction and the worst reading of each finding in the last attempt.
-fn marks(pilot: Pilot, limits: Limits = school()) -> List<(Measure, Direction, Int)> {
+fn last_findings(pilot: Pilot, limits: Limits) -> List<Finding> {
   lesson = timeline_of(pilot.rows)
   all = flights.flights(field(), lesson.stretches)
   flight = all.last_where(each => each.arrival is not none) else panic("there was an attempt")
   findings(limits, flight, flight.arrival else panic("it has an arrival"))
+}
+
+// The measure, the direction and the worst reading of each finding in the last attempt.
+fn marks(pilot: Pilot, limits: Limits = school()) -> List<(Measure, Direction, Int)> {
+  last_findings(pilot, limits)
     .map(finding => (finding.measure, finding.breach.direction, finding.breach.worst))
 }
 
@@ -51,6 +56,48 @@ test "findings come in the order in which they began" {
     (:touchdown_sink, :above, 396),  // From 13.3 ft to 6.7 ft in a second.
     (:bounces, :above, 2),
   ]
+}
+
+test "each limit marks its own measure, and only past the limit" {
+  var pilot = Pilot.on_final()
+  pilot.fly_to(-1000, 40, 300)
+  pilot.fly_to(0, 0, 120)
+  pilot.fly_to(500, 0, 0)
+  pilot.bounce(5)
+  pilot.stop()
+  (name, measure, least, most) = each(
+    ("downwind_height_error_ft", Measure.downwind_height, 0, 0),
+    ("approach_speed_kt", Measure.approach_speed, 65, 65),
+    ("approach_sink_fpm", Measure.approach_sink, 360, 498),
+    ("approach_offset_m", Measure.approach_offset, 0, 40),
+    ("threshold_height_ft", Measure.threshold_height, 120, 120),
+    ("touchdown_distance_m", Measure.touchdown_distance, 500, 500),
+    ("touchdown_sink_fpm", Measure.touchdown_sink, 480, 480),
+    ("bounces", Measure.bounces, 1, 1),
+  )
+
+  expect marks(pilot, one_limit(name, least, most)) == []
+  expect marks(pilot, one_limit(name, least + 1, most + 1)) == [(measure, :below, least)]
+  expect marks(pilot, one_limit(name, least - 1, most - 1)) == [(measure, :above, most)]
+}
+
+fn one_limit(name: Str, min: Int, max: Int) -> Limits {
+  json.decode_strict<Limits>("\{\"{name}\":\{\"min\":{min},\"max\":{max}}}")
+}
+
+test "the time outside a limit adds up each spell, and leaves out a pause and a replay" {
+  var pilot = Pilot.on_final()
+  pilot.descend_to(300)
+  for knots in [80, 80, 70, 90, 80, 80] {
+    pilot.fly_to(pilot.x + 40, 0, pilot.height - 10, knots)
+    pilot.pause_after(pilot.rows.size - 1)
+    pilot.replay(pilot.rows.filter(row => row.event is :sample(_)))
+  }
+
+  pilot.flare_and_stop()
+  expect last_findings(pilot, school())
+      .map(each => (each.measure, each.breach.worst, each.breach.ms))
+    == [(:approach_speed, 90, 5000)]
 }
 
 test "a climb away is judged down to its lowest point, and has no touchdown" {
