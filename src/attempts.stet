@@ -58,6 +58,11 @@ pub fn circuits(field: Airfield, points: [Point]) -> List<Circuit> {
     is_in_order(points, circuit) and is_true_account(points, circuit)
   }
 
+  // No approach is missed or made up, and each ends as soon as the aircraft climbs away.
+  claim every circuit in result {
+    is_first_approach(field, points, circuit.departure.aloft, circuit.attempt)
+  }
+
   // No flying is skipped: each circuit begins where the one before it left off, to the very end.
   claim result.first()?.departure == first_departure(points)
   claim every i in 0..result.size { result[i].attempt?.next == result.get(i + 1)?.departure }
@@ -72,6 +77,10 @@ pub fn circuits(field: Airfield, points: [Point]) -> List<Circuit> {
   while next is some(departure) {
     invariant every circuit in found {
       is_in_order(points, circuit) and is_true_account(points, circuit)
+    }
+
+    invariant every circuit in found {
+      is_first_approach(field, points, circuit.departure.aloft, circuit.attempt)
     }
 
     invariant if next is some(coming) { coming.start <= coming.aloft < points.size }
@@ -103,6 +112,25 @@ fn is_slow(point: Point) -> Bool {
 
 fn first_departure(points: [Point]) -> Departure? {
   claim if result is some(departure) { departure.start <= departure.aloft < points.size }
+
+  // After the first 2 s, the flight begins as soon as the aircraft is flying or has taken off.
+  claim match points.find_where(
+    point => point.clock >= 2000 and (point.sample.is_on_ground or not is_slow(point))
+  ) {
+    none => result is none
+    some(at) if points[at].sample.is_on_ground => has_no_takeoff(
+      points,
+      at,
+      result?.aloft else points.size,
+    )
+      and if result is some(first) {
+        first.origin is :takeoff
+          and at <= first.start
+          and is_takeoff(points, first.start, first.aloft)
+      }
+    some(at) =>
+      result is some(first) and first.origin is :mid_air and first.start == at and first.aloft == at
+  }
 
   for at, point in points {
     if point.clock < settling_ms { continue }
@@ -145,8 +173,16 @@ fn next_attempt(field: Airfield, points: [Point], aloft: Size) -> Attempt? {
     some(attempt) => was_flown(points, aloft, attempt)
   }
 
+  claim is_first_approach(field, points, aloft, result)
+
   var highest = aloft
   for at in aloft + 1..points.size {
+    invariant aloft <= highest < at and every earlier in aloft..at {
+      points[earlier].sample.height <= points[highest].sample.height
+    }
+
+    invariant every earlier in aloft + 1..at { not is_approaching(field, points, aloft, earlier) }
+
     point = points[at]
     if point.sample.is_on_ground { return landing(points, at, at) }
     if climb(points[highest], point) > 0 { highest = at }
@@ -160,13 +196,22 @@ fn next_attempt(field: Airfield, points: [Point], aloft: Size) -> Attempt? {
 fn follow_approach(field: Airfield, points: [Point], approach: Size) -> Attempt {
   require 0 < approach < points.size and not points[approach].sample.is_on_ground
   claim was_flown(points, approach - 1, result)
+  claim result.approach == approach and is_followed(field, points, result)
 
   var lowest = approach, last_trying = approach
   for at in approach + 1..points.size {
+    invariant is_lowest(points, approach, lowest, at - 1)
+    invariant approach <= last_trying < at and is_trying(field, points, approach, last_trying)
+    invariant every later in last_trying + 1..at { not is_trying(field, points, approach, later) }
+    invariant every earlier in approach + 1..at {
+      not has_climbed_away(field, points, approach, earlier)
+    }
+
     point = points[at]
     if point.sample.is_on_ground { return landing(points, approach, at) }
     if climb(points[lowest], point) < 0 { lowest = at }
     if lowest == at or field.is_lined_up(point) { last_trying = at }
+    prove (last_trying == at) == is_trying(field, points, approach, at)
     is_given_up = point.clock - points[last_trying].clock >= given_up_ms
     if is_given_up or climb(points[lowest], point) >= climb_away_feet {
       next = Departure { origin: :climb_away, start: lowest, aloft: at }
@@ -206,12 +251,22 @@ fn landing(points: [Point], approach: Size, touchdown: Size) -> Attempt {
 
 // `roll` begins with the first wheel contact.
 fn bounces(roll: [Point]) -> Int {
+  proved require roll.size > 0 and roll[0].sample.is_on_ground
+  claim result == bounces_in(roll)
+
   var count = 0, down_since = roll[0].clock
+  spec var contact = 0  // where the wheels last touched
   for at in 1..roll.size {
+    invariant count == range_list(1, at).count(each => is_bounce(roll, each))
+    invariant 0 <= contact < at and is_contact(roll, contact) and down_since == roll[contact].clock
+    invariant every later in contact + 1..at { not is_contact(roll, later) }
+    invariant every earlier in 1..at { not has_settled(roll, earlier) }
+
     if not roll[at].sample.is_on_ground { continue }
     if not roll[at - 1].sample.is_on_ground {
       count += 1
       down_since = roll[at].clock
+      spec contact = at
     }
 
     if roll[at].clock - down_since >= wheels_settled_ms { break }
@@ -220,7 +275,7 @@ fn bounces(roll: [Point]) -> Int {
   count
 }
 
-// The terms of the claims. They repeat the 50 ft, so that a slip in its constant is caught.
+// The terms of the claims. They repeat the numbers, so that a slip in a constant is caught.
 
 // The range excludes `to`.
 spec fn is_airborne(points: [Point], from: Int, to: Int) -> Bool {
@@ -240,7 +295,33 @@ spec fn has_no_takeoff(points: [Point], from: Int, to: Int) -> Bool {
   }
 }
 
-spec fn is_stopped(point: Point) -> Bool { point.sample.is_on_ground and is_slow(point) }
+spec fn is_stopped(point: Point) -> Bool {
+  point.sample.is_on_ground
+    and (point.sample.speed <= 15 or point.velocity.length() <= 15.0 * geo.knot)
+}
+
+spec fn bounces_in(roll: [Point]) -> Int {
+  range_list(1, roll.size).count(at => is_bounce(roll, at))
+}
+
+// Each new contact is a bounce, until the wheels have stayed down for 3 s.
+spec fn is_bounce(roll: [Point], at: Int) -> Bool {
+  is_contact(roll, at) and every earlier in 1..at { not has_settled(roll, earlier) }
+}
+
+spec fn is_contact(roll: [Point], at: Int) -> Bool {
+  0 <= at < roll.size
+    and roll[at].sample.is_on_ground
+    and (at == 0 or not roll[at - 1].sample.is_on_ground)
+}
+
+spec fn has_settled(roll: [Point], at: Int) -> Bool {
+  0 <= at < roll.size and roll[at].sample.is_on_ground and any contact in 0..=at {
+    is_contact(roll, contact)
+      and roll[at].clock - roll[contact].clock >= 3000
+      and every later in contact + 1..=at { not is_contact(roll, later) }
+  }
+}
 
 // The landing lasts until the very next takeoff. It's a full stop if the aircraft stopped by then,
 // and otherwise a touch-and-go if there is such a takeoff.
@@ -253,10 +334,15 @@ spec fn is_true_landing(points: [Point], attempt: Attempt) -> Bool {
         and attempt.arrival <= takeoff.start
         and is_takeoff(points, takeoff.start, takeoff.aloft)
     })
+    and attempt.arrival <= attempt.end <= min(until, points.size - 1)
+    and attempt.bounces == bounces_in(points[attempt.arrival..=attempt.end])
     and if attempt.outcome is :full_stop {
-      attempt.arrival <= attempt.end < until and is_stopped(points[attempt.end])
+      attempt.end < until
+        and is_stopped(points[attempt.end])
+        and every at in attempt.arrival..attempt.end { not is_stopped(points[at]) }
     } else {
       attempt.outcome == (if attempt.next is none { :unfinished } else { :touch_and_go })
+        and attempt.end == min(until, points.size - 1)
         and every at in attempt.arrival..until { not is_stopped(points[at]) }
     }
 }
@@ -268,12 +354,74 @@ spec fn was_flown(points: [Point], aloft: Int, attempt: Attempt) -> Bool {
     return is_airborne(points, aloft + 1, attempt.arrival) and is_true_landing(points, attempt)
   }
 
-  match attempt.next {
+  attempt.bounces == 0 and match attempt.next {
     none => attempt.outcome is :unfinished and is_airborne(points, aloft + 1, points.size)
     some(next) => attempt.outcome is :climb_away
       and next.origin is :climb_away
       and attempt.arrival == next.start <= next.aloft < points.size
       and is_airborne(points, aloft + 1, next.aloft + 1)
+  }
+}
+
+// Whether the aircraft is descending on final, 50 ft or more below where it has been since `aloft`.
+spec fn is_approaching(field: Airfield, points: [Point], aloft: Int, at: Int) -> Bool {
+  0 <= aloft < at < points.size
+    and points[at].sink_fpm > 0
+    and field.is_on_final(points[at])
+    and any earlier in aloft..at {
+      points[earlier].sample.height - points[at].sample.height >= 50
+    }
+}
+
+// Whether the attempt begins with the first approach after `aloft`, or with a wheel contact before
+// it.
+spec fn is_first_approach(field: Airfield, points: [Point], aloft: Int, attempt: Attempt?) -> Bool {
+  (every at in aloft + 1..(attempt?.approach else points.size) {
+    not is_approaching(field, points, aloft, at)
+  })
+    and if attempt is some(found) {
+      found.approach < points.size
+        and (points[found.approach].sample.is_on_ground
+          or (is_approaching(field, points, aloft, found.approach)
+            and is_followed(field, points, found)))
+    }
+}
+
+// Whether the approach lasts until the wheels touch or the aircraft first climbs away. If they
+// don't touch, its arrival is its lowest point.
+spec fn is_followed(field: Airfield, points: [Point], attempt: Attempt) -> Bool {
+  if attempt.arrival >= points.size { return false }
+  has_landed = points[attempt.arrival].sample.is_on_ground
+  until = if has_landed { attempt.arrival } else { attempt.next?.aloft else points.size }
+  (every at in attempt.approach + 1..until {
+    not has_climbed_away(field, points, attempt.approach, at)
+  })
+    and (has_landed
+      or is_lowest(points, attempt.approach, attempt.arrival, min(until, points.size - 1)))
+    and (has_landed
+      or attempt.next is none
+      or has_climbed_away(field, points, attempt.approach, until))
+}
+
+// Whether `lowest` is the first of the lowest points from `first` to `last`.
+spec fn is_lowest(points: [Point], first: Int, lowest: Int, last: Int) -> Bool {
+  0 <= first <= lowest <= last < points.size
+    and (every at in first..lowest { points[at].sample.height > points[lowest].sample.height })
+    and every at in lowest..=last { points[at].sample.height >= points[lowest].sample.height }
+}
+
+// Whether the aircraft is lined up, or lower than it has yet been on this approach.
+spec fn is_trying(field: Airfield, points: [Point], approach: Int, at: Int) -> Bool {
+  is_lowest(points, approach, at, at) or (0 <= at < points.size and field.is_lined_up(points[at]))
+}
+
+// Whether the aircraft has gained 200 ft on this approach, or last tried 20 s ago.
+spec fn has_climbed_away(field: Airfield, points: [Point], approach: Int, at: Int) -> Bool {
+  0 <= approach < at < points.size and any earlier in approach..at {
+    points[at].sample.height - points[earlier].sample.height >= 200
+      or (points[at].clock - points[earlier].clock >= 20_000
+        and is_trying(field, points, approach, earlier)
+        and every later in earlier + 1..=at { not is_trying(field, points, approach, later) })
   }
 }
 

@@ -208,3 +208,58 @@ test "a replay in the middle of an approach leaves it one attempt" {
   pilot.stop()
   expect outcomes(pilot) == [(:touch_and_go, 0), (:full_stop, 0)]
 }
+
+test "an approach begins once 50 ft have been lost on final" {
+  height = each(500.1, 500.0)
+  var pilot = Pilot {}
+  pilot.place(-2500, 0, 550)
+  pilot.fly_to(-2000, 0, 550)
+  pilot.descend_to(height)
+  pilot.climb_out()
+  expect outcomes(pilot) == if height > 500 { [] } else { [(:climb_away, 0)] }
+}
+
+test "an approach is given up after 20 s off course with no descent" {
+  last_step_ms = each(999, 1000)
+  var pilot = Pilot.on_final()
+  pilot.descend_to(400)
+  for _ in 0..19 { pilot.fly_to(pilot.x, pilot.y + 30, 400) }
+  pilot.time += last_step_ms
+  pilot.place(pilot.x, pilot.y + 30, 400)
+  expect outcomes(pilot) == [(if last_step_ms < 1000 { :unfinished } else { :climb_away }, 0)]
+}
+
+test "a hop is a bounce until the wheels have stayed down for 3 s" {
+  down_ms = each(2999, 3000)
+  var pilot = touched_down()
+  pilot.time += down_ms
+  pilot.place(pilot.x + 80, 0, 0)
+  pilot.bounce(5)
+  pilot.stop()
+  expect outcomes(pilot) == [(:full_stop, if down_ms < 3000 { 1 } else { 0 })]
+}
+
+test "a full stop is 15 kt or less, of airspeed or over the ground" {
+  (airspeed, ground_speed, outcome) = each(
+    (15, 30.0, Outcome.full_stop),
+    (30, 14.9, Outcome.full_stop),
+    (16, 15.1, Outcome.touch_and_go),
+  )
+
+  var pilot = touched_down()
+  pilot.time += 1000
+  pilot.place(pilot.x + ground_speed * geo.knot, 0, 0, airspeed)
+  pilot.take_off()
+  expect outcomes(pilot) == [(outcome, 0)]
+}
+
+test "a landing is recognized once the simulator has had 2 s to settle" {
+  settled_ms = each(1999, 2000)
+  var pilot = Pilot {}
+  pilot.place(100, 0, 20)
+  pilot.time += settled_ms
+  pilot.place(160, 0, 5)
+  pilot.fly_to(190, 0, 0)
+  pilot.stop()
+  expect outcomes(pilot) == if settled_ms < 2000 { [] } else { [(:full_stop, 0)] }
+}
