@@ -1,16 +1,11 @@
 // Takes each measurement of an attempt, at the places where it's judged.
-import ./flights
+import ./flights { Arrival, Flight }
 import ./geo
 import ./legs
-import ./limits
-import ./timeline
+import ./limits { Measure, Reading }
+import ./timeline { Point }
 
-pub fn readings(
-  measure: limits.Measure,
-  gate_ft: Int,
-  flight: flights.Flight,
-  arrival: flights.Arrival,
-) -> List<limits.Reading> {
+pub fn readings(measure: Measure, gate_ft: Int, flight: Flight, arrival: Arrival) -> List<Reading> {
   claim are_readings(result, measure, gate_ft, flight, arrival)
 
   runway = flight.runway
@@ -28,25 +23,17 @@ pub fn readings(
   }
 }
 
-fn over(
-  flight: flights.Flight,
-  places: [Size],
-  value: fn(timeline.Point) -> Int,
-) -> List<limits.Reading> {
-  places.map(at => limits.Reading {
-    at,
-    value: value(flight.path[at]),
-    ms: flight.path[at].step_ms,
-  })
+fn over(flight: Flight, places: [Size], value: fn(Point) -> Int) -> List<Reading> {
+  places.map(at => Reading { at, value: value(flight.path[at]), ms: flight.path[at].step_ms })
 }
 
-fn at_touchdown(flight: flights.Flight, value: Int) -> List<limits.Reading> {
-  if flight.has_landed() { [limits.Reading { at: flight.path.size - 1, value }] } else { [] }
+fn at_touchdown(flight: Flight, value: Int) -> List<Reading> {
+  if flight.has_landed() { [Reading { at: flight.path.size - 1, value }] } else { [] }
 }
 
 // The ends of the downwind leg are left out, since a pilot may still be climbing or already
 // descending there.
-fn abeam_runway(flight: flights.Flight) -> List<Size> {
+fn abeam_runway(flight: Flight) -> List<Size> {
   claim is_rising(result) and every at: Size { result.has(at) == is_height_judged(flight, at) }
 
   downwind = legs.circuit_downwind(flight.runway, flight.path, flight.runs) else return []
@@ -56,7 +43,7 @@ fn abeam_runway(flight: flights.Flight) -> List<Size> {
 }
 
 // The descent from the gate to the flare. It takes in base, so that a low turn to final is seen.
-fn stable_part(gate_ft: Int, flight: flights.Flight, arrival: flights.Arrival) -> List<Size> {
+fn stable_part(gate_ft: Int, flight: Flight, arrival: Arrival) -> List<Size> {
   claim is_rising(result) and every at: Size {
     result.has(at) == is_approach_judged(gate_ft, flight, arrival, at)
   }
@@ -70,12 +57,7 @@ fn stable_part(gate_ft: Int, flight: flights.Flight, arrival: flights.Arrival) -
   })
 }
 
-fn places_where(
-  flight: flights.Flight,
-  first: Size,
-  last: Size,
-  test: fn(timeline.Point) -> Bool,
-) -> List<Size> {
+fn places_where(flight: Flight, first: Size, last: Size, test: fn(Point) -> Bool) -> List<Size> {
   claim is_rising(result) and every at: Size {
     result.has(at) == (first <= at <= last and test(flight.path[at]))
   }
@@ -88,7 +70,7 @@ fn places_where(
   places
 }
 
-fn threshold_crossing(flight: flights.Flight) -> limits.Reading? {
+fn threshold_crossing(flight: Flight) -> Reading? {
   claim every at: Size { is_threshold_judged(flight, at) == (result?.at == at) }
   claim if result is some(reading) {
     reading.ms == 0 and reading.value == threshold_height(flight, reading.at)
@@ -99,7 +81,7 @@ fn threshold_crossing(flight: flights.Flight) -> limits.Reading? {
     (before, after) = (flight.path[at - 1], flight.path[at])
     (short, past) = (flight.runway.locate(before).ahead, flight.runway.locate(after).ahead)
     if short < 0 <= past and flight.runway.is_lined_up(after) {
-      return limits.Reading { at, value: threshold_height(flight, at) }
+      return Reading { at, value: threshold_height(flight, at) }
     }
   }
 
@@ -107,7 +89,7 @@ fn threshold_crossing(flight: flights.Flight) -> limits.Reading? {
 }
 
 // The height is interpolated, since a log may have no row near the threshold.
-fn threshold_height(flight: flights.Flight, at: Size) -> Int {
+fn threshold_height(flight: Flight, at: Size) -> Int {
   (before, after) = (flight.path[at - 1], flight.path[at])
   (short, past) = (flight.runway.locate(before).ahead, flight.runway.locate(after).ahead)
   lost = timeline.feet_lost(before.sample, after.sample) * past / (past - short)
@@ -118,11 +100,11 @@ fn threshold_height(flight: flights.Flight, at: Size) -> Int {
 
 // Whether there's one reading for each place where the measure is judged, in order.
 pub spec fn are_readings(
-  series: [limits.Reading],
-  measure: limits.Measure,
+  series: [Reading],
+  measure: Measure,
   gate_ft: Int,
-  flight: flights.Flight,
-  arrival: flights.Arrival,
+  flight: Flight,
+  arrival: Arrival,
 ) -> Bool {
   (every j in 0..series.size {
     every i in 0..j { series[i].at < series[j].at }
@@ -145,12 +127,7 @@ spec fn is_rising(places: [Size]) -> Bool {
   }
 }
 
-pub spec fn value_at(
-  flight: flights.Flight,
-  arrival: flights.Arrival,
-  measure: limits.Measure,
-  at: Int,
-) -> Int {
+pub spec fn value_at(flight: Flight, arrival: Arrival, measure: Measure, at: Int) -> Int {
   point = flight.path.get(at) else return 0
   match measure {
     :downwind_height => point.feet() - flight.runway.circuit_height_ft
@@ -165,7 +142,7 @@ pub spec fn value_at(
 }
 
 // A reading along the way stands for the step that led to it, and the others for an instant.
-pub spec fn held_ms(flight: flights.Flight, measure: limits.Measure, at: Int) -> Int {
+pub spec fn held_ms(flight: Flight, measure: Measure, at: Int) -> Int {
   point = flight.path.get(at) else return 0
   if measure is :threshold_height | :touchdown_distance | :touchdown_sink | :bounces {
     0
@@ -176,9 +153,9 @@ pub spec fn held_ms(flight: flights.Flight, measure: limits.Measure, at: Int) ->
 
 pub spec fn is_judged(
   gate_ft: Int,
-  flight: flights.Flight,
-  arrival: flights.Arrival,
-  measure: limits.Measure,
+  flight: Flight,
+  arrival: Arrival,
+  measure: Measure,
   at: Int,
 ) -> Bool {
   0 <= at < flight.path.size and match measure {
@@ -193,12 +170,7 @@ pub spec fn is_judged(
 
 // Whether this place is in the air between the gate and the flare, and either on the approach, or
 // on the closing base and final legs once the aircraft has reached its highest before the approach.
-spec fn is_approach_judged(
-  gate_ft: Int,
-  flight: flights.Flight,
-  arrival: flights.Arrival,
-  at: Int,
-) -> Bool {
+spec fn is_approach_judged(gate_ft: Int, flight: Flight, arrival: Arrival, at: Int) -> Bool {
   path = flight.path
   0 <= at < path.size
     and arrival.approach < path.size
@@ -211,14 +183,14 @@ spec fn is_approach_judged(
 }
 
 // Whether this is where the last final leg last crossed the threshold.
-spec fn is_threshold_judged(flight: flights.Flight, at: Int) -> Bool {
+spec fn is_threshold_judged(flight: Flight, at: Int) -> Bool {
   final = flight.runs.last_where(run => run.leg is :final) else return false
   final.first <= at <= final.last
     and crosses_threshold(flight, at)
     and every later in at + 1..=final.last { not crosses_threshold(flight, later) }
 }
 
-spec fn crosses_threshold(flight: flights.Flight, to: Int) -> Bool {
+spec fn crosses_threshold(flight: Flight, to: Int) -> Bool {
   (runway, path) = (flight.runway, flight.path)
   0 < to < path.size
     and runway.locate(path[to - 1]).ahead < 0 <= runway.locate(path[to]).ahead
@@ -226,7 +198,7 @@ spec fn crosses_threshold(flight: flights.Flight, to: Int) -> Bool {
 }
 
 // Whether this place is abeam the runway, on the last downwind leg that comes abeam it.
-spec fn is_height_judged(flight: flights.Flight, at: Int) -> Bool {
+spec fn is_height_judged(flight: Flight, at: Int) -> Bool {
   (runway, path, runs) = (flight.runway, flight.path, flight.runs)
   0 <= at < path.size
     and 0 <= runway.locate(path[at]).ahead <= runway.length()
