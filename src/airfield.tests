@@ -27,6 +27,37 @@ test "final is in the funnel, toward the runway, and below the circuit" {
   expect not airfield.is_on_final(flying(each(600.0, 2000.0), 0, 90))
 }
 
+test "the funnel's edges" {
+  runway = field().runways[0]
+  side = each(1.0, -1.0)
+
+  // Each pair is just inside an edge, and just outside it. At 2 km, 10° is 352.7 m.
+  (inside, outside) = each(
+    (flying(-9259, 0, 90), flying(-9261, 0, 90)),
+    (flying(499, 0, 90), flying(501, 0, 90)),
+    (flying(100, 114 * side, 90), flying(100, 116 * side, 90)),
+    (flying(-2000, 467 * side, 90), flying(-2000, 468 * side, 90)),
+    (flying(-2000, 0, 90 + 29.9 * side), flying(-2000, 0, 90 + 30.1 * side)),
+  )
+  expect runway.is_on_final(inside) and not runway.is_on_final(outside)
+}
+
+test "an aircraft is lined up as far as the runway's end, if it's moving" {
+  runway = field().runways[0]
+  expect runway.is_lined_up(flying(999, 0, 90))
+  expect not runway.is_lined_up(flying(1001, 0, 90))
+  expect not runway.is_lined_up(Point {
+    ..flying(100, 0, 90),
+    velocity: Vector { east: 0, north: 0 },
+  })
+}
+
+test "the distance from a runway is to its nearest edge or end" {
+  (x, y, meters) =
+    each((500.0, 14.0, 0.0), (500.0, -25.0, 10.0), (-30.0, 55.0, 50.0), (1020.0, 0.0, 20.0))
+  expect field().runways[0].meters_away(flying(x, y, 90)).is_near(meters, 0.01)
+}
+
 test "the runway in use is told from its reverse, a parallel one and one that crosses it" {
   var airfield = field()
   airfield.runways.push(strip("09L", -500, 200, 1000, 200))

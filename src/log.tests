@@ -31,6 +31,17 @@ test "a row is a sample or an action" {
     ]
 }
 
+test "a time is rounded to the nearest millisecond" {
+  expect rows_of("{header}1.001,,,,,,pause\n2.0004,,,,,,resume").map(row => row.time)
+    == [1001, 2000]
+}
+
+test "wheel contact is a digit or a word" {
+  (word, is_on_ground) = each(("1", true), ("true", true), ("0", false), ("false", false))
+  expect rows_of("{header}0,52.5,-1.25,310.3,66,{word},")
+    == [Row { time: 0, event: :sample(Sample { ..sample, is_on_ground }) }]
+}
+
 test "columns are found by name, and others are ignored" {
   text = "action,note,on_ground,speed_kt,height_ft,longitude,latitude,time_s\n"
     + ",\"two\nlines\",false, 66,310.3,-1.25,52.5,0"

@@ -167,6 +167,39 @@ test "a move that can't have been flown is a reposition, even if it isn't marked
   expect summary(pilot) == ([:jump, :end_of_log], 60, 2000)
 }
 
+// The cuts in a log of two samples, the first of which is at the origin at 1,000 ft.
+fn cuts_of_step(step_ms: Int, meters: F64, feet: F64, knots: (Int, Int) = (65, 65)) -> List<Cut> {
+  var pilot = Pilot {}
+  pilot.place(0, 0, 1000, knots.0)
+  pilot.time += step_ms
+  pilot.place(meters, 0, 1000 + feet, knots.1)
+  summary(pilot).0
+}
+
+test "a step may be 50 m longer than twice the airspeed plus 60 kt would cover" {
+  knots = each((40, 100), (100, 40))
+  (step_ms, meters) = each((0, 50.0), (1000, 183.76), (10_000, 1387.56))
+  expect cuts_of_step(step_ms, meters - 0.1, 0, knots) == [:end_of_log]
+  expect cuts_of_step(step_ms, meters + 0.1, 0, knots) == [:jump, :end_of_log]
+}
+
+test "a step may climb or sink 30 ft more than 9,000 fpm would" {
+  sign = each(1.0, -1.0)
+  (step_ms, feet) = each((0, 30.0), (1000, 180.0), (4000, 630.0))
+  expect cuts_of_step(step_ms, 0, sign * feet) == [:end_of_log]
+  expect cuts_of_step(step_ms, 0, sign * (feet + 0.1)) == [:jump, :end_of_log]
+}
+
+test "a rate is taken from the latest point that's at least a second old" {
+  var pilot = Pilot {}
+  for (time, height) in [(0, 1000.0), (500, 980.0), (501, 975.0), (1500, 970.0)] {
+    pilot.time = time
+    pilot.place(0, 0, height)
+  }
+
+  expect timeline_of(pilot.rows).stretches[0].points.map(point => point.sink_fpm) == [0, 0, 0, 600]
+}
+
 test "a silence is a pause if the aircraft stayed put, and a cut if it didn't" {
   var pilot = cruising()
   pilot.time += 11_000
