@@ -187,3 +187,38 @@ test "a downwind comes abeam a short runway that lies between two of its rows" {
   all = flights(Airfield { ..field(), runways: [strip("09", 0, 0, 210, 0)] }, lesson.stretches)
   expect all.map(each => each.is_complete_circuit()) == [true]
 }
+
+fn runways_used(pilot: Pilot, airfield: Airfield = field()) -> List<Text> {
+  lesson = timeline_of(pilot.rows)
+  flights(airfield, lesson.stretches).map(each => each.runway.name)
+}
+
+test "flight with no approach keeps the runway that it left, or else the one last used" {
+  var pilot = Pilot {}
+  pilot.place(980, 0, 0, knots: 0)
+  pilot.wait(5)
+  pilot.fly_to(800, 0, 0, knots: 55)
+  pilot.fly_to(-1000, 0, 750)
+  pilot.reposition(-3000, 0, 2000)
+  pilot.fly_to(-2000, 0, 2000)
+  expect runways_used(pilot) == ["27", "27"]
+}
+
+test "a climb away is on the runway that it last aimed at" {
+  var pilot = Pilot {}, airfield = field()
+  airfield.runways.push(strip("09L", 0, 300, 1000, 300))
+  pilot.place(-3000, 0, 700)
+  pilot.fly_to(-2000, 0, 550)
+  pilot.fly_to(-1000, 300, 300)
+  pilot.fly_to(-600, 300, 200)
+  pilot.fly_to(1000, 300, 800)
+  expect runways_used(pilot, airfield) == ["09L", "09L"]
+}
+
+test "each point of a flight is on the leg that covers it" {
+  lesson = timeline_of(Pilot.on_final().rows)
+  all = flights(field(), lesson.stretches)
+  for run in all[0].runs {
+    expect all[0].leg_at(run.first) == run.leg and all[0].leg_at(run.last) == run.leg
+  }
+}

@@ -174,3 +174,25 @@ test "the side is that of the last downwind leg that comes abeam, or else of the
   pilot.fly_to(-2000, -1200, 1000)
   expect flown(pilot, has_departed: false) == (split_downwind, false, side)
 }
+
+test "the side is taken from the middle of the downwind leg" {
+  var pilot = Pilot {}
+  pilot.place(2000, -300, 1000)
+  pilot.fly_to(-2000, 2900, 1000, knots: 160)  // It crosses the centerline in under 5 s.
+  expect flown(pilot, has_departed: false) == ([:downwind], false, :left)
+}
+
+test "flying the runway's reverse within 100 m of the centerline isn't downwind" {
+  y = each(99.9, 100.1)
+  expect legs_of(Pilot.on_downwind(y * each(1.0, -1.0)))
+    == [if y < 100 { :other } else { :downwind }]
+}
+
+test "a leg toward the runway that's broken off is only final if it was lined up" {
+  y = each(0.0, 1500.0)
+  var pilot = Pilot {}
+  pilot.place(-3000, y, 1000)
+  pilot.fly_to(-1000, y, 1000)
+  pilot.fly_to(-1000, y + 1000, 1000)
+  expect legs_of(pilot)[0] == if y == 0 { :final } else { :upwind }
+}

@@ -103,6 +103,23 @@ test "an unfinished attempt says what cut it off" {
   expect text_of(pilot).contains("\n  Cut off at 4:13 by {why}\n")
 }
 
+test "an unfinished landing is cut off when its roll is, and not at its touchdown" {
+  var pilot = Pilot.on_final()
+  pilot.descend_to(0)
+  pilot.fly_to(300, 0, 0)
+  text = text_of(pilot)
+  expect text.contains("\nAttempt 1 at 4:49, runway 09: unfinished\n")
+  expect text.contains("\n  Cut off at 4:52 by the end of the log\n")
+}
+
+test "a moment outside a limit is shown as 1 s" {
+  var pilot = Pilot.on_final(step_ms: 100)
+  pilot.descend_to(200)
+  pilot.time += 100
+  pilot.place(pilot.x + 3, 0, 199, knots: 76)
+  expect text_of(pilot).contains(" approach speed 76 kt, above the limit of 75 kt for 1 s\n")
+}
+
 test "a replay that never ends is pointed out" {
   var pilot = Pilot.lined_up()
   pilot.act(:replay)
