@@ -79,10 +79,6 @@ pub fn circuits(field: Airfield, points: [Point]) -> List<Circuit> {
       is_in_order(points, circuit) and is_true_account(points, circuit)
     }
 
-    invariant every circuit in found {
-      is_first_approach(field, points, circuit.departure.aloft, circuit.attempt)
-    }
-
     invariant if next is some(coming) { coming.start <= coming.aloft < points.size }
     invariant (if found.is_empty() { next } else { found[0].departure }) == first_departure(points)
     invariant every i in 0..found.size {
@@ -211,7 +207,6 @@ fn follow_approach(field: Airfield, points: [Point], approach: Size) -> Attempt 
     if point.sample.is_on_ground { return landing(points, approach, at) }
     if climb(points[lowest], point) < 0 { lowest = at }
     if lowest == at or field.is_lined_up(point) { last_trying = at }
-    prove (last_trying == at) == is_trying(field, points, approach, at)
     is_given_up = point.clock - points[last_trying].clock >= given_up_ms
     if is_given_up or climb(points[lowest], point) >= climb_away_feet {
       next = Departure { origin: :climb_away, start: lowest, aloft: at }

@@ -33,6 +33,7 @@ pub fn flights(field: Airfield, stretches: [Stretch]) -> List<Flight> {
 
   var found = List<Flight>()
   for done, stretch in stretches {
+    // The flights so far are those of the stretches so far.
     invariant identical(
       found.map(each => listed(each)),
       stretches[..done].flat_map(each => flown_in(field, each)),

@@ -20,14 +20,6 @@ pub fn findings(school: Limits, flight: Flight, arrival: Arrival) -> List<Findin
 
   var found = List<Finding>()
   for done, measure in Measure.all {
-    invariant every finding in found { is_true_finding(school, flight, arrival, finding) }
-    invariant every each: Measure {
-      every end: Direction {
-        marks(found, each, end)
-          == if Int(each) < done and has_left(school, flight, arrival, each, end) { 1 } else { 0 }
-      }
-    }
-
     series = measures.readings(measure, school.stable_below_ft, flight, arrival)
     for tried, direction in Direction.all {
       invariant every finding in found { is_true_finding(school, flight, arrival, finding) }

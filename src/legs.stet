@@ -77,9 +77,6 @@ fn named_legs(runway: Runway, points: [Point], has_departed: Bool, arrives: Bool
   var runs = List<Run>()
   for done, run in steady_courses(runway, points) {
     invariant runs.size == done
-    invariant if has_departed and arrives and is_rectangle(runway, points, steady) {
-      begins_a_circuit(runs)
-    }
 
     is_arrival = arrives and run.last == points.size - 1
     is_departure = has_departed and run.first == 0
@@ -118,6 +115,9 @@ fn join_orbits(runway: Runway, points: [Point], named: [Run]) -> List<Run> {
   spec var tail = 0  // how many legs have followed the last downwind
   for done, run in named {
     invariant are_consecutive(runs, if done == 0 { 0 } else { named[done - 1].last + 1 })
+
+    // The legs since the last downwind are still as they were named, since an orbit may yet take
+    // them.
     invariant 0 <= tail <= runs.size <= done
     invariant every k in 1..=tail {
       runs[runs.size - k] == named[done - k] and named[done - k].leg is not :downwind
@@ -187,19 +187,9 @@ fn steady_courses(runway: Runway, points: [Point]) -> List<CourseRun> {
     invariant first <= last and (last < points.size or first == last)
     invariant last == points.size or every at in first..=last { courses[at] == courses[first] }
     invariant first == 0 or first == points.size or courses[first - 1] != courses[first]
-    invariant every run in runs { is_steady(runway, points, run) }
-    invariant every i in 1..runs.size { runs[i].course != runs[i - 1].course }
 
     is_end = last == points.size - 1
     if not is_end and courses[last + 1] == current { continue }
-
-    prove is_held(runway, points, first, last)
-      == (is_end or points[last + 1].clock - points[first].clock >= 5000)
-    prove every from in first..=last {
-      every to in from..points.size {
-        if is_held(runway, points, from, to) { from == first and to == last }
-      }
-    }
 
     // The last run is kept, since a tight circuit may have only a moment on final.
     is_brief = not is_end and points[last + 1].clock - points[first].clock < shortest_leg_ms

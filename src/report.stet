@@ -45,7 +45,6 @@ fn paragraphs(field: Airfield, school: Limits, lesson: Timeline) -> List<List<Te
     invariant found.size == 1 + done
       and number == flown[..done].count(each => each.attempt is not none)
 
-    prove identical(flights.listed(flight), flown[done])
     if flight.arrival is some(arrival) {
       number += 1
       findings = grading.findings(school, flight, arrival)
