@@ -57,6 +57,11 @@ Circuits and limits
   height to judge.
 - Flight that leads to no attempt is listed with its legs, but isn't compared with the limits. An
   attempt is compared up to its touchdown or its lowest point, even if it's unfinished.
+- The approach's speed, sink rate and offset are judged from where the approach begins. They're also
+  judged on the base and final legs that end the flight, from its highest point before the approach.
+- The height over the threshold is taken where the last final leg last crosses it, lined up. With no
+  such crossing, as in a landing short, it isn't judged.
 - Readings are rounded to whole units before they're compared. Each end of a limit is reported once
   for an attempt, with where it was first passed, the worst reading and the total time outside.
+  Each row outside adds the step that led to it, and the total is rounded up to a second.
 - A circuit on the wrong side and a touchdown off the runway are always pointed out.

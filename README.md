@@ -78,28 +78,57 @@ before it and in it are judged.
 
 ## What's proved, and what's tested
 The log is first cut into stretches of unbroken flight, and attempts are found in one stretch at a
-time. These are proved:
-- A sample between a pause and its resume, or a replay and its end, leaves no trace in any stretch,
-  and that time is added to no step of the flight.
-- A marked reposition closes the stretch as it was, and the first point of a stretch carries no time
-  and no distance.
+time. The proofs run from a row that has been read to the lines of the debrief, for runs that don't
+panic. They take the geometry as given: distances, rates, courses, and being lined up or on final.
+
+The log
+- A sample between a pause and its resume, or a replay and its end, leaves no trace, and that time
+  is added to no step of the flight. Nor does an action that's known as recorded, by the rule in
+  NOTES.md, leave a trace.
+- Every live sample is kept, and so are those before it. Its step has the distance from the one
+  before and the live time since then, or no time after a silence of over 10 s. The flight's own
+  clock, which times an orbit, goes on by those steps alone.
+- Any marked reposition that isn't known as recorded closes the stretch as it was, and the first
+  point of a stretch carries no time and no distance. Spotting an unmarked one is only tested.
+- A row that has been read is refused exactly when it ends a pause or a replay that never began, or
+  takes live time backward. A recorded `resume`, or one before the first sample, is allowed.
+- The lesson's time and distance are the sums of the steps that began or ended in the air.
+
+Attempts
+- Once the aircraft is flying, its next approach or wheel contact is always an attempt, and nothing
+  else is. It's first taken to be flying after the stretch's first 2 s.
+- An approach lasts until the wheels touch, the stretch ends, or it first meets the rule for a climb
+  away. A climb away has no wheel contact.
+- A landing is a full stop if the aircraft slowed to 15 kt on the ground before its next takeoff, a
+  touch-and-go if it took off without that, and otherwise unfinished.
 - Between a landing and any later attempt in the stretch, the aircraft took off and climbed 50 ft. So
-  bounces make one landing. Once the aircraft is flying, its next wheel contact is always a landing.
-- A landing is a full stop if the aircraft was slow on the ground before its next takeoff, a
-  touch-and-go if it took off without that, and otherwise unfinished. A climb away has no wheel contact.
-- A series of readings breaches a limit exactly when one of them is past it, and the breach names
-  the first such reading and the worst.
-- Of the legs that are recognized, no two downwind legs have just an orbit between them, by the
-  rules above. That nothing else is joined is only tested.
-- An attempt is marked for its downwind height exactly when a row of the circuit's downwind is abeam
-  the runway and outside the limit.
-- A circuit is complete only if one of its downwind legs came abeam the runway. That a real circuit
-  is counted is only tested.
+  bounces make one landing, and they're counted as NOTES.md says.
+- Every attempt of every stretch has one paragraph in the debrief, in order, headed by its number
+  and its outcome. The summary counts those attempts, and the complete circuits. Choosing an
+  attempt's runway is only tested.
 
-The rest is only tested: reading the files, the geometry, spotting an unmarked reposition, what
-counts as slow, when a stretch is first taken to be flying, recognizing approaches, climbs away and
-legs, the circuit's side, counting bounces, taking the other readings, the totals and the wording.
-The tests fly generated lessons with a pause, a replay or a reposition at any row, and with orbits
-and detours. None uses a real simulator's log.
+Legs and circuits
+- Each row of a flight is on one leg. A course that's held for 5 s is never lost, and a briefer one
+  begins no leg but the first or the last.
+- No two downwind legs have just an orbit between them, by the rules above, and nothing but an orbit
+  is joined.
+- A circuit is complete exactly when it runs from a takeoff or a climb away to a touchdown or a
+  climb away, has the five legs in order and none off the circuit, and a downwind leg came abeam.
+- A track that goes from a departure round four sides to an arrival, and ends its base before the
+  runway's middle, has those five legs. On other tracks, telling upwind from final and crosswind
+  from base is only tested.
 
-Ten hours at 50 rows a second take about a second and 175 MB.
+Limits
+- For each of the eight limits, an attempt is marked once for an end of it if a reading was past that
+  end where the limit is judged, and otherwise not at all. Working out the height over the
+  threshold, between two rows, is only tested.
+- A mark has the school's limit, the first place outside it, the worst reading and the total time
+  outside. Each mark has a line in its attempt's paragraph, and "Left none of the limits" is written
+  only for an attempt with no mark.
+
+The rest is only tested: reading the files and passing their rows on, the geometry, the circuit's
+side, the summary's count of each outcome, the rest of each line's wording and figures, and printing
+the lines. The tests fly generated lessons with a pause, a replay or a reposition at any row, with
+actions among a replay's recorded rows, and with orbits and detours. None uses a real simulator's log.
+
+Ten hours at 50 rows a second take about a second and 175 to 225 MB.
