@@ -108,8 +108,8 @@ Attempts
   attempt's runway is only tested.
 
 Legs and circuits
-- Each row of a flight is on one leg. A course that's held for 5 s is never lost, and a briefer one
-  begins no leg but the first or the last.
+- Each row of a flight is on one leg. Before orbits are joined, a course that's held for 5 s is
+  never lost, and a briefer one begins no leg but the first or the last.
 - No two downwind legs have just an orbit between them, by the rules above, and nothing but an orbit
   is joined.
 - A circuit is complete exactly when it runs from a takeoff or a climb away to a touchdown or a
