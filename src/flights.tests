@@ -222,3 +222,18 @@ test "each point of a flight is on the leg that covers it" {
     expect all[0].leg_at(run.first) == run.leg and all[0].leg_at(run.last) == run.leg
   }
 }
+
+test "an attempt keeps its runway where another's extended centerline crosses its track" {
+  var pilot = Pilot {}, airfield = field()
+  pilot.place(-2000, 25, 550)
+  if each(false, true) {
+    airfield.runways.push(strip("07", 100, 280, 1040, 620))
+    pilot.fly_to(-600, 25, 200)
+    pilot.fly_to(1000, 25, 800)
+  } else {
+    airfield.runways.push(strip("07", 900, 280, 1840, 620))
+    pilot.fly_to(200, 25, 0)
+  }
+
+  expect runways_used(pilot, airfield)[0] == "09"
+}
