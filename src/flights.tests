@@ -237,3 +237,39 @@ test "an attempt keeps its runway where another's extended centerline crosses it
 
   expect runways_used(pilot, airfield)[0] == "09"
 }
+
+// A second strip, whose centerline crosses the approach to 09 near where that ends. `beyond` is
+// from the crossing to its threshold, and the distances are in meters.
+type Angle = Int where -170 <= it <= 170 and it.abs() >= 10
+type Near = Int where -200 <= it <= 200
+type Beyond = Int where -500 <= it <= 2000
+data Crossing { degrees: Angle, ahead: Near, beyond: Beyond }
+type Offset = Int where -60 <= it <= 60
+
+test "a straight approach is to its own runway, wherever another strip lies" (
+  crossing: Crossing,
+  offset: Offset,
+  abort: AbortHeight?,
+) {
+  height = F64(abort else 0)
+  (x, y) = (200 - 4 * height, F64(offset))
+  var pilot = Pilot {}, airfield = field()
+  pilot.place(-3000, y, 800)
+  pilot.fly_to(x, y, height)
+  if abort is not none { pilot.fly_to(1000, y, 800) }
+
+  angle = F64(crossing.degrees).to_radians()
+  (east, north) = (angle.cos(), angle.sin())
+  from_x = x + F64(crossing.ahead) + F64(crossing.beyond) * east
+  from_y = y + F64(crossing.beyond) * north
+  (to_x, to_y) = (from_x + 1000 * east, from_y + 1000 * north)
+  airfield.runways.insert(0, strip("other", from_x, from_y, to_x, to_y))
+  airfield.runways.insert(0, strip("reverse", to_x, to_y, from_x, from_y))
+
+  // Wheels that miss 09 and touch the other strip may fairly be said to have landed there.
+  last = timeline_of(pilot.rows).stretches[0].points.last() else panic("it flew")
+  is_on_other = airfield.runways[0].meters_away(last) < 1
+  if abort is none and offset.abs() >= 15 and is_on_other { return }
+
+  expect runways_used(pilot, airfield)[0] == "09"
+}
