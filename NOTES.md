@@ -42,6 +42,9 @@ Attempts
   the runway's middle, and reaches 100 m beyond each edge, widening by 10° from the threshold. So
   breaking off on base isn't an attempt.
 - A landing is any wheel contact after flight, with or without an approach, on or off a runway.
+- An attempt's runway is one that it was lined up with, at its touchdown or last before its lowest
+  point, or else the nearest. Of several, it's one that the wheels touched, and then the one with the
+  least sum of the distance beside it and the drift across it in the last 10 s lined up.
 - A landing lasts until the aircraft is 50 ft above its last wheel contact. Each new contact is a
   bounce, until the wheels have stayed down for 3 s.
 - A bounce that's followed by a go-around is a touch-and-go, since the wheels touched.

@@ -14,6 +14,9 @@ const max_degrees_off_course = 30.0
 // An aircraft that's higher than this share of the circuit's height is still joining or overflying.
 const approach_ceiling_percent = 80
 
+// The runway that an aircraft is aimed at is told from this much of its track.
+const aim_ms = 10_000
+
 pub type Side = left | right
 
 // The upper end only keeps the arithmetic safe.
@@ -65,6 +68,11 @@ pub fn Runway.meters_away(self, point: Point) -> F64 {
   beyond_ends.hypot(@meters_beside(spot))
 }
 
+// Whether the wheels are on this runway, to the nearest meter.
+pub fn Runway.is_touched(self, point: Point) -> Bool {
+  point.sample.is_on_ground and @meters_away(point) < 0.5
+}
+
 fn Runway.meters_beside(self, spot: Aligned) -> F64 {
   (spot.left.abs() - F64(@width_m) / 2).max_ignoring_nan(0)
 }
@@ -95,17 +103,30 @@ pub fn Airfield.is_on_final(self, point: Point) -> Bool {
   @runways.any(runway => runway.is_on_final(point))
 }
 
-// The runway that the aircraft is using at this point, or else the nearest. Distances are rounded,
-// so that the track decides between the two directions of a strip.
-pub fn Airfield.runway_at(self, point: Point) -> Runway {
+// The runway that the aircraft is using at the end of this track, or else the nearest. One place
+// can't tell two runways apart where their centerlines cross, so the drift across each counts too.
+// Distances are rounded, so that the angle decides between the two directions of a strip.
+pub fn Airfield.runway_at(self, track: [Point]) -> Runway {
+  point = track.last() else panic("a track has a point")
+  earlier = @start_of_aim(track)
   @runways.min_by(runway => {
+    spot = runway.locate(point)
     is_lined_up = runway.is_lined_up(point)
     meters = if is_lined_up {
-      runway.meters_beside(runway.locate(point))
+      runway.meters_beside(spot) + (spot.left - runway.locate(earlier).left).abs()
     } else {
       runway.meters_away(point)
     }
 
-    (not is_lined_up, geo.whole(meters), runway.degrees_left(point).abs())
+    is_rolling = is_lined_up and runway.is_touched(point)
+    (not is_lined_up, not is_rolling, geo.whole(meters), runway.degrees_left(point).abs())
   }) else panic("an airfield has a runway")
+}
+
+// Goes back from the end of the track for `aim_ms`, or for as long as it was lined up.
+fn Airfield.start_of_aim(self, track: [Point]) -> Point {
+  last = track.size - 1
+  since = track[last].clock - aim_ms
+  before = track[..last].find_last_where(point => point.clock < since or not @is_lined_up(point))
+  track[before.map(at => at + 1) else 0]
 }

@@ -62,12 +62,12 @@ test "the runway in use is told from its reverse, a parallel one and one that cr
   var airfield = field()
   airfield.runways.push(strip("09L", -500, 200, 1000, 200))
   airfield.runways.push(strip("07", 0, -180, 1000, 180))
-  expect airfield.runway_at(flying(500, 0, 90)).name == "09"
-  expect airfield.runway_at(flying(500, 0, 270)).name == "27"
-  expect airfield.runway_at(flying(500, 0, 71)).name == "07"
-  expect airfield.runway_at(flying(-1500, 20, 90)).name == "09"
-  expect airfield.runway_at(flying(-1500, 180, 90)).name == "09L"
-  expect field().runway_at(flying(500, -900, 200)).name == "27"
+  expect airfield.runway_at([flying(500, 0, 90)]).name == "09"
+  expect airfield.runway_at([flying(500, 0, 270)]).name == "27"
+  expect airfield.runway_at([flying(500, 0, 71)]).name == "07"
+  expect airfield.runway_at([flying(-1500, 20, 90)]).name == "09"
+  expect airfield.runway_at([flying(-1500, 180, 90)]).name == "09L"
+  expect field().runway_at([flying(500, -900, 200)]).name == "27"
 }
 
 test "an airfield needs a runway, and a runway needs a length" {

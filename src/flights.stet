@@ -59,15 +59,16 @@ pub fn flights(field: Airfield, stretches: [Stretch]) -> List<Flight> {
 fn runway_used(field: Airfield, points: [Point], circuit: Circuit) -> Runway? {
   attempt = circuit.attempt else {
     if circuit.departure.origin is not :takeoff { return none }
-    return field.runway_at(points[circuit.departure.start])
+    return field.runway_at(points[..=circuit.departure.start])
   }
 
-  arrival = points[attempt.arrival]
-  if arrival.sample.is_on_ground { return field.runway_at(arrival) }
+  track = points[..=attempt.arrival]
+  if points[attempt.arrival].sample.is_on_ground { return field.runway_at(track) }
 
   // The lowest point of a climb away may come after the aircraft has turned aside.
-  aimed = points[attempt.approach..=attempt.arrival].last_where(point => field.is_lined_up(point))
-  field.runway_at(aimed else panic("an approach begins lined up"))
+  aimed = track.find_last_where(point => field.is_lined_up(point))
+    else panic("an approach begins lined up")
+  field.runway_at(track[..=aimed])
 }
 
 fn flight(take runway: Runway, stretch: Stretch, circuit: Circuit) -> Flight {

@@ -273,3 +273,20 @@ test "a straight approach is to its own runway, wherever another strip lies" (
 
   expect runways_used(pilot, airfield)[0] == "09"
 }
+
+test "a landing is on the runway that the wheels touched, however it came in" {
+  var pilot = Pilot {}, airfield = field()
+  airfield.runways.push(strip("07", 900, 255, 1840, 595))
+  pilot.place(-740, -340, 250)
+  pilot.fly_to(200, 0, 0)  // This is along 07's extended centerline.
+  expect runways_used(pilot, airfield) == ["09"]
+}
+
+test "a late turn toward another runway's direction doesn't change the runway" {
+  var pilot = Pilot {}, airfield = field()
+  airfield.runways.push(strip("07", 100, 255, 1040, 595))
+  pilot.place(-2000, 0, 550)
+  pilot.fly_to(-600, 0, 200)
+  pilot.fly_to(-506, 34, 190)
+  expect runways_used(pilot, airfield) == ["09"]
+}

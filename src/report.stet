@@ -101,12 +101,7 @@ fn attempt_lines(number: Int, flight: Flight, arrival: flights.Arrival) -> List<
   ]
   lines.append(route_lines(flight))
   if flight.has_landed() {
-    label = if flight.runway.meters_away(point) >= 0.5 {
-      "Touchdown off the runway"
-    } else {
-      "Touchdown"
-    }
-
+    label = if flight.runway.is_touched(point) { "Touchdown" } else { "Touchdown off the runway" }
     bounces = if arrival.bounces == 0 {
       ""
     } else {
