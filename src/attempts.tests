@@ -263,3 +263,10 @@ test "a landing is recognized once the simulator has had 2 s to settle" {
   pilot.stop()
   expect outcomes(pilot) == if settled_ms < 2000 { [] } else { [(:full_stop, 0)] }
 }
+
+test "a touch-and-go isn't a full stop in a log whose rows share their times" {
+  var pilot = touched_down(step_ms: 200)
+  pilot.take_off()
+  for edit row in pilot.rows { row.time -= row.time % 1000 }
+  expect outcomes(pilot) == [(:touch_and_go, 0)]
+}

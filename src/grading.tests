@@ -192,3 +192,12 @@ test "no flying short of the runway hides the downwind's height" (
   pilot.flare_and_stop()
   expect marks(pilot) == height_marks(error)
 }
+
+test "a silence on final doesn't double the sink rate" {
+  var pilot = Pilot.on_final()
+  pilot.descend_to(300)
+  pilot.fly_to(-800, 0, 240)
+  pilot.time += 60_000
+  pilot.fly_to(-600, 0, 180)
+  expect marks(pilot) == []
+}
