@@ -43,6 +43,65 @@ test "rates don't depend on how often the log is written" {
   expect (last.sink_fpm - 500).abs() <= 6  // A tenth of a foot in a second.
 }
 
+// What may come before a row. Only a repeated row leaves the time of its step known.
+type Hitch = nothing | repeat | silence | pause_for_the_whole_step
+type Hitches = List<Hitch> where it.size <= 30
+type RowsPerSecond = Int where 1 <= it <= 50 and 1000 % (it * 10) == 0
+
+// Flies one step east at 30 m/s, sinking at 600 fpm.
+fn Pilot.glide(edit self) {
+  @time += @step_ms
+  @place(@x + 0.03 * F64(@step_ms), 0, @height - 0.01 * F64(@step_ms))
+}
+
+fn Pilot.gliding(rows_per_second: RowsPerSecond) -> Pilot {
+  var pilot = Pilot { step_ms: 1000 / rows_per_second }
+  pilot.place(0, 0, 1000)
+  for _ in 0..3 * rows_per_second { pilot.glide() }
+  pilot
+}
+
+fn expect_steady_rates(pilot: Pilot) {
+  lesson = timeline_of(pilot.rows)
+  expect lesson.stretches.size == 1
+  for point in lesson.stretches[0].points.filter(each => each.clock >= 2000) {
+    expect point.sink_fpm == 600 and point.velocity.east.is_near(30, 0.01)
+  }
+}
+
+test "a steady glide has steady rates, whatever interrupts its log" (
+  rows_per_second: RowsPerSecond,
+  hitches: Hitches,
+) {
+  var pilot = Pilot.gliding(rows_per_second)
+  for hitch in hitches {
+    match hitch {
+      :nothing => {}
+      :repeat => pilot.log(65)
+      :silence => pilot.time += 60_000
+      :pause_for_the_whole_step => {
+        pilot.act(:pause)
+        pilot.time += 60_000
+        pilot.act(:resume)
+        pilot.time -= pilot.step_ms
+      }
+    }
+
+    pilot.glide()
+  }
+
+  expect_steady_rates(pilot)
+}
+
+test "a steady glide has steady rates, however coarse its log's times are" (
+  rows_per_second: RowsPerSecond,
+) {
+  var pilot = Pilot.gliding(rows_per_second)
+  tick_ms = each(100, 500, 1000)
+  for edit row in pilot.rows { row.time -= row.time % tick_ms }
+  expect_steady_rates(pilot)
+}
+
 test "a pause adds nothing, whether or not the clock and the logger go on" {
   var pilot = cruising()
   pilot.act(:pause)
