@@ -32,6 +32,8 @@ The log
   twice the airspeed plus 60 kt would cover, or 30 ft more than 9,000 fpm would.
 - More than 10 s without a sample isn't flying time. It's a pause if the aircraft stayed put, and
   otherwise it cuts the flight as a reposition does.
+- Ground speed, track and sink rate are taken over the last second or more, from the first of any
+  rows that share a time. They leave out a move across a silence, or across a pause with no live time.
 - No maneuver is recognized in the first 2 s of the log or after a cut, while the simulator settles.
 - Times in the debrief are the log's own. Durations leave out pauses and replays, and the distance
   and time flown leave out the ground roll.

@@ -31,6 +31,10 @@ pub fn offset(from: Position, to: Position) -> Vector {
 
 pub fn Vector.length(self) -> F64 { @east.hypot(@north) }
 
+pub fn Vector.minus(self, other: Vector) -> Vector {
+  Vector { east: @east - other.east, north: @north - other.north }
+}
+
 pub fn Vector.divided_by(self, divisor: F64) -> Vector {
   Vector { east: @east / divisor, north: @north / divisor }
 }

@@ -254,17 +254,44 @@ fn millimeters_between(from: Sample, to: Sample) -> Int {
 fn next_point(points: [Point], time: Millis, sample: Sample, step_ms: Millis) -> Point {
   last = points.last() else return Point { time, sample }
   step_mm = millimeters_between(last.sample, sample)
-  var point = Point { time, sample, step_ms, step_mm, clock: last.clock + step_ms }
+  var point = Point { ..last, time, sample, step_ms, step_mm, clock: last.clock + step_ms }
 
-  old_enough = points.partition_point(earlier => earlier.clock <= point.clock - rate_window_ms)
-  if old_enough > 0 {
-    earlier = points[old_enough - 1]
-    seconds = F64(point.clock - earlier.clock) / 1000
-    point.velocity = geo.offset(earlier.sample.position, sample.position).divided_by(seconds)
-    point.sink_fpm = geo.whole(feet_lost(earlier.sample, sample) * 60 / seconds)
+  // A step that took no time has no rates of its own, so it keeps the last ones.
+  if step_ms > 0 and rate_window(points, point.clock) is some(window) {
+    (point.velocity, point.sink_fpm) = rates(window, point)
   }
 
   point
+}
+
+// The points since the latest time that's old enough. Rows may share a time, so it begins with the
+// first of them, just as the point that ends it is the first at its own time.
+fn rate_window(points: [Point], clock: Int) -> [Point]? {
+  old_enough = points.partition_point(earlier => earlier.clock <= clock - rate_window_ms)
+  if old_enough == 0 { return none }
+  since = points[old_enough - 1].clock
+  points[points.partition_point(earlier => earlier.clock < since)..]
+}
+
+// The velocity and the sink rate from the start of the window to the point.
+fn rates(window: [Point], point: Point) -> (Vector, Int) {
+  start = window[0]
+  var moved = geo.offset(start.sample.position, point.sample.position)
+  var lost = feet_lost(start.sample, point.sample)
+
+  // Nobody knows how long a move took if a silence or a pause filled its whole step.
+  was_interrupted = point.time - start.time != point.clock - start.clock
+  if was_interrupted {
+    for at in 1..window.size {
+      (from, to) = (window[at - 1], window[at])
+      if to.step_ms > 0 or to.time == from.time { continue }
+      moved = moved.minus(geo.offset(from.sample.position, to.sample.position))
+      lost -= feet_lost(from.sample, to.sample)
+    }
+  }
+
+  seconds = F64(point.clock - start.clock) / 1000
+  (moved.divided_by(seconds), geo.whole(lost * 60 / seconds))
 }
 
 pub data Flown { ms: Int = 0, mm: Int = 0 }
