@@ -1,3 +1,4 @@
+import ./log { Action }
 import ./pilot { Pilot, field, school, timeline_of }
 
 fn text_of(pilot: Pilot) -> Text { debrief(field(), school(), timeline_of(pilot.rows)) }
@@ -125,6 +126,20 @@ test "a replay that never ends is pointed out" {
   pilot.act(:replay)
   pilot.take_off()
   expect text_of(pilot).ends_with("\nThe log ends in a replay, so nothing after 0:05 counts\n")
+}
+
+test "a pause or a replay that's begun again without ending is pointed out" {
+  (begin, end) = each((Action.pause, Action.resume), (Action.replay, Action.replay_end))
+  var pilot = Pilot.on_final()
+  pilot.act(begin)
+  pilot.descend_to(0)
+  pilot.take_off()
+  pilot.fly_to_final()
+  pilot.act(begin)
+  pilot.act(end)
+  pilot.descend_to(0)
+  expect text_of(pilot)
+    .contains("\nA resume or a replay_end may be missing, and nothing from 3:43 to 8:21 counts\n")
 }
 
 test "a finding says when, where and for how long" {
