@@ -1,6 +1,6 @@
 // Flies generated lessons, whose outcomes are known from how they were flown.
 import sim
-import ./log { Row }
+import ./log { Action, Row }
 import ./pilot { Detour, Pilot, field, school, strip, timeline_of }
 import ./report
 
@@ -130,6 +130,33 @@ test "a replay of any part of a lesson, with its actions, changes nothing that w
   pilot.rows.extend(lesson[after + 1..].map(row => Row { ..row, time: row.time + 60_000 }))
   expect results(pilot.rows) == expected
   expect timeline_of(pilot.rows).total_flown() == timeline_of(rows).total_flown()
+}
+
+// Whether each hold is a replay, or else a pause.
+type Holds = List<Bool> where 1 <= it.size <= 4
+
+test "a log that has lost the start or the end of a hold never loses flying without a word" (
+  exercises: Exercises,
+  holds: Holds,
+) {
+  (flown, expected) = fly(exercises)
+  var rows = copy flown
+  places = holds.map(_ => Sim.below(flown.size)).sorted()
+  for at, is_replay in reverse holds {
+    (after, time) = (places[at], flown[places[at]].time)
+    for edit row in rows[after + 1..] { row.time += 5000 }
+    (begin, end) = if is_replay { (Action.replay, Action.replay_end) } else { (:pause, :resume) }
+    rows.insert(after + 1, Row { time, event: :action(begin) })
+    rows.insert(after + 2, Row { time: time + 5000, event: :action(end) })
+  }
+
+  marks = List
+    .filled_by(rows.size, at => at)
+    .filter(at => rows[at].event is :action(action) and action is not :reposition)
+  _ = rows.remove(marks[Sim.below(marks.size)])
+  lesson = timeline_of(rows) catch _ { return }  // A refusal says what's wrong.
+  is_whole = results(rows) == expected and lesson.total_flown() == timeline_of(flown).total_flown()
+  expect is_whole or report.debrief(field(), school(), lesson).contains(" nothing ")
 }
 
 test "a reposition anywhere finishes no attempt that was still open" (exercises: Exercises) {
