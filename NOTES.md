@@ -23,7 +23,8 @@ The log
   it has a `replay_end` or a `resume` with no start, since it may hide one. A `resume` before the
   first sample is allowed. One bad row refuses the whole log, and the message gives its line.
 - A pause and a replay are independent, and the flight goes on only when both have ended. If the log
-  ends inside one, the debrief says so.
+  ends inside one, the debrief says so. It also does if one is begun again before it has ended, at a
+  later time than the flight stopped, since its end may have been lost.
 - In a replay, a `pause`, `resume` or `reposition` that repeats the time and the action of a row
   outside any replay is part of the recording, and is ignored. Any other action is the instructor's.
   So is a repeat whose time isn't before the flight stopped, since the clock may be standing still,

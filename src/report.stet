@@ -83,7 +83,13 @@ fn summary(field: Airfield, lesson: Timeline, all: [Flight]) -> List<Text> {
     "Flew {amount(lesson.total_flown())}",
   ]
 
-  // A lost resume or replay_end would otherwise hide the rest of the lesson without a word.
+  // A lost resume or replay_end would otherwise hide part of the lesson without a word.
+  for from, to in lesson.unended {
+    lines.push(
+      "A resume or a replay_end may be missing, and nothing from {clock(from)} to {clock(to)} counts"
+    )
+  }
+
   if not lesson.is_live() {
     state = if lesson.is_replaying { "a replay" } else { "a pause" }
     lines.push("The log ends in {state}, so nothing after {clock(lesson.live_until)} counts")

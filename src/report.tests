@@ -142,6 +142,25 @@ test "a pause or a replay that's begun again without ending is pointed out" {
     .contains("\nA resume or a replay_end may be missing, and nothing from 3:43 to 8:21 counts\n")
 }
 
+test "a pause that's marked on every row is pointed out once, and a recorded one not at all" {
+  var pilot = Pilot.on_final()
+  pilot.act(:pause)
+  pilot.replay(copy pilot.rows)
+  is_marked_again = each(false, true)
+  for _ in 0..3 {
+    pilot.time += 1000
+    if is_marked_again { pilot.act(:pause) }
+  }
+
+  pilot.act(:resume)
+  expect text_of(pilot).lines().filter(line => line.contains("may be missing"))
+    == if is_marked_again {
+      ["A resume or a replay_end may be missing, and nothing from 3:43 to 4:46 counts"]
+    } else {
+      []
+    }
+}
+
 test "a finding says when, where and for how long" {
   var pilot = Pilot.on_final()
   pilot.descend_to(300)

@@ -45,6 +45,9 @@ pub type Timeline {
   points: List<Point> = [],              // the stretch that's still open
   live_ms: Millis = 0,                   // live time since the last point
   taken: Set<(Millis, Action)> = Set(),  // the actions outside replays, which one may show again
+
+  // For each hold that was begun again without ending, when the flight stopped and when that was.
+  pub readonly unended: Map<Millis, Millis> = Map(),
 } where live_ms <= live_until
   // In every stretch, the steps and the clock account for just the flight from point to point.
   claim is_unbroken(@points)
@@ -86,6 +89,17 @@ pub fn Timeline.add(edit self, row: Row) {
     @is_replaying
       == (row.event is :action(:replay)
         or (old @is_replaying and row.event is not :action(:replay_end)))
+  }
+
+  // One that's begun again later may have lost its end, so the time that it hid is kept, for good.
+  claim if succeeds and is_new and is_begun_again(old self, row) {
+    @unended.get(old @live_until) == row.time
+  } else {
+    identical(@unended, old @unended)
+  }
+
+  claim every from: Millis {
+    if (old @unended).has(from) { @unended.has(from) }
   }
 
   // A paused or replayed sample leaves no trace, and no time passes, even on the closing row.
@@ -157,6 +171,14 @@ spec fn may_hide_a_hold(before: Timeline, row: Row) -> Bool {
   }
 }
 
+spec fn is_begun_again(before: Timeline, row: Row) -> Bool {
+  row.time > before.live_until and match row.event {
+    :action(:pause) => before.is_paused
+    :action(:replay) => before.is_replaying
+    else => false
+  }
+}
+
 spec fn closed(stretches: [Stretch], points: List<Point>, cut: Cut) -> [Stretch] {
   if points.is_empty() { stretches } else { stretches + [Stretch { points, cut }] }
 }
@@ -197,6 +219,9 @@ fn Timeline.is_recorded(self, time: Millis, action: Action) -> Bool {
 
 fn Timeline.act(edit self, time: Millis, action: Action) {
   if not @is_replaying { @taken.add((time, action)) }
+
+  is_repeat = (action is :pause and @is_paused) or (action is :replay and @is_replaying)
+  if is_repeat and time > @live_until { @unended[@live_until] = time }
   match action {
     :pause => @is_paused = true
     :replay => @is_replaying = true
