@@ -79,6 +79,25 @@ test "an orbit on a long final isn't a complete circuit" with scenarios {
   expect_golden_debrief("orbit_on_final")
 }
 
+// Debriefs 15 s of a steady descent on final, which ends at `end_ft`, against this sink rate.
+fn descent_debrief(fpm: Int, end_ft: F64, max_fpm: Int) -> Text {
+  var rows: Text = header
+  for second in 0..=15 {
+    longitude = pilot.position(F64(second * 30 - 1000), 0).longitude
+    feet = end_ft + F64(fpm * (15 - second)) / 60
+    rows += "{second},0,{longitude},{feet.to_fixed(4)},60,0,\n"
+  }
+
+  write_file("school.json", "\{\"approach_sink_fpm\":\{\"max\":{max_fpm}}}")
+  run_command("- {settings}", input: rows).stdout
+}
+
+test "a sink rate just within its limit isn't marked" with scenarios {
+  with_tool(() => {
+    expect descent_debrief(997, 60, max_fpm: 1000).ends_with("  Left none of the limits\n")
+  })
+}
+
 test "a bad log exits with 1, and a missing one with 2" with scenarios {
   with_tool(() => {
     expect run_command("- {settings}", input: "{header}0,0,0,0,0,yes,\n")
