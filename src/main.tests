@@ -98,6 +98,20 @@ test "a sink rate just within its limit isn't marked" with scenarios {
   })
 }
 
+type SinkRate = Int where 400 <= it <= 1500
+type Thousandths = Int where 0 <= it <= 999
+
+test "the debrief has the sink rate and the height that were logged" (
+  fpm: SinkRate,
+  thousandths: Thousandths,
+) with scenarios {
+  with_tool(() => {
+    text = descent_debrief(fpm, 60 + F64(thousandths) / 1000, max_fpm: fpm - 1)
+    expect text.contains(" approach sink rate {fpm} fpm, above ")
+    expect text.contains(" Lowest point: {if thousandths < 500 { 60 } else { 61 }} ft, ")
+  })
+}
+
 test "a bad log exits with 1, and a missing one with 2" with scenarios {
   with_tool(() => {
     expect run_command("- {settings}", input: "{header}0,0,0,0,0,yes,\n")
