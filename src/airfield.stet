@@ -1,6 +1,7 @@
 // The runways, and where a point of the flight lies in relation to them.
 import json { Json }
 import ./geo { Position, Vector }
+import ./log
 import ./timeline { Point }
 
 // How far from a runway an aircraft may be and still be flying its circuit or its approach.
@@ -91,8 +92,8 @@ pub fn Runway.is_lined_up(self, point: Point) -> Bool {
 pub fn Runway.is_on_final(self, point: Point) -> Bool {
   @is_lined_up(point)
     and @locate(point).ahead <= @length() / 2
-    and F64(point.sample.height.units) * 10
-      <= F64(@circuit_height_ft) * F64(approach_ceiling_percent)
+    and point.sample.height.units * 100
+      <= @circuit_height_ft * log.units_per_foot * approach_ceiling_percent
 }
 
 pub fn Airfield.is_lined_up(self, point: Point) -> Bool {

@@ -7,7 +7,12 @@ const max_seconds = 1_000_000_000
 const max_reading = 1_000_000
 
 pub type Millis = Int where 0 <= it <= max_seconds * 1000
-pub type HeightChange = Decimal(1)
+
+// A sink rate is 60 times a second's change in height, so a height keeps all the places that
+// matter.
+pub type HeightChange = Decimal(6)
+pub const units_per_foot = 1_000_000
+
 pub type Feet = HeightChange where -max_reading <= it <= max_reading
 pub type Knots = Int where -max_reading <= it <= max_reading
 
@@ -15,6 +20,8 @@ pub data Sample { position: Position, height: Feet, speed: Knots, is_on_ground: 
 pub type Action = pause | resume | reposition | replay | replay_end
 pub type Event = sample(Sample) | action(Action)
 pub data Row { time: Millis, event: Event }
+
+pub fn float_feet(height: HeightChange) -> F64 { F64(height.units) / F64(units_per_foot) }
 
 pub data BadRow { message: Text }
 
@@ -69,7 +76,7 @@ fn Reader.row(self) -> Row {
 fn Reader.sample(self) -> Sample {
   latitude: Latitude = @number("latitude", -90, 90)
   longitude: Longitude = @number("longitude", -180, 180)
-  tenths = (@number("height_ft", -max_reading, max_reading) * 10).round()
+  units = (@number("height_ft", -max_reading, max_reading) * F64(units_per_foot)).round()
   knots = @number("speed_kt", -max_reading, max_reading).round()
   is_on_ground = match @cell("on_ground") {
     "1" | "true" => true
@@ -79,7 +86,7 @@ fn Reader.sample(self) -> Sample {
 
   Sample {
     position: Position { latitude, longitude },
-    height: Feet.units(tenths.to_int() else panic("the height is in range")),
+    height: Feet.units(units.to_int() else panic("the height is in range")),
     speed: knots.to_int() else panic("the speed is in range"),
     is_on_ground,
   }

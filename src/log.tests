@@ -17,7 +17,7 @@ fn complaint(text: Str) -> Text {
 
 const sample = Sample {
   position: Position { latitude: 52.5, longitude: -1.25 },
-  height: 310.3,
+  height: 310.26,
   speed: 66,
   is_on_ground: false,
 }
@@ -38,13 +38,13 @@ test "a time is rounded to the nearest millisecond" {
 
 test "wheel contact is a digit or a word" {
   (word, is_on_ground) = each(("1", true), ("true", true), ("0", false), ("false", false))
-  expect rows_of("{header}0,52.5,-1.25,310.3,66,{word},")
+  expect rows_of("{header}0,52.5,-1.25,310.26,66,{word},")
     == [Row { time: 0, event: :sample(Sample { ..sample, is_on_ground }) }]
 }
 
 test "columns are found by name, and others are ignored" {
   text = "action,note,on_ground,speed_kt,height_ft,longitude,latitude,time_s\n"
-    + ",\"two\nlines\",false, 66,310.3,-1.25,52.5,0"
+    + ",\"two\nlines\",false, 66,310.26,-1.25,52.5,0"
   expect rows_of(text) == [Row { time: 0, event: :sample(sample) }]
 }
 

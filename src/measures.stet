@@ -3,6 +3,7 @@ import ./flights { Arrival, Flight }
 import ./geo
 import ./legs
 import ./limits { Measure, Reading }
+import ./log
 import ./timeline { Point }
 
 pub fn readings(measure: Measure, gate_ft: Int, flight: Flight, arrival: Arrival) -> List<Reading> {
@@ -93,7 +94,7 @@ fn threshold_height(flight: Flight, at: Size) -> Int {
   (before, after) = (flight.path[at - 1], flight.path[at])
   (short, past) = (flight.runway.locate(before).ahead, flight.runway.locate(after).ahead)
   lost = timeline.feet_lost(before.sample, after.sample) * past / (past - short)
-  geo.whole(F64(after.sample.height.units) / 10 + lost)
+  geo.whole(log.float_feet(after.sample.height) + lost)
 }
 
 // The terms of the claims. They follow README.md's table of limits, and repeat the 50 ft.

@@ -48,11 +48,11 @@ pub fn school() -> Limits {
   }
 }
 
-// Logs where the aircraft is. Its wheels touch at a height of 0.
+// Logs where the aircraft is, to a tenth of a foot. Its wheels touch at a height of 0.
 pub fn Pilot.log(edit self, knots: Int) {
   sample = Sample {
     position: position(@x, @y),
-    height: Feet.units(geo.whole(@height * 10)),
+    height: Feet.units(geo.whole(@height * 10) * (log.units_per_foot / 10)),
     speed: knots,
     is_on_ground: @height <= 0,
   }

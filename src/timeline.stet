@@ -270,7 +270,7 @@ fn is_jump(from: Sample, to: Sample, step_ms: Millis) -> Bool {
     or feet_lost(from, to).abs() > fastest_climb_feet_per_second * seconds + jump_slack_feet
 }
 
-pub fn feet_lost(from: Sample, to: Sample) -> F64 { F64(from.height.units - to.height.units) / 10 }
+pub fn feet_lost(from: Sample, to: Sample) -> F64 { log.float_feet(from.height - to.height) }
 
 fn millimeters_between(from: Sample, to: Sample) -> Int {
   geo.whole(geo.offset(from.position, to.position).length() * 1000)
