@@ -1,8 +1,8 @@
 const header = "time_s,latitude,longitude,height_ft,speed_kt,on_ground,action\n"
 
-fn rows_of(text: Str) -> List<Row> {
+fn rows_of(text: [u8]) -> List<Row> {
   var reader = Reader.new(), rows = List<Row>()
-  for line in text.lines() {
+  for line in text.split('\n') {
     if reader.add_line(line) is some(row) { rows.push(row) }
   }
 
@@ -45,6 +45,13 @@ test "wheel contact is a digit or a word" {
 test "columns are found by name, and others are ignored" {
   text = "action,note,on_ground,speed_kt,height_ft,longitude,latitude,time_s\n"
     + ",\"two\nlines\",false, 66,310.26,-1.25,52.5,0"
+  expect rows_of(text) == [Row { time: 0, event: :sample(sample) }]
+}
+
+test "an ignored column may repeat a name, or be in another encoding" {
+  (names, cells) =
+    each((concat(["gear,gear"]), concat(["1,1"])), (concat([[0xb0]]), concat([[0xe9]])))
+  text = concat([names, ",", header, cells, ",0,52.5,-1.25,310.26,66,0,"])
   expect rows_of(text) == [Row { time: 0, event: :sample(sample) }]
 }
 
