@@ -55,6 +55,18 @@ test "an ignored column may repeat a name, or be in another encoding" {
   expect rows_of(text) == [Row { time: 0, event: :sample(sample) }]
 }
 
+type Cell = List<u8> where it.size <= 5  // too short for a name that's read
+type OtherColumns = List<(Cell, Cell)> where it.size <= 4
+
+fn quoted(cell: [u8]) -> List<u8> { concat(["\"", cell.replace("\"", "\"\""), "\","]) }
+
+test "no other columns change a row, whatever their names and cells hold" (others: OtherColumns) {
+  (names, cells) =
+    (others.flat_map(each => quoted(each.0)), others.flat_map(each => quoted(each.1)))
+  expect rows_of(concat([names, header, cells, "0,52.5,-1.25,310.26,66,0,"]))
+    == [Row { time: 0, event: :sample(sample) }]
+}
+
 test "a bad log is refused with the reason" {
   expect complaint("") == "the log has no header"
   expect complaint("time_s,latitude\n") == "the header has no column longitude"
