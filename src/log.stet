@@ -31,12 +31,18 @@ const columns: List<Text> = [
 
 pub unique type Reader { lines: csv.LineReader }
 
-pub fn Reader.new() -> Reader { Reader { lines: csv.named_line_reader(',') } }
+// A column that isn't read may repeat a name. `check_header` sees to the others.
+pub fn Reader.new() -> Reader {
+  header_rules = csv.HeaderRules { duplicate_names: :first }
+  Reader { lines: csv.named_line_reader_with(csv.Options { header_rules }) }
+}
 
 // Returns none for the header, a blank line, or a line that ends inside quotes.
 pub fn Reader.add_line(edit self, line: [u8]) -> Row? {
   had_header = not @lines.names.is_empty()
-  match @lines.add_line(concat([line, "\n"])) {
+
+  // Bytes that aren't UTF-8 only matter in a column that's read, where they fit no value.
+  match @lines.add_line(concat([line.utf8_lossy(), "\n"])) {
     :row => return @row()
     :invalid(kind) => fail BadRow { message: "{kind.message()}" }
     :need_input => {}
@@ -52,8 +58,12 @@ pub fn Reader.finish(self) {
 }
 
 fn Reader.check_header(self) {
-  if columns.first_where(name => not @lines.names.has(name)) is some(missing) {
-    fail BadRow { message: "the header has no column {missing}" }
+  for column in columns {
+    count = @lines.names.count(name => name == column)
+    if count == 0 { fail BadRow { message: "the header has no column {column}" } }
+    if count > 1 {
+      fail BadRow { message: "the header has more than one column {column}" }
+    }
   }
 }
 

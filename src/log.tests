@@ -10,7 +10,7 @@ fn rows_of(text: [u8]) -> List<Row> {
   rows
 }
 
-fn complaint(text: Str) -> Text {
+fn complaint(text: [u8]) -> Text {
   _ = rows_of(text) catch e { return e.message }
   "accepted"
 }
@@ -70,6 +70,9 @@ test "no other columns change a row, whatever their names and cells hold" (other
 test "a bad log is refused with the reason" {
   expect complaint("") == "the log has no header"
   expect complaint("time_s,latitude\n") == "the header has no column longitude"
+  expect complaint("speed_kt,{header}") == "the header has more than one column speed_kt"
+  expect complaint(concat([header, "1,0,0,5", [0xb0], "0,0,0,"]))
+    == "height_ft must be a number from -1000000 to 1000000"
   expect complaint("{header}1,0,0,0,0,0,\"") == "the log ends inside quotes"
   expect complaint("{header}-1,0,0,0,0,0,") == "time_s must be a number from 0 to 1000000000"
   expect complaint("{header}1,91,0,0,0,0,") == "latitude must be a number from -90 to 90"
