@@ -5,6 +5,32 @@
   something that the instructor did during the replay, so it's taken as that. A `reposition` then
   cuts the flight, and an approach that the replay interrupted is listed twice, against rule 5.
   Ignoring it would put rule 3 at risk instead.
+- Can a replay show an earlier replay's own `replay` and `replay_end` rows? Such a log is refused.
+  Skipping them could skip a real `replay_end` too.
+- If the clock stands still, can a replay show the `pause` at which it stopped, without its `resume`?
+  That's taken as a new pause, so the flying until the next `resume` is lost, and the debrief says
+  so. Ignoring it could count a real pause as flying.
+- Is every reposition marked? If the instructor lifts the aircraft 250 ft on final, unmarked, with
+  2 s of live time between the rows, that's a climb away and then a second attempt, against rule 3.
+  A tighter test for a jump would cut real flight.
+- Does a logger give an action its exact time, or that of its next row? If it's the next row's, at one
+  row a second, 740 fpm can be marked as over 1,000 just after a pause. Taking no rate across any
+  pause would lose a true reading from exact logs.
+- Should an approach go on through a gap in the log? With 11 s of rows missing on final, it's listed
+  twice, first as unfinished. Joining the two could hide an unmarked reposition.
+- Can `speed_kt` be that of a failed instrument? If it reads 0, a touch-and-go is a full stop, and a
+  landing after a reposition to final isn't listed at all. Going by ground speed alone would make a
+  landing of an aircraft that's slewed onto the runway.
+- Should a go-around from above 80% of the circuit's height be an attempt? It isn't, so the two
+  circuits are listed as one, and the first downwind isn't judged. Counting it would count overflights.
+- Can a bounce reach 50 ft? It then makes two landings, against rule 2. A greater height would join
+  more low hops that were meant as separate landings.
+- Should a climb-out count as downwind? After a takeoff from 24 for a landing on 09, it does, and is
+  marked as 890 ft low if no later downwind comes abeam. A leg that begins at the takeoff could be
+  left out, but README.md's rule for the circuit's downwind would have to change.
+- Which runway is in use if a lesson starts in the air and is cut before any approach? The airfield's
+  first is assumed, so a downwind for the other direction is listed as upwind. The track alone can't
+  tell, and an option could name the runway.
 
 ## Rules that must always hold
 1. Every approach appears in the debrief once, with the outcome that was really flown.
@@ -36,6 +62,8 @@ The log
 - Ground speed, track and sink rate are taken over the last second or more, from the first of any
   rows that share a time. They leave out a move across a silence, or across a pause with no live time.
 - No maneuver is recognized in the first 2 s of the log or after a cut, while the simulator settles.
+  After that, an aircraft in the air is first flying once its airspeed and ground speed are both over
+  15 kt.
 - Times in the debrief are the log's own. Durations leave out pauses and replays, and the distance
   and time flown leave out the ground roll.
 
@@ -63,6 +91,8 @@ Circuits and limits
   height to judge.
 - Flight that leads to no attempt is listed with its legs, but isn't compared with the limits. An
   attempt is compared up to its touchdown or its lowest point, even if it's unfinished.
+- The legs of a flight with no attempt are named for the runway that it took off from, or else the
+  one last used, or else the airfield's first.
 - The approach's speed, sink rate and offset are judged from where the approach begins. They're also
   judged on the base and final legs that end the flight, from its highest point before the approach.
 - The height over the threshold is taken where the last final leg last crosses it, lined up. With no

@@ -28,7 +28,7 @@ least one row a second, and more to catch short bounces.
 
 | Column | What it holds |
 |-|-|
-| `time_s` | Seconds since the lesson began. It may run on or stand still during a pause or a replay, and only inside one may it go backward. |
+| `time_s` | Seconds since the lesson began. It may run on or stand still during a pause or a replay, and only inside one may it go backward. Sink rates and ground speeds are only as exact as the times, including those of a `pause` and its `resume`. |
 | `latitude`, `longitude` | Degrees, to five places or more |
 | `height_ft` | Height above the airfield |
 | `speed_kt` | Airspeed |
@@ -92,11 +92,14 @@ The log
   point of a stretch carries no time and no distance. Spotting an unmarked one is only tested.
 - A row that has been read is refused exactly when it ends a pause or a replay that never began, or
   takes live time backward. A recorded `resume`, or one before the first sample, is allowed.
+- A pause or a replay that's begun again later, without having ended, is noted with the time that it
+  may have hidden. Its line in the debrief is only tested.
 - The lesson's time and distance are the sums of the steps that began or ended in the air.
 
 Attempts
 - Once the aircraft is flying, its next approach or wheel contact is always an attempt, and nothing
-  else is. It's first taken to be flying after the stretch's first 2 s.
+  else is. It's first taken to be flying after the stretch's first 2 s, once it has taken off or is
+  in the air at over 15 kt.
 - An approach lasts until the wheels touch, the stretch ends, or it first meets the rule for a climb
   away. A climb away has no wheel contact.
 - A landing is a full stop if the aircraft slowed to 15 kt on the ground before its next takeoff, a
@@ -129,6 +132,7 @@ Limits
 The rest is only tested: reading the files and passing their rows on, the geometry, the circuit's
 side, the summary's count of each outcome, the rest of each line's wording and figures, and printing
 the lines. The tests fly generated lessons with a pause, a replay or a reposition at any row, with
-actions among a replay's recorded rows, and with orbits and detours. None uses a real simulator's log.
+actions among a replay's recorded rows, with a lost action or a silence, with orbits and detours, and
+with another strip across the approach. None uses a real simulator's log.
 
-Ten hours at 50 rows a second take about a second and 175 to 225 MB.
+Ten hours at 50 rows a second take one or two seconds and 175 to 225 MB.
