@@ -192,6 +192,18 @@ test "a repeated action is new if the clock has stood still since the first" {
   expect summary(pilot) == ([:end_of_log], 60, 2000)
 }
 
+test "a replay may show a resume that has the time of the pause that it's in" {
+  var pilot = cruising()
+  pilot.pause_after(pilot.rows.size - 1)
+  recorded = pilot.rows
+  pilot.act(:pause)
+  pilot.replay(recorded)
+  pilot.time += each(0, 5000)
+  pilot.act(:resume)
+  pilot.fly_to(2000, 0, 1000)
+  expect summary(pilot) == ([:end_of_log], 60, 2000)
+}
+
 test "a pause outlasts a replay inside it" {
   var pilot = cruising()
   for action in [Action.pause, :replay, :replay_end] { pilot.act(action) }
