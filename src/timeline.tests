@@ -204,6 +204,27 @@ test "a replay may show a resume that has the time of the pause that it's in" {
   expect summary(pilot) == ([:end_of_log], 60, 2000)
 }
 
+test "a replay in a pause may show any of the actions that a standing clock gave one time" {
+  var pilot = cruising()
+  last_sample = pilot.rows.size - 1
+  for _ in 0..each(0..3) {
+    pilot.act(:pause)
+    pilot.act(:resume)
+  }
+
+  pilot.act(:pause)
+  to = each(last_sample..=pilot.rows.size)
+  recorded = copy pilot.rows[each(last_sample..=to)..to]
+  pilot.act(:replay)
+  pilot.rows.extend(recorded)
+  for action in each([Action.replay_end, :resume], [Action.resume, :replay_end]) {
+    pilot.act(action)
+  }
+
+  pilot.fly_to(2000, 0, 1000)
+  expect summary(pilot) == ([:end_of_log], 60, 2000)
+}
+
 test "a pause outlasts a replay inside it" {
   var pilot = cruising()
   for action in [Action.pause, :replay, :replay_end] { pilot.act(action) }
