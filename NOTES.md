@@ -9,7 +9,8 @@
   Skipping them could skip a real `replay_end` too.
 - If the clock stands still, can a replay show the `pause` at which it stopped, without its `resume`?
   That's taken as a new pause, so the flying until the next `resume` is lost, and the debrief says
-  so. Ignoring it could count a real pause as flying.
+  so. Ignoring it could count a real pause as flying. And if it shows a `resume` with that time but
+  not the `pause` after it, the log is refused if a sample comes before the real `resume`.
 - Is every reposition marked? If the instructor lifts the aircraft 250 ft on final, unmarked, with
   2 s of live time between the rows, that's a climb away and then a second attempt, against rule 3.
   A tighter test for a jump would cut real flight.
@@ -54,7 +55,8 @@ The log
 - In a replay, a `pause`, `resume` or `reposition` that repeats the time and the action of a row
   outside any replay is part of the recording, and is ignored. Any other action is the instructor's.
   So is a repeat whose time isn't before the flight stopped, since the clock may be standing still,
-  unless it's a `resume` with no pause to end. A recording can't hold another replay.
+  unless it's a `resume` with no pause to end. If such a repeat ends a pause, and another `resume`
+  comes before any live sample, the pause lasted until that one. A recording can't hold another replay.
 - A step that can't have been flown is a reposition, even if it isn't marked. That's 50 m more than
   twice the airspeed plus 60 kt would cover, or 30 ft more than 9,000 fpm would.
 - More than 10 s without a sample isn't flying time. It's a pause if the aircraft stayed put, and

@@ -91,7 +91,8 @@ The log
 - Any marked reposition that isn't known as recorded closes the stretch as it was, and the first
   point of a stretch carries no time and no distance. Spotting an unmarked one is only tested.
 - A row that has been read is refused exactly when it ends a pause or a replay that never began, or
-  takes live time backward. A recorded `resume`, or one before the first sample, is allowed.
+  takes live time backward. A `resume` is allowed if it's recorded, if it's before the first sample,
+  or if it follows one that may have been recorded, with no live sample between them.
 - A pause or a replay that's begun again later, without having ended, is noted with the time that it
   may have hidden. Its line in the debrief is only tested.
 - The lesson's time and distance are the sums of the steps that began or ended in the air.

@@ -46,9 +46,13 @@ pub type Timeline {
   live_ms: Millis = 0,                   // live time since the last point
   taken: Set<(Millis, Action)> = Set(),  // the actions outside replays, which one may show again
 
+  // From a resume that may only have been a recorded one until the next live sample, the real one
+  // may still come. This is what live_ms was then.
+  doubted_ms: Millis? = none,
+
   // For each hold that was begun again without ending, when the flight stopped and when that was.
   pub readonly unended: Map<Millis, Millis> = Map(),
-} where live_ms <= live_until
+} where live_ms <= live_until and (doubted_ms else 0) <= live_until
   // In every stretch, the steps and the clock account for just the flight from point to point.
   claim is_unbroken(@points)
   claim every stretch in @stretches {
@@ -62,6 +66,8 @@ pub fn Timeline.is_live(self) -> Bool { not @is_paused and not @is_replaying }
 pub fn Timeline.add(edit self, row: Row) {
   spec was_held = old @is_paused or old @is_replaying
   spec is_new = not is_shown_again(old self, row)
+  spec is_late_resume =
+    is_new and row.event is :action(:resume) and not old @is_paused and old @doubted_ms is not none
 
   // A row is refused only if it may hide a pause or a replay.
   claim fails == (is_new and may_hide_a_hold(old self, row))
@@ -104,13 +110,25 @@ pub fn Timeline.add(edit self, row: Row) {
 
   // A paused or replayed sample leaves no trace, and no time passes, even on the closing row.
   claim if was_held and row.event is :sample(_) { succeeds and identical(self, old self) }
-  claim if was_held { @live_ms == old @live_ms }
+  claim if was_held and not is_late_resume { @live_ms == old @live_ms }
   claim if succeeds {
     @live_until == if was_held and not @is_live() { old @live_until } else { row.time }
   }
 
-  claim if succeeds and not was_held and row.event is :action(_) {
+  claim if succeeds and not was_held and not is_late_resume and row.event is :action(_) {
     @live_ms == old @live_ms + row.time - old @live_until
+  }
+
+  // A resume that repeats an earlier one in a replay is in doubt, until the next resume or live
+  // sample. If a resume comes first, then the pause went on, and none of the time since counts.
+  claim if succeeds and is_late_resume { @live_ms == old @doubted_ms }
+  claim if succeeds and is_new {
+    @doubted_ms == match row.event {
+      :action(:resume) if old @is_replaying and (old @taken).has((row.time, :resume)) => @live_ms
+      :action(:resume) => none
+      :sample(_) if not was_held => none
+      else => old @doubted_ms
+    }
   }
 
   // A reposition closes the stretch just as it was, and no other action touches the flight.
@@ -164,8 +182,8 @@ spec fn may_hide_a_hold(before: Timeline, row: Row) -> Bool {
   has_flown = before.stretches.size > 0 or before.points.size > 0
   goes_back = row.time < before.live_until
   match row.event {
-    :action(:resume) =>
-      (has_flown and not before.is_paused) or (goes_back and not before.is_replaying)
+    :action(:resume) => (has_flown and not before.is_paused and before.doubted_ms is none)
+      or (goes_back and not before.is_replaying)
     :action(:replay_end) => not before.is_replaying or (goes_back and not before.is_paused)
     else => goes_back and not before.is_paused and not before.is_replaying
   }
@@ -229,8 +247,12 @@ fn Timeline.act(edit self, time: Millis, action: Action) {
     :resume => {
       // Many simulators start out paused, and only log the resume.
       has_flown = not (@stretches.is_empty() and @points.is_empty())
-      if has_flown and not @is_paused { fail Problem.not_paused }
+      if not @is_paused {
+        if @doubted_ms is some(ms) { @live_ms = ms } else if has_flown { fail Problem.not_paused }
+      }
+
       @is_paused = false
+      @doubted_ms = if @is_replaying and @taken.has((time, action)) { @live_ms } else { none }
     }
     :replay_end => {
       if not @is_replaying { fail Problem.not_replaying }
@@ -254,7 +276,7 @@ fn Timeline.add_sample(edit self, time: Millis, sample: Sample) {
   }
 
   @points.push(next_point(@points, time, sample, step_ms))
-  @live_ms = 0
+  (@live_ms, @doubted_ms) = (0, none)
 }
 
 fn Timeline.cut(edit self, cut: Cut) {

@@ -225,6 +225,17 @@ test "a replay in a pause may show any of the actions that a standing clock gave
   expect summary(pilot) == ([:end_of_log], 60, 2000)
 }
 
+test "a second resume is refused once a sample has been taken as live" {
+  var pilot = cruising()
+  pilot.pause_after(pilot.rows.size - 1)
+  recorded = pilot.rows
+  pilot.act(:pause)
+  pilot.replay(recorded)
+  pilot.wait(1)
+  pilot.act(:resume)
+  expect timeline_of(pilot.rows) fails Problem.not_paused
+}
+
 test "a pause outlasts a replay inside it" {
   var pilot = cruising()
   for action in [Action.pause, :replay, :replay_end] { pilot.act(action) }
