@@ -53,10 +53,10 @@ fn golden_file(name: Str) -> [u8] {
   (golden.first_where(file => file.0 == name) else panic("there's no such golden file")).1
 }
 
-fn expect_golden_debrief(lesson: Str) {
+fn expect_golden_debrief(lesson: Str, airfield: Str = "airfield") {
   with_tool(() => {
     write_file("log.csv", golden_file("{lesson}.csv"))
-    write_file("field.json", golden_file("airfield.json"))
+    write_file("field.json", golden_file("{airfield}.json"))
     write_file("school.json", `{"downwind_height_error_ft":{"min":-100,"max":100}}`)
     expect run_command("log.csv {settings}")
       == CommandResult { stdout: golden_file("{lesson}.txt").utf8_lossy() }
@@ -77,6 +77,14 @@ test "only the last downwind leg that comes abeam is judged" with scenarios {
 
 test "an orbit on a long final isn't a complete circuit" with scenarios {
   expect_golden_debrief("orbit_on_final")
+}
+
+test "a climb-out from 24 isn't marked as a low downwind for 09" with scenarios {
+  expect_golden_debrief("climb_out", airfield: "three_runways")
+}
+
+test "a climb away that has already turned has its downwind judged at once" with scenarios {
+  expect_golden_debrief("climb_away_on_downwind")
 }
 
 // Debriefs 15 s of a steady descent on final, which ends at `end_ft`, against this sink rate.
