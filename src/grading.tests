@@ -1,17 +1,22 @@
 import json
+import ./airfield { Airfield }
 import ./limits { Range }
-import ./pilot { Detour, Pilot, field, school, timeline_of }
+import ./pilot { Detour, Pilot, field, school, strip, timeline_of }
 
-fn last_findings(pilot: Pilot, limits: Limits) -> List<Finding> {
+fn last_findings(pilot: Pilot, limits: Limits, airfield: Airfield = field()) -> List<Finding> {
   lesson = timeline_of(pilot.rows)
-  all = flights.flights(field(), lesson.stretches)
+  all = flights.flights(airfield, lesson.stretches)
   flight = all.last_where(each => each.arrival is not none) else panic("there was an attempt")
   findings(limits, flight, flight.arrival else panic("it has an arrival"))
 }
 
 // The measure, the direction and the worst reading of each finding in the last attempt.
-fn marks(pilot: Pilot, limits: Limits = school()) -> List<(Measure, Direction, Int)> {
-  last_findings(pilot, limits)
+fn marks(
+  pilot: Pilot,
+  limits: Limits = school(),
+  airfield: Airfield = field(),
+) -> List<(Measure, Direction, Int)> {
+  last_findings(pilot, limits, airfield)
     .map(finding => (finding.measure, finding.breach.direction, finding.breach.worst))
 }
 
@@ -191,6 +196,76 @@ test "no flying short of the runway hides the downwind's height" (
   pilot.descend_to(550)
   pilot.flare_and_stop()
   expect marks(pilot) == height_marks(error)
+}
+
+type Leaving = takeoff | takeoff_after_a_stop_on_09 | touch_and_go | climb_away
+
+// These are in degrees to the left of east, so that a climb-out is a downwind leg for 09.
+type Heading = Int where 140 <= it <= 220
+
+// The place that's this far along the heading from one that's abeam runway 09.
+fn from_abeam(heading: F64, meters: F64) -> (F64, F64) {
+  (600 + meters * heading.to_radians().cos(), 3000 + meters * heading.to_radians().sin())
+}
+
+fn Pilot.fly_along(edit self, heading: F64, meters: F64, height: F64) {
+  (x, y) = from_abeam(heading, meters)
+  @fly_to(x, y, height)
+}
+
+// Leaves a second strip, and climbs straight ahead until it's abeam 09, `error` above the circuit.
+// It then turns by `turn` degrees for one row, flies on to the west, and lands on 09.
+fn marks_after_leaving(
+  leaving: Leaving,
+  degrees: Heading,
+  turn: F64,
+  error: HeightError,
+) -> List<(Measure, Direction, Int)> {
+  (heading, height) = (F64(degrees), F64(1000 + error))
+  (threshold, end) = (from_abeam(heading, -1200), from_abeam(heading, -200))
+  var pilot = Pilot {}, airfield = field()
+  airfield.runways.push(strip("other", threshold.0, threshold.1, end.0, end.1))
+  match leaving {
+    :takeoff => {
+      pilot.place(threshold.0, threshold.1, 0, knots: 0)
+      pilot.wait(5)
+    }
+    :takeoff_after_a_stop_on_09 => {
+      pilot.place(-2000, 0, 550)
+      pilot.flare_and_stop()
+      pilot.fly_to(threshold.0, threshold.1, 0)
+    }
+    :touch_and_go | :climb_away => {
+      (x, y) = from_abeam(heading, -3000)
+      pilot.place(x, y, 550)
+    }
+  }
+
+  pilot.fly_along(heading, -1000, if leaving is :climb_away { 100 } else { 0 })
+  pilot.fly_along(heading, 0, height)
+  pilot.fly_along(heading + turn, 30, height)
+  pilot.fly_to(-2000, pilot.y, height)
+  pilot.fly_to(-2000, 0, 550)
+  pilot.flare_and_stop()
+  marks(pilot, school(), airfield)
+}
+
+type Turn = Int where -180 <= it <= 180 and it.abs() != 45
+
+test "the downwind's height is judged from the first turn of over 45° after leaving any runway" (
+  leaving: Leaving,
+  heading: Heading,
+  turn: Turn,
+  error: HeightError,
+) {
+  expect marks_after_leaving(leaving, heading, F64(turn), error)
+    == if turn.abs() > 45 { height_marks(error) } else { [] }
+}
+
+test "a climb-out lasts through a turn of 45°, to either side" {
+  turn = each(44.9, 45.1)
+  expect marks_after_leaving(each(Leaving.all), 180, turn * each(1.0, -1.0), -200)
+    == if turn > 45 { height_marks(-200) } else { [] }
 }
 
 test "a silence on final doesn't double the sink rate" {
