@@ -26,9 +26,6 @@
   circuits are listed as one, and the first downwind isn't judged. Counting it would count overflights.
 - Can a bounce reach 50 ft? It then makes two landings, against rule 2. A greater height would join
   more low hops that were meant as separate landings.
-- Should a climb-out count as downwind? After a takeoff from 24 for a landing on 09, it does, and is
-  marked as 890 ft low if no later downwind comes abeam. A leg that begins at the takeoff could be
-  left out, but README.md's rule for the circuit's downwind would have to change.
 - Which runway is in use if a lesson starts in the air and is cut before any approach? The airfield's
   first is assumed, so a downwind for the other direction is listed as upwind. The track alone can't
   tell, and an option could name the runway.
@@ -43,6 +40,7 @@
 7. An orbit never hides a downwind that was flown outside the height limit, within the limits that
    README.md gives.
 8. A circuit is complete only if its downwind came abeam the runway.
+9. A climb-out is never marked for its downwind height, and the height after it is judged as usual.
 
 ## Other rules
 The log
@@ -78,6 +76,7 @@ Attempts
 - An attempt's runway is one that it was lined up with, at its touchdown or last before its lowest
   point, or else the nearest. Of several, it's one that the wheels touched, and then the one with the
   least sum of the distance beside it and the drift across it in the last 10 s lined up.
+- A takeoff's runway is chosen in the same way, at its last wheel contact.
 - A landing lasts until the aircraft is 50 ft above its last wheel contact. Each new contact is a
   bounce, until the wheels have stayed down for 3 s.
 - A bounce that's followed by a go-around is a touch-and-go, since the wheels touched.

@@ -45,7 +45,7 @@ numbers. A reading right on a limit is within it, and a limit that's left out is
 
 | Limit | What's measured |
 |-|-|
-| `downwind_height_error_ft` | Height above the circuit's (negative if below), while abeam the runway on the circuit's downwind |
+| `downwind_height_error_ft` | Height above the circuit's (negative if below), while abeam the runway on the circuit's downwind, after the climb-out |
 | `approach_speed_kt`, `approach_sink_fpm`, `approach_offset_m` | Airspeed, rate of descent and distance from the centerline, from `stable_below_ft` (300 unless it's given) down to 50 ft |
 | `threshold_height_ft` | Height over the threshold |
 | `touchdown_distance_m` | How far past the threshold the wheels first touched |
@@ -54,9 +54,22 @@ numbers. A reading right on a limit is within it, and a limit that's left out is
 
 [NOTES.md](NOTES.md) says exactly what counts as an approach, a bounce and a circuit.
 
-## Orbits
-A track can't always show what the pilot meant, so the debrief follows simple rules.
+## Simple rules, and their limits
+A log can't always show what happened or what the pilot meant, so the debrief follows simple rules.
 
+### Climb-outs
+After a takeoff or a climb away, the aircraft is climbing out until its track first differs by more
+than 45° from the direction of the runway that it left: the one it took off from, or the climb
+away's own. That's counted from the last wheel contact or the lowest point. The downwind height
+isn't judged before that row, and is judged as usual from it on. Legs, sides and complete circuits
+take no notice of a climb-out, so one from 24 may be listed as a downwind for 09.
+
+If the aircraft levels off and flies its downwind without such a turn, that height isn't judged. If
+it turns early, even for one row, the rest of its climb may be marked as a low downwind. So may a
+climb from a runway that the airfield doesn't list, or one whose takeoff is before the log or a
+reposition, or in the 2 s after.
+
+### Orbits
 If the aircraft leaves a downwind leg and is on downwind again within 3 minutes, all of it is one
 downwind leg. It's listed once, with its first time, and its height is judged wherever it's abeam
 the runway, in the turn too. Several orbits join in the same way, and each has its own 3 minutes.
@@ -126,6 +139,8 @@ Limits
 - For each of the eight limits, an attempt is marked once for an end of it if a reading was past that
   end where the limit is judged, and otherwise not at all. Working out the height over the
   threshold, between two rows, is only tested.
+- The downwind height isn't judged in a climb-out, and is judged from the row that ends it. Choosing
+  the runway that the aircraft left is only tested.
 - A mark has the school's limit, the first place outside it, the worst reading and the total time
   outside. Each mark has a line in its attempt's paragraph, and "Left none of the limits" is written
   only for an attempt with no mark.

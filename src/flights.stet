@@ -5,10 +5,14 @@ import ./legs { Leg, Run }
 import ./log { Millis }
 import ./timeline { Cut, Point, Stretch }
 
+// A climb-out lasts until the track is further than this from the runway's direction.
+const climb_out_degrees = 45.0
+
 pub type Flight {
   pub readonly runway: Runway,
   pub readonly origin: Origin,
-  pub readonly path: [Point],  // from the departure to the arrival, or else to the cut
+  pub readonly departed_from: Runway?,  // the runway of the takeoff or the climb away
+  pub readonly path: [Point],           // from the departure to the arrival, or else to the cut
   pub readonly runs: List<Run>,
   pub readonly arrival: Arrival?,
   pub readonly cut: Cut,  // what ended the stretch that this flight is part of
@@ -17,6 +21,9 @@ pub type Flight {
   // The legs are those of this very path.
   claim @path.size > 0 and legs.are_consecutive(@runs, @path.size)
   claim @runs == legs.recognize(@runway, @path, @origin is not :mid_air, @arrival is not none)
+
+  // Every takeoff and every climb away has a climb-out, and no other flight does.
+  claim (@departed_from is none) == (@origin is :mid_air)
 
 pub data Arrival {
   outcome: Outcome,
@@ -46,24 +53,17 @@ pub fn flights(field: Airfield, stretches: [Stretch]) -> List<Flight> {
         before + flown_in(field, stretch)[..count],
       )
 
-      runway = runway_used(field, stretch.points, circuit)
-        else (found.last()?.runway else field.runways[0])
-      found.push(flight(runway, stretch, circuit))
+      last_used = found.last()?.runway else field.runways[0]
+      found.push(flight(field, last_used, stretch, circuit))
     }
   }
 
   found
 }
 
-// This is none if the circuit neither left a runway nor approached one.
-fn runway_used(field: Airfield, points: [Point], circuit: Circuit) -> Runway? {
-  attempt = circuit.attempt else {
-    if circuit.departure.origin is not :takeoff { return none }
-    return field.runway_at(points[..=circuit.departure.start])
-  }
-
-  track = points[..=attempt.arrival]
-  if points[attempt.arrival].sample.is_on_ground { return field.runway_at(track) }
+// The runway of the lift-off, the touchdown or the approach's lowest point that ends this track.
+fn runway_used(field: Airfield, track: [Point]) -> Runway {
+  if track[track.size - 1].sample.is_on_ground { return field.runway_at(track) }
 
   // The lowest point of a climb away may come after the aircraft has turned aside.
   aimed = track.find_last_where(point => field.is_lined_up(point))
@@ -71,7 +71,7 @@ fn runway_used(field: Airfield, points: [Point], circuit: Circuit) -> Runway? {
   field.runway_at(track[..=aimed])
 }
 
-fn flight(take runway: Runway, stretch: Stretch, circuit: Circuit) -> Flight {
+fn flight(field: Airfield, take last_used: Runway, stretch: Stretch, circuit: Circuit) -> Flight {
   proved require attempts.is_in_order(stretch.points, circuit)
   claim identical(listed(result), flown(stretch, circuit))
 
@@ -84,11 +84,23 @@ fn flight(take runway: Runway, stretch: Stretch, circuit: Circuit) -> Flight {
     bounces: attempt.bounces,
   })
 
+  departed_from: Runway? = if origin is :mid_air {
+    none
+  } else {
+    runway_used(field, stretch.points[..=start])
+  }
+
+  runway = match circuit.attempt {
+    some(attempt) => runway_used(field, stretch.points[..=attempt.arrival])
+    none => departed_from else last_used
+  }
+
   runs =
     legs.recognize(runway, path, has_departed: origin is not :mid_air, arrives: arrival is not none)
   Flight {
     runway,
     origin,
+    departed_from,
     path,
     runs,
     arrival,
@@ -104,6 +116,16 @@ pub fn Flight.has_landed(self) -> Bool { @last_point().sample.is_on_ground }
 
 // The rate just before the wheels touched, since the first point on the ground is already slowed.
 pub fn Flight.touchdown_sink_fpm(self) -> Int { @path[@path.size - 2].sink_fpm }
+
+// How many of the path's first points are the climb-out. A point that isn't moving has no track.
+pub fn Flight.climb_out_size(self) -> Size {
+  claim every at in 0..@path.size { (at < result) == is_climbing_out(self, at) }
+
+  runway = @departed_from else return 0
+  @path.find_where(point => {
+    point.velocity.length() > 0 and runway.degrees_left(point).abs() > climb_out_degrees
+  }) else @path.size
+}
 
 pub fn Flight.is_complete_circuit(self) -> Bool {
   // Turning through a circuit's headings somewhere else doesn't complete one.
@@ -130,6 +152,15 @@ pub fn Flight.leg_at(self, at: Size) -> Leg {
 }
 
 // The terms of the claims.
+
+// Whether the track has stayed within 45° of the runway that the flight left, up to this place.
+pub spec fn is_climbing_out(flight: Flight, at: Int) -> Bool {
+  runway = flight.departed_from else return false
+  at < flight.path.size and not any earlier in 0..=at {
+    flight.path[earlier].velocity.length() > 0
+      and runway.degrees_left(flight.path[earlier]).abs() > 45
+  }
+}
 
 // What a circuit and its flight have to agree on. The attempt is its outcome, the place in the path
 // where its approach began, and its bounces.

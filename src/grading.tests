@@ -268,6 +268,29 @@ test "a climb-out lasts through a turn of 45°, to either side" {
     == if turn > 45 { height_marks(-200) } else { [] }
 }
 
+test "standing still in a climb-out isn't a turn" {
+  var pilot = Pilot {}, airfield = field()
+  airfield.runways.push(strip("25", 2000, 2000, 1000, 1750))
+  pilot.place(2000, 2000, 0, knots: 0)
+  pilot.wait(5)
+  pilot.fly_to(1800, 1950, 0)
+  pilot.fly_to(1200, 1800, 200)
+  pilot.wait(2)
+  pilot.fly_to(-2000, 1000, 1000)
+  pilot.fly_to(-2000, 0, 550)
+  pilot.flare_and_stop()
+  expect marks(pilot, school(), airfield) == []
+}
+
+test "a flight that begins in the air has no climb-out" {
+  var pilot = Pilot {}
+  pilot.place(1500, 1200, 800)
+  pilot.fly_to(-2000, 1200, 800)
+  pilot.fly_to(-2000, 0, 550)
+  pilot.flare_and_stop()
+  expect marks(pilot) == height_marks(-200)
+}
+
 test "a silence on final doesn't double the sink rate" {
   var pilot = Pilot.on_final()
   pilot.descend_to(300)

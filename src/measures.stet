@@ -33,12 +33,12 @@ fn at_touchdown(flight: Flight, value: Int) -> List<Reading> {
 }
 
 // The ends of the downwind leg are left out, since a pilot may still be climbing or already
-// descending there.
+// descending there. So is a climb-out, which is a downwind leg if it runs against this runway.
 fn abeam_runway(flight: Flight) -> List<Size> {
   claim is_rising(result) and every at: Size { result.has(at) == is_height_judged(flight, at) }
 
   downwind = legs.circuit_downwind(flight.runway, flight.path, flight.runs) else return []
-  places_where(flight, downwind.first, downwind.last, point => {
+  places_where(flight, max(downwind.first, flight.climb_out_size()), downwind.last, point => {
     0 <= flight.runway.locate(point).ahead <= flight.runway.length()
   })
 }
@@ -198,10 +198,12 @@ spec fn crosses_threshold(flight: Flight, to: Int) -> Bool {
     and runway.is_lined_up(path[to])
 }
 
-// Whether this place is abeam the runway, on the last downwind leg that comes abeam it.
+// Whether this place is after the climb-out and abeam the runway, on the last downwind leg that
+// comes abeam it.
 spec fn is_height_judged(flight: Flight, at: Int) -> Bool {
   (runway, path, runs) = (flight.runway, flight.path, flight.runs)
   0 <= at < path.size
+    and not flights.is_climbing_out(flight, at)
     and 0 <= runway.locate(path[at]).ahead <= runway.length()
     and any i in 0..runs.size {
       runs[i].first <= at <= runs[i].last
