@@ -87,6 +87,15 @@ test "a climb away that has already turned has its downwind judged at once" with
   expect_golden_debrief("climb_away_on_downwind")
 }
 
+test "a replay that shows a reposition with a new time leaves the approach one attempt"
+    with scenarios {
+  expect_golden_debrief("replayed_reposition")
+}
+
+test "a reposition in a replay that moves the aircraft cuts off the approach" with scenarios {
+  expect_golden_debrief("reposition_in_a_replay")
+}
+
 // Debriefs 15 s of a steady descent on final, which ends at `end_ft`, against this sink rate.
 fn descent_debrief(fpm: Int, end_ft: F64, max_fpm: Int) -> Text {
   var rows: Text = header
