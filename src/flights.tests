@@ -132,6 +132,31 @@ test "a replay of any part of a lesson, with its actions, changes nothing that w
   expect timeline_of(pilot.rows).total_flown() == timeline_of(rows).total_flown()
 }
 
+test "a replay with new times changes no attempt or time, and its reposition adds no distance" (
+  exercises: Exercises,
+  is_paused: Bool,
+) {
+  rows = [Row { time: 0, event: :action(:reposition) }] + fly(exercises).0
+  after = Sim.below(rows.size)
+  time = rows[after].time
+  var pilot = Pilot { rows: copy rows[..=after], time }
+  if is_paused { pilot.act(:pause) }
+  pilot.replay(List.filled_by(after + 1, at => Row { ..rows[at], time: time + 1 + at }))
+  if is_paused { pilot.act(:resume) }
+  pilot.rows.extend(rows[after + 1..].map(row => Row { ..row, time: row.time + 60_000 }))
+
+  // If the wheels touch or lift in that very step, the log can't show that they weren't put there.
+  goes_on = rows[after].event is :sample(last)
+    and rows.get(after + 1)?.event is some(:sample(next))
+    and last.is_on_ground == next.is_on_ground
+  cut = rows[..=after] + [Row { time, event: :action(:reposition) }] + rows[after + 1..]
+  expected = if goes_on { rows } else { cut }
+  expect results(pilot.rows) == results(expected)
+  flown = timeline_of(pilot.rows).total_flown()
+  expect flown.ms == timeline_of(expected).total_flown().ms
+  expect flown.mm == timeline_of(cut).total_flown().mm
+}
+
 // Whether each hold is a replay, or else a pause.
 type Holds = List<Bool> where 1 <= it.size <= 4
 

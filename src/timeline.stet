@@ -131,6 +131,11 @@ pub fn Timeline.add(edit self, row: Row) {
     }
   }
 
+  // No row of a replay touches the flight, whatever it shows and whatever its time.
+  claim if old @is_replaying {
+    identical(@points, old @points) and identical(@stretches, old @stretches)
+  }
+
   // A reposition closes the stretch just as it was, and no other action touches the flight.
   claim if succeeds and is_new and row.event is :action(:reposition) {
     @points.is_empty() and identical(@stretches, closed(old @stretches, old @points, :reposition))
