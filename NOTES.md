@@ -1,10 +1,6 @@
 # Notes
 
 ## Open questions
-- Does any simulator write a replay's recorded actions with new times? Such a row can't be told from
-  something that the instructor did during the replay, so it's taken as that. A `reposition` then
-  cuts the flight, and an approach that the replay interrupted is listed twice, against rule 5.
-  Ignoring it would put rule 3 at risk instead.
 - Can a replay show an earlier replay's own `replay` and `replay_end` rows? Such a log is refused.
   Skipping them could skip a real `replay_end` too.
 - If the clock stands still, can a replay show the `pause` at which it stopped, without its `resume`?
@@ -51,10 +47,12 @@ The log
   ends inside one, the debrief says so. It also does if one is begun again before it has ended, at a
   later time than the flight stopped, since its end may have been lost.
 - In a replay, a `pause`, `resume` or `reposition` that repeats the time and the action of a row
-  outside any replay is part of the recording, and is ignored. Any other action is the instructor's.
-  So is a repeat whose time isn't before the flight stopped, since the clock may be standing still,
-  unless it's a `resume` with no pause to end. If such a repeat ends a pause, and another `resume`
-  comes before any live sample, the pause lasted until that one. A recording can't hold another replay.
+  outside any replay is part of the recording, and is ignored. Any other action may be the
+  instructor's. So may a repeat whose time isn't before the flight stopped, since the clock may be
+  standing still, unless it's a `resume` with no pause to end. Such a `pause` or `resume` is obeyed,
+  and such a `reposition` is settled by the next live sample, as README.md says. If a repeat ends a
+  pause, and another `resume` comes before any live sample, the pause lasted until that one. A
+  recording can't hold another replay.
 - A step that can't have been flown is a reposition, even if it isn't marked. That's 50 m more than
   twice the airspeed plus 60 kt would cover, or 30 ft more than 9,000 fpm would.
 - More than 10 s without a sample isn't flying time. It's a pause if the aircraft stayed put, and

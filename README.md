@@ -33,7 +33,7 @@ least one row a second, and more to catch short bounces.
 | `height_ft` | Height above the airfield |
 | `speed_kt` | Airspeed |
 | `on_ground` | `1` or `true` if any wheel touches, and otherwise `0` or `false` |
-| `action` | Empty, or what the instructor did: `pause`, `resume`, `replay`, `replay_end` or `reposition`. Of a row with an action, only the time is read, so the rest may be empty. If a replay shows an earlier action again, that row has to keep its time. |
+| `action` | Empty, or what the instructor did: `pause`, `resume`, `replay`, `replay_end` or `reposition`. Of a row with an action, only the time is read, so the rest may be empty. If a replay shows an earlier action again, that row should keep its time, and a `pause` or a `resume` has to. |
 
 ## The airfield
 See [example/airfield.json](example/airfield.json). List each direction of a strip as its own
@@ -69,6 +69,18 @@ it turns early, even for one row, the rest of its climb may be marked as a low d
 climb from a runway that the airfield doesn't list, or one whose takeoff is before the log or a
 reposition, or in the 2 s after.
 
+### A reposition in a replay
+A `reposition` in a replay that isn't known as recorded is settled by the next live sample. If that's
+no jump from the last one, by NOTES.md's rule for unmarked repositions, and its wheel contact is the
+same, the flight goes on. That one step keeps its time and adds no distance. Otherwise, or if no live
+sample follows, the flight is cut off by a reposition. One outside a replay always cuts it.
+
+So a real move during a replay is missed if it's small enough to have been flown. It adds no
+distance, but it counts in the ground speed, the track and the sink rate, and it may finish an
+attempt or a circuit, as a lift of 250 ft between rows that are 2 s apart does. And a recorded one
+with a new time still cuts the flight if the wheels touch or lift in that very step. The attempt may
+then be unfinished, and the rest of a long bounce may be listed as another.
+
 ### Orbits
 If the aircraft leaves a downwind leg and is on downwind again within 3 minutes, all of it is one
 downwind leg. It's listed once, with its first time, and its height is judged wherever it's abeam
@@ -98,11 +110,12 @@ The log
 - A sample between a pause and its resume, or a replay and its end, leaves no trace, and that time
   is added to no step of the flight. Nor does an action that's known as recorded, by the rule in
   NOTES.md, leave a trace.
-- Every live sample is kept, and so are those before it. Its step has the distance from the one
-  before and the live time since then, or no time after a silence of over 10 s. The flight's own
-  clock, which times an orbit, goes on by those steps alone.
-- Any marked reposition that isn't known as recorded closes the stretch as it was, and the first
-  point of a stretch carries no time and no distance. Spotting an unmarked one is only tested.
+- Every live sample is kept, and so are those before it. Its step has the live time since the one
+  before, or no time after a silence of over 10 s, and the distance from it, or none after a
+  reposition. The flight's own clock, which times an orbit, goes on by those steps alone.
+- A marked reposition outside a replay closes the stretch as it was, and the first point of a stretch
+  carries no time and no distance. No row of a replay adds to the flight or cuts it, and a reposition
+  there that isn't known as recorded is settled by the rule above. Spotting a jump is only tested.
 - A row that has been read is refused exactly when it ends a pause or a replay that never began, or
   takes live time backward. A `resume` is allowed if it's recorded, if it's before the first sample,
   or if it follows one that may have been recorded, with no live sample between them.

@@ -19,7 +19,7 @@ pub data Point {
   time: Millis,  // on the log's clock
   sample: Sample,
   step_ms: Millis = 0,  // live time since the point before
-  step_mm: Int = 0,     // distance from the point before
+  step_mm: Int = 0,     // distance from the point before, or 0 if it may be a reposition
   clock: Int = 0,       // live milliseconds since the stretch began
   velocity: Vector = Vector { east: 0, north: 0 },
   sink_fpm: Int = 0,
@@ -49,6 +49,9 @@ pub type Timeline {
   // From a resume that may only have been a recorded one until the next live sample, the real one
   // may still come. This is what live_ms was then.
   doubted_ms: Millis? = none,
+
+  // Since the last live sample, a replay had a reposition that may only have been a recorded one.
+  may_have_moved: Bool = false,
 
   // For each hold that was begun again without ending, when the flight stopped and when that was.
   pub readonly unended: Map<Millis, Millis> = Map(),
@@ -136,8 +139,17 @@ pub fn Timeline.add(edit self, row: Row) {
     identical(@points, old @points) and identical(@stretches, old @stretches)
   }
 
-  // A reposition closes the stretch just as it was, and no other action touches the flight.
-  claim if succeeds and is_new and row.event is :action(:reposition) {
+  // A reposition in a replay is remembered until the next live sample.
+  claim if succeeds and is_new {
+    @may_have_moved == match row.event {
+      :action(:reposition) if old @is_replaying => true
+      :sample(_) if not was_held => false
+      else => old @may_have_moved
+    }
+  }
+
+  // Any other closes the stretch just as it was, and no other action touches the flight.
+  claim if succeeds and not old @is_replaying and row.event is :action(:reposition) {
     @points.is_empty() and identical(@stretches, closed(old @stretches, old @points, :reposition))
   }
 
@@ -147,24 +159,28 @@ pub fn Timeline.add(edit self, row: Row) {
 
   // A live sample is kept, and so is every earlier point. Its step takes the live time since the
   // last one, or none after a silence of over 10 s. It opens a stretch if that step can't be flown.
+  // After a reposition in a replay, it also does if the wheel contact has changed, and otherwise
+  // its step has no distance.
   claim if not was_held and row.event is :sample(sample) and row.time >= old @live_until {
     live_ms = old @live_ms + row.time - old @live_until
     step_ms = if live_ms > 10_000 { 0 } else { live_ms }
+    is_marked = old @may_have_moved
+    goes_on = (old @points).last() is some(from)
+      and not is_jump(from.sample, sample, step_ms)
+      and (not is_marked or from.sample.is_on_ground == sample.is_on_ground)
+    cut: Cut = if is_marked { :reposition } else if live_ms > 10_000 { :gap } else { :jump }
     succeeds
       and @live_ms == 0
       and @points.last() is some(point)
       and point.time == row.time
       and identical(point.sample, sample)
-      and if (old @points).last() is some(last) and not is_jump(last.sample, sample, step_ms) {
+      and if goes_on and (old @points).last() is some(last) {
         identical(@points, old @points + [point])
           and identical(@stretches, old @stretches)
           and point.step_ms == step_ms
+          and point.step_mm == if is_marked { 0 } else { millimeters_between(last.sample, sample) }
       } else {
-        @points.size == 1
-          and identical(
-            @stretches,
-            closed(old @stretches, old @points, if live_ms > 10_000 { :gap } else { :jump }),
-          )
+        @points.size == 1 and identical(@stretches, closed(old @stretches, old @points, cut))
       }
   }
 
@@ -212,20 +228,22 @@ spec fn is_unbroken(points: [Point]) -> Bool {
   first.step_ms == 0 and first.step_mm == 0 and first.clock == 0 and follows_on(points)
 }
 
-// Each step has the distance from the point before, and the clock goes on by just the step's time.
+// A step has the distance from the point before or none, and the clock goes on by just its time.
 spec fn follows_on(points: [Point]) -> Bool {
   every at in 1..points.size {
     points[at].clock == points[at - 1].clock + points[at].step_ms
-      and points[at].step_mm == millimeters_between(points[at - 1].sample, points[at].sample)
+      and (points[at].step_mm == 0
+        or points[at].step_mm == millimeters_between(points[at - 1].sample, points[at].sample))
   }
 }
 
 pub fn Timeline.finish(edit self) {
-  // The last stretch isn't lost.
-  claim @points.is_empty()
-    and identical(@stretches, closed(old @stretches, old @points, :end_of_log))
+  spec cut = if old @may_have_moved { Cut.reposition } else { Cut.end_of_log }
 
-  @cut(:end_of_log)
+  // The last stretch isn't lost.
+  claim @points.is_empty() and identical(@stretches, closed(old @stretches, old @points, cut))
+
+  @cut(if @may_have_moved { :reposition } else { :end_of_log })
 }
 
 fn Timeline.run_until(edit self, time: Millis) {
@@ -248,7 +266,7 @@ fn Timeline.act(edit self, time: Millis, action: Action) {
   match action {
     :pause => @is_paused = true
     :replay => @is_replaying = true
-    :reposition => @cut(:reposition)
+    :reposition => if @is_replaying { @may_have_moved = true } else { @cut(:reposition) }
     :resume => {
       // Many simulators start out paused, and only log the resume.
       has_flown = not (@stretches.is_empty() and @points.is_empty())
@@ -276,12 +294,20 @@ fn Timeline.add_sample(edit self, time: Millis, sample: Sample) {
   // If the aircraft hasn't moved in a long silence, then the logger was paused.
   is_gap = @live_ms > longest_step_ms
   step_ms: Millis = if is_gap { 0 } else { @live_ms }
-  if @points.last() is some(last) and is_jump(last.sample, sample, step_ms) {
-    @cut(if is_gap { :gap } else { :jump })
+  if @points.last() is some(last) {
+    has_jumped = is_jump(last.sample, sample, step_ms)
+    if @may_have_moved and (has_jumped or last.sample.is_on_ground != sample.is_on_ground) {
+      @cut(:reposition)
+    } else if has_jumped {
+      @cut(if is_gap { :gap } else { :jump })
+    }
   }
 
-  @points.push(next_point(@points, time, sample, step_ms))
-  (@live_ms, @doubted_ms) = (0, none)
+  // The step keeps its rates even if it has no distance, or a landing roll would seem to stop.
+  var point = next_point(@points, time, sample, step_ms)
+  if @may_have_moved { point.step_mm = 0 }
+  @points.push(point)
+  (@live_ms, @doubted_ms, @may_have_moved) = (0, none, false)
 }
 
 fn Timeline.cut(edit self, cut: Cut) {

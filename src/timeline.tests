@@ -43,8 +43,8 @@ test "rates don't depend on how often the log is written" {
   expect (last.sink_fpm - 500).abs() <= 6  // A tenth of a foot in a second.
 }
 
-// What may come before a row. Only a repeated row leaves the time of its step known.
-type Hitch = nothing | repeat | silence | pause_for_the_whole_step
+// What may come before a row. After a silence or such a pause, the time of its step isn't known.
+type Hitch = nothing | repeat | silence | pause_for_the_whole_step | replayed_reposition
 type Hitches = List<Hitch> where it.size <= 30
 type RowsPerSecond = Int where 1 <= it <= 50 and 1000 % (it * 10) == 0
 
@@ -79,6 +79,7 @@ test "a steady glide has steady rates, whatever interrupts its log" (
       :nothing => {}
       :repeat => pilot.log(65)
       :silence => pilot.time += 60_000
+      :replayed_reposition => pilot.replay_a_reposition()
       :pause_for_the_whole_step => {
         pilot.act(:pause)
         pilot.time += 60_000
@@ -163,13 +164,52 @@ test "a replay may show the resume that came just before it" {
   expect summary(pilot) == ([:end_of_log], 60, 2000)
 }
 
-test "a new reposition in a replay cuts the flight, whatever the clock shows" {
+fn Pilot.replay_a_reposition(edit self, time: Millis = 10_000) {
+  @replay([Row { time, event: :action(:reposition) }])
+}
+
+test "a new reposition in a replay cuts the flight if it jumps, and adds no distance either way" {
   var pilot = cruising()
-  pilot.replay([Row { time: each(10_000, 30_000, 35_000), event: :action(:reposition) }])
+  pilot.replay_a_reposition(each(10_000, 30_000, 35_000))
   pilot.time += 1000
-  pilot.place(1000, 10, 1000)
-  pilot.fly_to(2000, 10, 1000)
-  expect summary(pilot) == ([:reposition, :end_of_log], 60, 2000)
+  (y, height, is_jump) =
+    each((10.0, 1000.0, false), (147.0, 1180.0, false), (148.0, 1000.0, true), (0.0, 1180.1, true))
+  pilot.place(1000, y, height)
+  pilot.fly_to(2000, y, height)
+  expect summary(pilot)
+    == if is_jump { ([:reposition, :end_of_log], 60, 2000) } else { ([:end_of_log], 61, 2000) }
+}
+
+test "a new reposition in a replay cuts the flight if the wheel contact changes" {
+  (before, after) = (each(0.0, 5.0), each(0.0, 5.0))
+  var pilot = Pilot {}
+  pilot.place(0, 0, before)
+  pilot.replay_a_reposition()
+  pilot.fly_to(30, 0, after)
+  expect summary(pilot).0
+    == if before == after { [:end_of_log] } else { [:reposition, :end_of_log] }
+}
+
+test "a new reposition in a replay cuts the flight if no live sample follows" {
+  var pilot = cruising()
+  if each(false, true) { pilot.act(:pause) }
+  pilot.replay_a_reposition()
+  if each(false, true) { _ = pilot.rows.pop() }
+  expect summary(pilot) == ([:reposition], 30, 1000)
+}
+
+test "a new reposition in a replay waits out a pause and a silence" {
+  var pilot = cruising()
+  pilot.act(:pause)
+  pilot.replay_a_reposition()
+  pilot.place(5000, 0, 0)
+  pilot.act(:resume)
+  pilot.time += 11_000
+  has_moved = each(false, true)
+  pilot.place(if has_moved { 1400 } else { 1010 }, 0, 1000)
+  pilot.fly_to(pilot.x + 1000, 0, 1000)
+  expect summary(pilot)
+    == (if has_moved { [:reposition, :end_of_log] } else { [:end_of_log] }, 60, 2000)
 }
 
 test "a new resume in a replay ends a pause, and is refused without one" {
