@@ -96,6 +96,10 @@ test "a reposition in a replay that moves the aircraft cuts off the approach" wi
   expect_golden_debrief("reposition_in_a_replay")
 }
 
+test "a touch-and-go with a failed airspeed isn't a full stop" with scenarios {
+  expect_golden_debrief("failed_airspeed")
+}
+
 // Debriefs 15 s of a steady descent on final, which ends at `end_ft`, against this sink rate.
 fn descent_debrief(fpm: Int, end_ft: F64, max_fpm: Int) -> Text {
   var rows: Text = header
