@@ -291,8 +291,7 @@ spec fn has_no_takeoff(points: [Point], from: Int, to: Int) -> Bool {
 }
 
 spec fn is_stopped(point: Point) -> Bool {
-  point.sample.is_on_ground
-    and (point.sample.speed <= 15 or point.velocity.length() <= 15.0 * geo.knot)
+  point.sample.is_on_ground and point.velocity.length() <= 15.0 * geo.knot
 }
 
 spec fn bounces_in(roll: [Point]) -> Int {

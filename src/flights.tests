@@ -1,6 +1,6 @@
 // Flies generated lessons, whose outcomes are known from how they were flown.
 import sim
-import ./log { Action, Row }
+import ./log { Action, Knots, Row }
 import ./pilot { Detour, Pilot, field, school, strip, timeline_of }
 import ./report
 
@@ -182,6 +182,19 @@ test "a log that has lost the start or the end of a hold never loses flying with
   lesson = timeline_of(rows) catch _ { return }  // A refusal says what's wrong.
   is_whole = results(rows) == expected and lesson.total_flown() == timeline_of(flown).total_flown()
   expect is_whole or report.debrief(field(), school(), lesson).contains(" nothing ")
+}
+
+test "whatever the airspeed reads on the wheels, no attempt changes" (
+  exercises: Exercises,
+  knots: Knots,
+) {
+  (flown, expected) = fly(exercises)
+  var rows = copy flown
+  for edit row in rows {
+    if edit row.event is :sample(sample) and sample.is_on_ground { sample.speed = knots }
+  }
+
+  expect results(rows) == expected
 }
 
 test "a reposition anywhere finishes no attempt that was still open" (exercises: Exercises) {
