@@ -15,9 +15,9 @@
   pause would lose a true reading from exact logs.
 - Should an approach go on through a gap in the log? With 11 s of rows missing on final, it's listed
   twice, first as unfinished. Joining the two could hide an unmarked reposition.
-- Can `speed_kt` be that of a failed instrument? If it reads 0, a touch-and-go is a full stop, and a
-  landing after a reposition to final isn't listed at all. Going by ground speed alone would make a
-  landing of an aircraft that's slewed onto the runway.
+- Can `speed_kt` be that of a failed instrument? If it reads 0, a landing after a reposition to final
+  isn't listed at all. Going by ground speed alone would make a landing of an aircraft that's slewed
+  onto the runway.
 - Should a go-around from above 80% of the circuit's height be an attempt? It isn't, so the two
   circuits are listed as one, and the first downwind isn't judged. Counting it would count overflights.
 - Can a bounce reach 50 ft? It then makes two landings, against rule 2. A greater height would join
@@ -37,6 +37,7 @@
    README.md gives.
 8. A circuit is complete only if its downwind came abeam the runway.
 9. A climb-out is never marked for its downwind height, and the height after it is judged as usual.
+10. A touch-and-go is never called a full stop because of what the airspeed reads.
 
 ## Other rules
 The log
@@ -78,7 +79,8 @@ Attempts
 - A landing lasts until the aircraft is 50 ft above its last wheel contact. Each new contact is a
   bounce, until the wheels have stayed down for 3 s.
 - A bounce that's followed by a go-around is a touch-and-go, since the wheels touched.
-- A full stop is an airspeed or a ground speed of 15 kt or less on the wheels, so a stop-and-go is one.
+- A full stop is a ground speed of 15 kt or less on the wheels, whatever the airspeed, so a
+  stop-and-go is one.
 - A climb away is a gain of 200 ft from the approach's lowest point, or 20 s in which the aircraft is
   neither lined up with a runway nor getting any lower.
 

@@ -129,8 +129,8 @@ Attempts
   in the air at over 15 kt.
 - An approach lasts until the wheels touch, the stretch ends, or it first meets the rule for a climb
   away. A climb away has no wheel contact.
-- A landing is a full stop if the aircraft slowed to 15 kt on the ground before its next takeoff, a
-  touch-and-go if it took off without that, and otherwise unfinished.
+- A landing is a full stop if the aircraft slowed to a ground speed of 15 kt on its wheels before its
+  next takeoff, a touch-and-go if it took off without that, and otherwise unfinished.
 - Between a landing and any later attempt in the stretch, the aircraft took off and climbed 50 ft. So
   bounces make one landing, and they're counted as NOTES.md says.
 - Every attempt of every stretch has one paragraph in the debrief, in order, headed by its number

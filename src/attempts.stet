@@ -101,17 +101,18 @@ pub fn circuits(field: Airfield, points: [Point]) -> List<Circuit> {
   found
 }
 
-// Airspeed alone would miss a stop in a strong headwind.
-fn is_slow(point: Point) -> Bool {
-  point.sample.speed <= taxi_knots or point.velocity.length() <= F64(taxi_knots) * geo.knot
-}
+// This leaves out the airspeed, which may have failed.
+fn is_slow(point: Point) -> Bool { point.velocity.length() <= F64(taxi_knots) * geo.knot }
+
+// An aircraft that's being slewed moves over the ground, but has no airspeed.
+fn has_flying_speed(point: Point) -> Bool { point.sample.speed > taxi_knots and not is_slow(point) }
 
 fn first_departure(points: [Point]) -> Departure? {
   claim if result is some(departure) { departure.start <= departure.aloft < points.size }
 
   // After the first 2 s, the flight begins as soon as the aircraft is flying or has taken off.
   claim match points.find_where(
-    point => point.clock >= 2000 and (point.sample.is_on_ground or not is_slow(point))
+    point => point.clock >= 2000 and (point.sample.is_on_ground or has_flying_speed(point))
   ) {
     none => result is none
     some(at) if points[at].sample.is_on_ground => has_no_takeoff(
@@ -131,7 +132,7 @@ fn first_departure(points: [Point]) -> Departure? {
   for at, point in points {
     if point.clock < settling_ms { continue }
     if point.sample.is_on_ground { return takeoff_after(points, at) }
-    if not is_slow(point) { return Departure { origin: :mid_air, start: at, aloft: at } }
+    if has_flying_speed(point) { return Departure { origin: :mid_air, start: at, aloft: at } }
   }
 
   none

@@ -239,9 +239,10 @@ test "a hop is a bounce until the wheels have stayed down for 3 s" {
   expect outcomes(pilot) == [(:full_stop, if down_ms < 3000 { 1 } else { 0 })]
 }
 
-test "a full stop is 15 kt or less, of airspeed or over the ground" {
+test "a full stop is 15 kt or less over the ground, whatever the airspeed" {
   (airspeed, ground_speed, outcome) = each(
-    (15, 30.0, Outcome.full_stop),
+    (15, 30.0, Outcome.touch_and_go),
+    (0, 15.1, Outcome.touch_and_go),
     (30, 14.9, Outcome.full_stop),
     (16, 15.1, Outcome.touch_and_go),
   )
