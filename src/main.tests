@@ -100,6 +100,10 @@ test "a touch-and-go with a failed airspeed isn't a full stop" with scenarios {
   expect_golden_debrief("failed_airspeed")
 }
 
+test "a landing that's left out for its failed airspeed gets a warning" with scenarios {
+  expect_golden_debrief("failed_airspeed_after_a_reposition")
+}
+
 // Debriefs 15 s of a steady descent on final, which ends at `end_ft`, against this sink rate.
 fn descent_debrief(fpm: Int, end_ft: F64, max_fpm: Int) -> Text {
   var rows: Text = header
