@@ -197,6 +197,19 @@ test "whatever the airspeed reads on the wheels, no attempt changes" (
   expect results(rows) == expected
 }
 
+test "an airspeed that fails at any row never loses an attempt without a word" (
+  exercises: Exercises,
+) {
+  (flown, expected) = fly(exercises)
+  var rows = copy flown
+  for edit row in rows[Sim.below(flown.size)..] {
+    if edit row.event is :sample(sample) { sample.speed = 0 }
+  }
+
+  text = report.debrief(field(), school(), timeline_of(rows))
+  expect results(rows) == expected or text.contains(", so an attempt may be missing\n")
+}
+
 test "a reposition anywhere finishes no attempt that was still open" (exercises: Exercises) {
   (rows, _) = fly(exercises)
   before = rows[..Sim.below(rows.size) + 1]

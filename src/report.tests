@@ -161,6 +161,74 @@ test "a pause that's marked on every row is pointed out once, and a recorded one
     }
 }
 
+fn airspeed_warning(from: Int, to: Int) -> Text {
+  "The airspeed was too low for flight from {clock(from)} to {clock(to)}, so an attempt may be missing"
+}
+
+fn lines_after_flew(pilot: Pilot) -> List<Text> {
+  copy paragraphs(field(), school(), timeline_of(pilot.rows))[0][4..]
+}
+
+// Logs one step east.
+fn Pilot.slew(edit self, ms: Int, ground_speed: F64, airspeed: Int = 0) {
+  @time += ms
+  @place(@x + ground_speed * geo.knot * F64(ms) / 1000, 0, @height, airspeed)
+}
+
+// A stretch that begins in the air with no airspeed, and what brings that to an end.
+type Seconds = Int where 1 <= it <= 9
+type Slew = move(Seconds) | hover(Seconds) | pause
+type Slews = List<Slew> where it.size <= 8
+type Ending = airspeed | wheels | cut
+type Stretches = List<(Slews, Ending)> where it.size <= 3
+
+test "each stretch that moves for 10 s before it's flying or on its wheels has one warning" (
+  stretches: Stretches,
+) {
+  var pilot = Pilot {}, expected = List<Text>()
+  for (slews, ending) in stretches {
+    pilot.reposition(0, 0, 20, knots: 0)
+    var seconds = 0, moving = List<(Int, Int)>()  // the seconds flown, and the log's time
+    for slew in slews {
+      match slew {
+        :move(step) | :hover(step) => {
+          pilot.slew(step * 1000, if slew is :move(_) { 15.1 } else { 14.9 })
+          seconds += step
+          if slew is :move(_) and seconds >= 2 { moving.push((seconds, pilot.time)) }
+        }
+        :pause => pilot.pause_after(pilot.rows.size - 1)
+      }
+    }
+
+    if moving.first() is some(first) and moving.last() is some(last) and last.0 - first.0 >= 10 {
+      expected.push(airspeed_warning(first.1, last.1))
+    }
+
+    if ending is :cut { continue }
+    if ending is :wheels { pilot.height = 0 }
+    pilot.slew(2000, 60, airspeed: if ending is :airspeed { 16 } else { 0 })
+    pilot.height = 20
+    for _ in 0..3 { pilot.slew(9000, 60) }
+  }
+
+  expect lines_after_flew(pilot) == expected
+}
+
+test "the warning of a low airspeed takes exactly 10 s, and comes before the other warnings" {
+  last_step_ms = each(4999, 5000)
+  var pilot = Pilot {}
+  pilot.place(0, 0, 0, knots: 0)  // Wheel contact in the first 2 s may be stale.
+  pilot.height = 20
+  for ms in [1999, 1, 5000, last_step_ms] { pilot.slew(ms, 60, airspeed: 15) }
+  pilot.act(:pause)
+  pilot.time += 8000
+  pilot.act(:pause)
+  lines = lines_after_flew(pilot)
+  expect lines[..lines.size - 2]
+    == if last_step_ms < 5000 { [] } else { [airspeed_warning(2000, 12_000)] }
+  expect lines.last_items(2).all(line => line.ends_with(" counts"))
+}
+
 test "a finding says when, where and for how long" {
   var pilot = Pilot.on_final()
   pilot.descend_to(300)
