@@ -15,9 +15,6 @@
   pause would lose a true reading from exact logs.
 - Should an approach go on through a gap in the log? With 11 s of rows missing on final, it's listed
   twice, first as unfinished. Joining the two could hide an unmarked reposition.
-- Can `speed_kt` be that of a failed instrument? If it reads 0, a landing after a reposition to final
-  isn't listed at all. Going by ground speed alone would make a landing of an aircraft that's slewed
-  onto the runway.
 - Should a go-around from above 80% of the circuit's height be an attempt? It isn't, so the two
   circuits are listed as one, and the first downwind isn't judged. Counting it would count overflights.
 - Can a bounce reach 50 ft? It then makes two landings, against rule 2. A greater height would join

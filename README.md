@@ -31,7 +31,7 @@ least one row a second, and more to catch short bounces.
 | `time_s` | Seconds since the lesson began. It may run on or stand still during a pause or a replay, and only inside one may it go backward. Sink rates and ground speeds are only as exact as the times, including those of a `pause` and its `resume`. |
 | `latitude`, `longitude` | Degrees, to five places or more |
 | `height_ft` | Height above the airfield |
-| `speed_kt` | Airspeed |
+| `speed_kt` | Airspeed, which reads 0 if the instructor has failed it |
 | `on_ground` | `1` or `true` if any wheel touches, and otherwise `0` or `false` |
 | `action` | Empty, or what the instructor did: `pause`, `resume`, `replay`, `replay_end` or `reposition`. Of a row with an action, only the time is read, so the rest may be empty. If a replay shows an earlier action again, that row should keep its time, and a `pause` or a `resume` has to. |
 
@@ -81,6 +81,20 @@ attempt or a circuit, as a lift of 250 ft between rows that are 2 s apart does. 
 with a new time still cuts the flight if the wheels touch or lift in that very step. The attempt may
 then be unfinished, and the rest of a long bounce may be listed as another.
 
+### A failed airspeed
+A full stop goes by the ground speed alone. But a stretch of flight that begins in the air with no
+airspeed can't be told from slewing, so its first landing is left out, and the debrief warns of it.
+In each stretch, it takes the rows with a ground speed over 15 kt, after the first 2 s and before the
+aircraft is first flying or on its wheels. If the first and last are 10 s or more of flying time
+apart, a line with their times follows the "Flew" line:
+
+    The airspeed was too low for flight from 0:16 to 1:12, so an attempt may be missing
+
+So a long slew gets the warning too, and a landing within about 12 s of a reposition gets none. The
+airspeed is still printed and judged as it's logged, so a failed one is marked as below an approach
+speed's limit. It also makes a smaller step count as a jump: one at over 157 kt of ground speed, with
+a row a second, or 84 kt, with a row every 4 s.
+
 ### Orbits
 If the aircraft leaves a downwind leg and is on downwind again within 3 minutes, all of it is one
 downwind leg. It's listed once, with its first time, and its height is judged wherever it's abeam
@@ -126,7 +140,9 @@ The log
 Attempts
 - Once the aircraft is flying, its next approach or wheel contact is always an attempt, and nothing
   else is. It's first taken to be flying after the stretch's first 2 s, once it has taken off or is
-  in the air at over 15 kt.
+  in the air with both its airspeed and its ground speed over 15 kt.
+- Movement before that is found just as the rule for a failed airspeed says. Its line in the debrief
+  is only tested.
 - An approach lasts until the wheels touch, the stretch ends, or it first meets the rule for a climb
   away. A climb away has no wheel contact.
 - A landing is a full stop if the aircraft slowed to a ground speed of 15 kt on its wheels before its

@@ -27,6 +27,9 @@ const wheels_settled_ms = 3000
 // wheels.
 const settling_ms = 2000
 
+// This much movement with no airspeed may have been an approach, and not just slewing.
+const possible_flight_ms = 10_000
+
 pub table Outcome | title: Str {
   full_stop       | "full stop"
   touch_and_go    | "touch-and-go"
@@ -107,13 +110,34 @@ fn is_slow(point: Point) -> Bool { point.velocity.length() <= F64(taxi_knots) * 
 // An aircraft that's being slewed moves over the ground, but has no airspeed.
 fn has_flying_speed(point: Point) -> Bool { point.sample.speed > taxi_knots and not is_slow(point) }
 
+// The first point, once the simulator has settled, at which the aircraft is flying or on its
+// wheels.
+fn first_trusted(points: [Point]) -> Size? {
+  points.find_where(
+    point => point.clock >= settling_ms and (point.sample.is_on_ground or has_flying_speed(point))
+  )
+}
+
+// The first and the last point of any movement that was passed over for its low airspeed, if it
+// lasted long enough to hide an attempt.
+pub fn low_airspeed(points: [Point]) -> (Size, Size)? {
+  claim every first: Size {
+    every last: Size {
+      (result == (first, last)) == may_hide_an_attempt(points, first, last)
+    }
+  }
+
+  skipped = points[..first_trusted(points) else points.size]
+  first = try skipped.find_where(point => point.clock >= settling_ms and not is_slow(point))
+  last = try skipped.find_last_where(point => point.clock >= settling_ms and not is_slow(point))
+  if points[last].clock - points[first].clock >= possible_flight_ms { (first, last) } else { none }
+}
+
 fn first_departure(points: [Point]) -> Departure? {
   claim if result is some(departure) { departure.start <= departure.aloft < points.size }
 
   // After the first 2 s, the flight begins as soon as the aircraft is flying or has taken off.
-  claim match points.find_where(
-    point => point.clock >= 2000 and (point.sample.is_on_ground or has_flying_speed(point))
-  ) {
+  claim match points.find_where(point => is_flying_or_down(point)) {
     none => result is none
     some(at) if points[at].sample.is_on_ground => has_no_takeoff(
       points,
@@ -129,13 +153,9 @@ fn first_departure(points: [Point]) -> Departure? {
       result is some(first) and first.origin is :mid_air and first.start == at and first.aloft == at
   }
 
-  for at, point in points {
-    if point.clock < settling_ms { continue }
-    if point.sample.is_on_ground { return takeoff_after(points, at) }
-    if has_flying_speed(point) { return Departure { origin: :mid_air, start: at, aloft: at } }
-  }
-
-  none
+  first = try first_trusted(points)
+  if points[first].sample.is_on_ground { return takeoff_after(points, first) }
+  Departure { origin: :mid_air, start: first, aloft: first }
 }
 
 // The climb is measured from the last wheel contact, since a runway may slope.
@@ -291,9 +311,33 @@ spec fn has_no_takeoff(points: [Point], from: Int, to: Int) -> Bool {
   }
 }
 
-spec fn is_stopped(point: Point) -> Bool {
-  point.sample.is_on_ground and point.velocity.length() <= 15.0 * geo.knot
+spec fn is_at_taxi_speed(point: Point) -> Bool { point.velocity.length() <= 15.0 * geo.knot }
+
+// Whether the first 2 s are over, and the aircraft is on its wheels or has both speeds over 15 kt.
+spec fn is_flying_or_down(point: Point) -> Bool {
+  point.clock >= 2000
+    and (point.sample.is_on_ground or (point.sample.speed > 15 and not is_at_taxi_speed(point)))
 }
+
+// Whether this point is over 15 kt, after the first 2 s and before the aircraft is flying or down.
+spec fn is_passed_over(points: [Point], at: Int) -> Bool {
+  0 <= at < points.size
+    and points[at].clock >= 2000
+    and not is_at_taxi_speed(points[at])
+    and every point in points[..=at] { not is_flying_or_down(point) }
+}
+
+// Whether these are the first and the last such points, and are 10 s or more apart.
+spec fn may_hide_an_attempt(points: [Point], first: Int, last: Int) -> Bool {
+  is_passed_over(points, first)
+    and is_passed_over(points, last)
+    and points[last].clock - points[first].clock >= 10_000
+    and every at in 0..points.size {
+      if is_passed_over(points, at) { first <= at <= last }
+    }
+}
+
+spec fn is_stopped(point: Point) -> Bool { point.sample.is_on_ground and is_at_taxi_speed(point) }
 
 spec fn bounces_in(roll: [Point]) -> Int {
   range_list(1, roll.size).count(at => is_bounce(roll, at))

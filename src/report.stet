@@ -83,6 +83,8 @@ fn summary(field: Airfield, lesson: Timeline, all: [Flight]) -> List<Text> {
     "Flew {amount(lesson.total_flown())}",
   ]
 
+  lines.append(lesson.stretches.filter_map(stretch => low_airspeed_line(stretch.points)))
+
   // A lost resume or replay_end would otherwise hide part of the lesson without a word.
   for from, to in lesson.unended {
     lines.push(
@@ -96,6 +98,12 @@ fn summary(field: Airfield, lesson: Timeline, all: [Flight]) -> List<Text> {
   }
 
   lines
+}
+
+fn low_airspeed_line(points: [Point]) -> Text? {
+  (first, last) = try attempts.low_airspeed(points)
+  "The airspeed was too low for flight from {clock(points[first].time)} to {clock(points[last].time)}, "
+    + "so an attempt may be missing"
 }
 
 fn attempt_lines(number: Int, flight: Flight, arrival: flights.Arrival) -> List<Text> {
