@@ -104,6 +104,10 @@ test "a landing that's left out for its failed airspeed gets a warning" with sce
   expect_golden_debrief("failed_airspeed_after_a_reposition")
 }
 
+test "a right-hand circuit is on the correct side of a right-hand runway" with scenarios {
+  expect_golden_debrief("right_hand_circuit", airfield: "right_hand_for_09")
+}
+
 // Debriefs 15 s of a steady descent on final, which ends at `end_ft`, against this sink rate.
 fn descent_debrief(fpm: Int, end_ft: F64, max_fpm: Int) -> Text {
   var rows: Text = header

@@ -120,6 +120,18 @@ pub fn Pilot.pause_after(edit self, at: Size) {
   @time += 600_000
 }
 
+// Turns the log half round the middle of the strip, so that what was flown for 09 is for 27.
+pub fn Pilot.swap_ends(edit self) {
+  for edit row in @rows {
+    if edit row.event is :sample(sample) {
+      sample.position = Position {
+        latitude: -sample.position.latitude,
+        longitude: position(1000, 0).longitude - sample.position.longitude,
+      }
+    }
+  }
+}
+
 // Level flight that stays short of runway 09's threshold. The places are in steps of 500 m.
 pub type Short = Int where -8 <= it <= -1
 pub type Aside = Int where -3 <= it <= 3

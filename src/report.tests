@@ -1,3 +1,4 @@
+import ./airfield { Side }
 import ./log { Action }
 import ./pilot { Pilot, field, school, timeline_of }
 
@@ -248,6 +249,36 @@ test "the wrong side of the airfield and a touchdown off the runway are pointed 
   text = text_of(pilot)
   expect text.contains("Complete circuit, right-hand instead of left-hand: ")
   expect text.contains("Touchdown off the runway: 200 m past the threshold, 16 m right, ")
+}
+
+type Trip = circuit | no_approach | from_the_other_end | from_mid_air
+
+test "a circuit is on the wrong side only if it differs from its own runway's" {
+  (own, other, flown) = (each(Side.all), each(Side.all), each(Side.all))
+  (trip, used) = (each(Trip.all), each(0, 1))
+  var airfield = field()
+  airfield.runways[used].circuit_side = own
+  airfield.runways[1 - used].circuit_side = other
+
+  sign = if flown is :left { 1.0 } else { -1.0 }
+  var pilot = Pilot.lined_up(step_ms: 4000)
+  match trip {
+    :circuit | :no_approach => pilot.take_off()
+    :from_the_other_end => {
+      pilot.fly_to(980, 0, 0)
+      pilot.fly_to(800, 0, 0)
+      pilot.fly_to(-1000, 0, 1000)
+      pilot.fly_to(2000, 2400 * sign, 1000)
+    }
+    :from_mid_air => pilot.reposition(2000, 0, 750)
+  }
+
+  pilot.fly_to_final(sign)
+  if trip is not :no_approach { pilot.descend_to(0) }
+  if used == 1 { pilot.swap_ends() }
+  remark = if flown == own { "" } else { " instead of {own.name}-hand" }
+  expect debrief(airfield, school(), timeline_of(pilot.rows))
+    .contains(" circuit, {flown.name}-hand{remark}: ")
 }
 
 type Coordinate = Int where -20 <= it <= 30
