@@ -1,7 +1,9 @@
 // Flies generated lessons, whose outcomes are known from how they were flown.
 import sim
 import ./log { Action, Knots, Row }
-import ./pilot { Detour, Pilot, field, school, strip, timeline_of }
+import ./pilot {
+  CircuitHeight, Detour, Pilot, field, field_with_heights, school, strip, timeline_of,
+}
 import ./report
 
 type Bounces = Int where 0 <= it <= 3
@@ -223,6 +225,24 @@ test "a reposition anywhere finishes no attempt that was still open" (exercises:
   }
 
   expect results(pilot.rows) == results(before)
+}
+
+test "an approach can begin at up to 80% of its own runway's circuit height" (
+  is_27: Bool,
+  own: CircuitHeight,
+  other: CircuitHeight,
+) {
+  excess = each(0.0, 0.1)
+  lowest = F64(own) * 0.8 + excess
+  var pilot = Pilot {}
+  pilot.place(-4000, 0, lowest + 300)
+  pilot.fly_to(-3000, 0, lowest)
+  pilot.fly_to(-2000, 0, lowest + 300)
+  if is_27 { pilot.swap_ends() }
+  lesson = timeline_of(pilot.rows)
+  all = flights(field_with_heights(is_27, own, other), lesson.stretches)
+  expect all.filter_map(flight => flight.arrival?.outcome)
+    == if excess > 0 { [] } else { [:climb_away] }
 }
 
 type OrbitRadius = Int where -900 <= it <= 900 and it.abs() >= 300

@@ -1,7 +1,9 @@
 import json
 import ./airfield { Airfield }
 import ./limits { Range }
-import ./pilot { Detour, Pilot, field, school, strip, timeline_of }
+import ./pilot {
+  CircuitHeight, Detour, Pilot, field, field_with_heights, school, strip, timeline_of,
+}
 
 fn last_findings(pilot: Pilot, limits: Limits, airfield: Airfield = field()) -> List<Finding> {
   lesson = timeline_of(pilot.rows)
@@ -149,6 +151,22 @@ type HeightError = Int where -300 <= it <= 300
 fn height_marks(error: HeightError) -> List<(Measure, Direction, Int)> {
   if error.abs() <= 100 { return [] }
   [(:downwind_height, if error < 0 { :below } else { :above }, error)]
+}
+
+test "the downwind is judged against the height of the runway that it leads to" (
+  is_27: Bool,
+  own: CircuitHeight,
+  other: CircuitHeight,
+  error: HeightError,
+) {
+  var pilot = Pilot.lined_up(step_ms: 4000)
+  if each(false, true) { pilot.take_off() } else { pilot.take_off_from_the_other_end(side: 1) }
+
+  pilot.fly_to_final(downwind_height: F64(own + error))
+  pilot.flare_and_stop()
+  if is_27 { pilot.swap_ends() }
+  limits = one_limit("downwind_height_error_ft", -100, 100)
+  expect marks(pilot, limits, field_with_heights(is_27, own, other)) == height_marks(error)
 }
 
 // These are in hundreds of meters. An orbit toward the airfield stays 200 m from the centerline.

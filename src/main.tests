@@ -108,6 +108,10 @@ test "a right-hand circuit is on the correct side of a right-hand runway" with s
   expect_golden_debrief("right_hand_circuit", airfield: "right_hand_for_09")
 }
 
+test "a go-around from 1,100 ft under a 1,500 ft circuit is an attempt" with scenarios {
+  expect_golden_debrief("high_go_around", airfield: "high_circuit")
+}
+
 // Debriefs 15 s of a steady descent on final, which ends at `end_ft`, against this sink rate.
 fn descent_debrief(fpm: Int, end_ft: F64, max_fpm: Int) -> Text {
   var rows: Text = header

@@ -35,6 +35,16 @@ pub fn field() -> Airfield {
   Airfield { name: "Test Field", runways: [strip("09", 0, 0, 1000, 0), strip("27", 1000, 0, 0, 0)] }
 }
 
+pub type CircuitHeight = Int where 400 <= it <= 3000
+
+// The same strip, where the runway that's used has one circuit height, and its reverse another.
+pub fn field_with_heights(is_27: Bool, own: CircuitHeight, other: CircuitHeight) -> Airfield {
+  var airfield = field()
+  airfield.runways[0].circuit_height_ft = if is_27 { other } else { own }
+  airfield.runways[1].circuit_height_ft = if is_27 { own } else { other }
+  airfield
+}
+
 pub fn school() -> Limits {
   Limits {
     downwind_height_error_ft: Range { min: -100, max: 100 },
@@ -153,6 +163,14 @@ pub fn Pilot.lined_up(step_ms: Int = 1000) -> Pilot {
 pub fn Pilot.take_off(edit self) {
   @fly_to(@x + 150, 0, 0, knots: 55)
   @climb_out()
+}
+
+// Leaves from 27 instead, and comes round to join the circuit for 09 on this side.
+pub fn Pilot.take_off_from_the_other_end(edit self, side: F64) {
+  @fly_to(980, 0, 0)
+  @fly_to(800, 0, 0)
+  @fly_to(-1000, 0, 1000)
+  @fly_to(2000, 2400 * side, 1000)
 }
 
 pub fn Pilot.climb_out(edit self) { @fly_to(2000, 0, @height.max_ignoring_nan(500) + 250) }

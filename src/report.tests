@@ -264,12 +264,7 @@ test "a circuit is on the wrong side only if it differs from its own runway's" {
   var pilot = Pilot.lined_up(step_ms: 4000)
   match trip {
     :circuit | :no_approach => pilot.take_off()
-    :from_the_other_end => {
-      pilot.fly_to(980, 0, 0)
-      pilot.fly_to(800, 0, 0)
-      pilot.fly_to(-1000, 0, 1000)
-      pilot.fly_to(2000, 2400 * sign, 1000)
-    }
+    :from_the_other_end => pilot.take_off_from_the_other_end(sign)
     :from_mid_air => pilot.reposition(2000, 0, 750)
   }
 
