@@ -1,37 +1,19 @@
 # Notes
 
 ## Open questions
-- Can a replay show an earlier replay's own `replay` and `replay_end` rows? Such a log is refused.
-  Skipping them could skip a real `replay_end` too.
-- If the clock stands still, can a replay show the `pause` at which it stopped, without its `resume`?
-  That's taken as a new pause, so the flying until the next `resume` is lost, and the debrief says
-  so. Ignoring it could count a real pause as flying. And if it shows a `resume` with that time but
-  not the `pause` after it, the log is refused if a sample comes before the real `resume`.
-- Is every reposition marked? If the instructor lifts the aircraft 250 ft on final, unmarked, with
-  2 s of live time between the rows, that's a climb away and then a second attempt, against rule 3.
-  A tighter test for a jump would cut real flight.
-- Does a logger give an action its exact time, or that of its next row? If it's the next row's, at one
-  row a second, 740 fpm can be marked as over 1,000 just after a pause. Taking no rate across any
-  pause would lose a true reading from exact logs.
-- Should an approach go on through a gap in the log? With 11 s of rows missing on final, it's listed
-  twice, first as unfinished. Joining the two could hide an unmarked reposition.
-- Should a go-around from above 80% of the circuit's height be an attempt? It isn't, so the two
-  circuits are listed as one, and the first downwind isn't judged. Counting it would count overflights.
-- Can a bounce reach 50 ft? It then makes two landings, against rule 2. A greater height would join
-  more low hops that were meant as separate landings.
-- Which runway is in use if a lesson starts in the air and is cut before any approach? The airfield's
-  first is assumed, so a downwind for the other direction is listed as upwind. The track alone can't
-  tell, and an option could name the runway.
+None.
 
 ## Rules that must always hold
+Where a log can't show what happened, they hold within the limits that README.md gives.
+
 1. Every approach appears in the debrief once, with the outcome that was really flown.
 2. Several bounces in one arrival count as one landing.
-3. Repositioning the aircraft never adds distance or completes a maneuver.
+3. Repositioning the aircraft never adds distance or completes a maneuver. No limit lets a marked
+   reposition add distance.
 4. Paused time never counts as flying, and so never toward an orbit's 3 minutes.
 5. A replay never creates another attempt.
 6. An attempt is marked for a limit if it left that limit, and never if it didn't.
-7. An orbit never hides a downwind that was flown outside the height limit, within the limits that
-   README.md gives.
+7. An orbit never hides a downwind that was flown outside the height limit.
 8. A circuit is complete only if its downwind came abeam the runway.
 9. A climb-out is never marked for its downwind height, and the height after it is judged as usual.
 10. A touch-and-go is never called a full stop because of what the airspeed reads.
@@ -49,8 +31,7 @@ The log
   instructor's. So may a repeat whose time isn't before the flight stopped, since the clock may be
   standing still, unless it's a `resume` with no pause to end. Such a `pause` or `resume` is obeyed,
   and such a `reposition` is settled by the next live sample, as README.md says. If a repeat ends a
-  pause, and another `resume` comes before any live sample, the pause lasted until that one. A
-  recording can't hold another replay.
+  pause, and another `resume` comes before any live sample, the pause lasted until that one.
 - A step that can't have been flown is a reposition, even if it isn't marked. That's 50 m more than
   twice the airspeed plus 60 kt would cover, or 30 ft more than 9,000 fpm would.
 - More than 10 s without a sample isn't flying time. It's a pause if the aircraft stayed put, and

@@ -115,6 +115,24 @@ leaves the circuit, and the downwind after it comes abeam too, the height before
 judged. And any other turn that meets the rules counts as an orbit, even in a join, so the heights
 before it and in it are judged.
 
+### Other limits
+- A replay can't show an earlier replay's own `replay` and `replay_end` rows. Such a log is refused.
+- If the clock stands still, and a replay shows the `pause` at which it stopped without its `resume`,
+  that's a new pause. The flying until the next `resume` is lost, and the debrief says so. If it shows
+  a `resume` with that time but not the `pause` after it, and a sample comes before the real `resume`,
+  the log is refused.
+- An action's time is taken as exact. If a logger gives it the time of its next row, at one row a
+  second, 740 fpm can be marked as over 1,000 just after a pause.
+- An unmarked reposition that's small enough to have been flown is taken as flown. So a lift of 250 ft
+  on final, with 2 s of live time between the rows, is a climb away and then a second attempt.
+- An approach doesn't go on through a gap in the log. With 11 s of rows missing on final, it's listed
+  twice, first as unfinished.
+- A go-around from above 80% of the circuit's height isn't an attempt. The two circuits are listed as
+  one, and the first downwind isn't judged.
+- A bounce that reaches 50 ft makes two landings.
+- If a lesson starts in the air and is cut before any approach, the airfield's first runway is
+  assumed, so a downwind for the other direction is listed as upwind.
+
 ## What's proved, and what's tested
 The log is first cut into stretches of unbroken flight, and attempts are found in one stretch at a
 time. The proofs run from a row that has been read to the lines of the debrief, for runs that don't
@@ -141,8 +159,8 @@ Attempts
 - Once the aircraft is flying, its next approach or wheel contact is always an attempt, and nothing
   else is. It's first taken to be flying after the stretch's first 2 s, once it has taken off or is
   in the air with both its airspeed and its ground speed over 15 kt.
-- Movement before that is found just as the rule for a failed airspeed says. Its line in the debrief
-  is only tested.
+- The rows that were passed over for a low airspeed are found just as the rule above says. Their
+  warning in the debrief is only tested.
 - An approach lasts until the wheels touch, the stretch ends, or it first meets the rule for a climb
   away. A climb away has no wheel contact.
 - A landing is a full stop if the aircraft slowed to a ground speed of 15 kt on its wheels before its
@@ -168,8 +186,8 @@ Limits
 - For each of the eight limits, an attempt is marked once for an end of it if a reading was past that
   end where the limit is judged, and otherwise not at all. Working out the height over the
   threshold, between two rows, is only tested.
-- The downwind height isn't judged in a climb-out, and is judged from the row that ends it. Choosing
-  the runway that the aircraft left is only tested.
+- The downwind height isn't judged in a climb-out, and is judged as usual from the row that ends it.
+  Choosing the runway that the aircraft left is only tested.
 - A mark has the school's limit, the first place outside it, the worst reading and the total time
   outside. Each mark has a line in its attempt's paragraph, and "Left none of the limits" is written
   only for an attempt with no mark.
@@ -177,7 +195,8 @@ Limits
 The rest is only tested: reading the files and passing their rows on, the geometry, the circuit's
 side, the summary's count of each outcome, the rest of each line's wording and figures, and printing
 the lines. The tests fly generated lessons with a pause, a replay or a reposition at any row, with
-actions among a replay's recorded rows, with a lost action or a silence, with orbits and detours, and
-with another strip across the approach. None uses a real simulator's log.
+actions among a replay's recorded rows, at their old times or new ones, with a lost action, a silence
+or a failed airspeed, with orbits and detours, with another strip to leave from or across the
+approach, and with a side and a circuit height for each runway. None uses a real simulator's log.
 
-Ten hours at 50 rows a second take one or two seconds and 175 to 225 MB.
+Ten hours at 50 rows a second take one or two seconds and 165 to 245 MB.
