@@ -17,6 +17,9 @@ Where a log can't show what happened, they hold within the limits that README.md
 8. A circuit is complete only if its downwind came abeam the runway.
 9. A climb-out is never marked for its downwind height, and the height after it is judged as usual.
 10. A touch-and-go is never called a full stop because of what the airspeed reads.
+11. The same flight gets the same debrief, whatever its columns, units and starting time.
+12. A flagged row never counts as flying, and a replayed one never creates an attempt.
+13. The move across flagged rows never adds distance, or counts in a sink rate or ground speed.
 
 ## Other rules
 The log
@@ -37,12 +40,26 @@ The log
 - More than 10 s without a sample isn't flying time. It's a pause if the aircraft stayed put, and
   otherwise it cuts the flight as a reposition does.
 - Ground speed, track and sink rate are taken over the last second or more, from the first of any
-  rows that share a time. They leave out a move across a silence, or across a pause with no live time.
+  rows that share a time. They leave out a move across a silence, across a pause with no live time,
+  or across flagged rows. The row that ends such a step keeps the rates of the one before.
 - No maneuver is recognized in the first 2 s of the log or after a cut, while the simulator settles.
   After that, an aircraft in the air is first flying once its airspeed and ground speed are both over
   15 kt.
-- Times in the debrief are the log's own. Durations leave out pauses and replays, and the distance
-  and time flown leave out the ground roll.
+- Times in the debrief are the log's own, and an export's count from its first live row. Durations
+  leave out pauses and replays, and the distance and time flown leave out the ground roll.
+
+A simulator's own export
+- Spaces don't count around a quoted cell either, or around a name in the format. So two columns
+  whose names differ only by such spaces are a repeated column. A format may name one column twice.
+- Every flag that's read has to be valid, even if another has already settled the matter.
+- A clock time has one or two digits of hours, up to 23, and two each of minutes and seconds, up to
+  59. So `24:00:00` and a leap second are refused.
+- A time is read to the nanosecond, and may be negative. It's compared with the last live row's as
+  it's read, and only the time since the first live row is rounded, to a millisecond.
+- The ranges are those of any log, once the values are converted: a million feet above or below the
+  airfield, a million knots, and a billion seconds from the first live row.
+- A slewing row that isn't replaying cuts the flight even if it's paused too. If the last row is only
+  slewing, the debrief says nothing of how the log ends.
 
 Attempts
 - An approach begins when the aircraft is descending, has lost 50 ft, is no higher than 80% of the
