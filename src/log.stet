@@ -1,6 +1,6 @@
 // Reads the rows of a simulator log from CSV.
-import csv
 import ./geo { Latitude, Longitude, Position }
+import ./sheet { BadRow, Sheet }
 
 // These ranges are far beyond any flight. They only keep the arithmetic safe.
 const max_seconds = 1_000_000_000
@@ -23,56 +23,27 @@ pub data Row { time: Millis, event: Event }
 
 pub fn float_feet(height: HeightChange) -> F64 { F64(height.units) / F64(units_per_foot) }
 
-pub data BadRow { message: Text }
-
 const columns: List<Text> = [
   "time_s", "latitude", "longitude", "height_ft", "speed_kt", "on_ground", "action",
 ]
 
-pub unique type Reader { lines: csv.LineReader }
+pub unique type Reader { sheet: Sheet }
 
-// A column that isn't read may repeat a name. `check_header` sees to the others.
-pub fn Reader.new() -> Reader {
-  header_rules = csv.HeaderRules { duplicate_names: :first }
-  Reader { lines: csv.named_line_reader_with(csv.Options { header_rules }) }
-}
+pub fn Reader.new() -> Reader { Reader { sheet: Sheet.new(columns, ',', :count) } }
 
 // Returns none for the header, a blank line, or a line that ends inside quotes.
 pub fn Reader.add_line(edit self, line: [u8]) -> Row? {
-  had_header = not @lines.names.is_empty()
-
-  // Bytes that aren't UTF-8 only matter in a column that's read, where they fit no value.
-  match @lines.add_line(concat([line.utf8_lossy(), "\n"])) {
-    :row => return @row()
-    :invalid(kind) => fail BadRow { message: "{kind.message()}" }
-    :need_input => {}
-  }
-
-  if not had_header and not @lines.names.is_empty() { @check_header() }
-  none
+  if @sheet.add_line(line) { @row() } else { none }
 }
 
-pub fn Reader.finish(self) {
-  if @lines.is_mid_row() { fail BadRow { message: "the log ends inside quotes" } }
-  if @lines.names.is_empty() { fail BadRow { message: "the log has no header" } }
-}
-
-fn Reader.check_header(self) {
-  for column in columns {
-    count = @lines.names.count(name => name == column)
-    if count == 0 { fail BadRow { message: "the header has no column {column}" } }
-    if count > 1 {
-      fail BadRow { message: "the header has more than one column {column}" }
-    }
-  }
-}
+pub fn Reader.finish(self) { @sheet.finish() }
 
 // The measurements beside an action aren't read, since a logger may have taken them either before
 // or after the action.
 fn Reader.row(self) -> Row {
   seconds = @number("time_s", 0, max_seconds)
   time = (seconds * 1000).round().to_int(0, max_seconds * 1000) else panic("the time is in range")
-  word = @cell("action")
+  word = @sheet.cell("action")
   if word.is_empty() { return Row { time, event: :sample(@sample()) } }
 
   action = Action.from_name(word) else {
@@ -88,7 +59,7 @@ fn Reader.sample(self) -> Sample {
   longitude: Longitude = @number("longitude", -180, 180)
   units = (@number("height_ft", -max_reading, max_reading) * F64(units_per_foot)).round()
   knots = @number("speed_kt", -max_reading, max_reading).round()
-  is_on_ground = match @cell("on_ground") {
+  is_on_ground = match @sheet.cell("on_ground") {
     "1" | "true" => true
     "0" | "false" => false
     else => fail BadRow { message: "on_ground must be 0, 1, false or true" }
@@ -102,11 +73,10 @@ fn Reader.sample(self) -> Sample {
   }
 }
 
-fn Reader.cell(self, column: Str) -> Str {
-  (@lines.get(column) else panic("the header was checked")).trim()
-}
-
 fn Reader.number(self, column: Str, low: Int, high: Int) -> F64 {
-  if @cell(column).to_float() is some(number) and F64(low) <= number <= F64(high) { return number }
+  if @sheet.cell(column).to_float() is some(number) and F64(low) <= number <= F64(high) {
+    return number
+  }
+
   fail BadRow { message: "{column} must be a number from {low} to {high}" }
 }

@@ -1,3 +1,5 @@
+import csv
+
 const header = "time_s,latitude,longitude,height_ft,speed_kt,on_ground,action\n"
 
 fn rows_of(text: [u8]) -> List<Row> {

@@ -7,6 +7,7 @@ import ./airfield { Airfield }
 import ./limits { Limits }
 import ./log
 import ./report
+import ./sheet
 import ./timeline { Timeline }
 
 // Lists every approach in a flight simulator lesson, and where it left the school's limits.
@@ -30,7 +31,7 @@ fn read_log(file: cli.FileOrDash) -> Timeline {
     if reader.add_line(line) is some(row) { lesson.add(row) }
   }) catch e {
     message: Text = match e {
-      log.BadRow(bad) => bad.message
+      sheet.BadRow(bad) => bad.message
       timeline.Problem(problem) => problem.message
       io.Error(unreadable) => fail unreadable
     }

@@ -1,0 +1,67 @@
+// Reads CSV a line at a time, and finds the cells of each row by their columns' names.
+import csv
+
+pub data BadRow { message: Text }
+
+// Whether spaces around a column's name, or around a quoted cell, count.
+pub type Spaces = count | are_padding
+
+pub unique type Sheet {
+  lines: csv.LineReader,
+  spaces: Spaces,
+  columns: List<Text>,              // those that are read
+  places: Map<Text, Size> = Map(),  // where the header has each of them
+}
+
+// A column that isn't read may repeat a name. `read_header` sees to the others.
+pub fn Sheet.new(take columns: List<Text>, separator: csv.Separator, spaces: Spaces) -> Sheet {
+  options = csv.Options {
+    separator,
+    leniency: csv.Leniency { trim_around_quotes: spaces is :are_padding },
+    header_rules: csv.HeaderRules { duplicate_names: :first },
+  }
+
+  Sheet { lines: csv.named_line_reader_with(options), spaces, columns }
+}
+
+// Returns whether the line ends a row. The header doesn't, nor does a blank line or one that ends
+// inside quotes.
+pub fn Sheet.add_line(edit self, line: [u8]) -> Bool {
+  had_header = not @lines.names.is_empty()
+
+  // Bytes that aren't UTF-8 only matter in a column that's read, where they fit no value.
+  match @lines.add_line(concat([line.utf8_lossy(), "\n"])) {
+    :row => return true
+    :invalid(kind) => fail BadRow { message: "{kind.message()}" }
+    :need_input => {}
+  }
+
+  if not had_header and not @lines.names.is_empty() { @read_header() }
+  false
+}
+
+pub fn Sheet.finish(self) {
+  if @lines.is_mid_row() { fail BadRow { message: "the log ends inside quotes" } }
+  if @lines.names.is_empty() { fail BadRow { message: "the log has no header" } }
+}
+
+// The cell of the latest row, without the spaces around it.
+pub fn Sheet.cell(self, column: Str) -> Str {
+  @lines.row[@places.get(column) else panic("the header was checked")].trim()
+}
+
+fn Sheet.read_header(edit self) {
+  for column in @columns {
+    place = @lines.names.find_where(name => is_named(name, column, @spaces))
+      else fail BadRow { message: "the header has no column {column}" }
+    if @lines.names[place + 1..].any(name => is_named(name, column, @spaces)) {
+      fail BadRow { message: "the header has more than one column {column}" }
+    }
+
+    @places[column] = place
+  }
+}
+
+fn is_named(name: Str, column: Str, spaces: Spaces) -> Bool {
+  if spaces is :count { name == column } else { name.trim() == column.trim() }
+}
