@@ -4,10 +4,12 @@ import ./airfield { Airfield, Runway }
 import ./geo { Position }
 import ./limits { Limits, Range }
 import ./log { Action, Feet, Row, Sample }
-import ./timeline { Timeline }
+import ./timeline { Flags, Timeline }
 
 pub data Pilot {
   rows: List<Row> = [],
+  // an export's flagged rows, by how many rows came before
+  flagged: Map<Size, List<Flags>> = Map(),
   time: Int = 0,
   step_ms: Int = 1000,
   x: F64 = 0,
@@ -113,6 +115,8 @@ pub fn Pilot.act(edit self, action: Action) {
   @rows.push(Row { time: @time, event: :action(action) })
 }
 
+pub fn Pilot.flag(edit self, flags: Flags) { @flagged.get_or_insert(@rows.size, []).push(flags) }
+
 // Shows these rows in a replay that takes a minute.
 pub fn Pilot.replay(edit self, recorded: [Row]) {
   @act(:replay)
@@ -213,6 +217,21 @@ pub fn Pilot.on_final(step_ms: Int = 1000) -> Pilot {
 pub fn timeline_of(rows: [Row]) -> Timeline {
   var result = Timeline.new()
   for row in rows { result.add(row) }
+  result.finish()
+  result
+}
+
+// The timeline of the rows, with the flagged ones among them.
+pub fn Pilot.lesson(self) -> Timeline {
+  var result = Timeline.new()
+  for at in 0..=@rows.size {
+    if @flagged.get(at) is some(held) {
+      for flags in held { result.add_flagged(flags) }
+    }
+
+    if @rows.get(at) is some(row) { result.add(row) }
+  }
+
   result.finish()
   result
 }

@@ -92,8 +92,8 @@ fn summary(field: Airfield, lesson: Timeline, all: [Flight]) -> List<Text> {
     )
   }
 
-  if not lesson.is_live() {
-    state = if lesson.is_replaying { "a replay" } else { "a pause" }
+  if lesson.ends_in_a_replay() or lesson.ends_in_a_pause() {
+    state = if lesson.ends_in_a_replay() { "a replay" } else { "a pause" }
     lines.push("The log ends in {state}, so nothing after {clock(lesson.live_until)} counts")
   }
 

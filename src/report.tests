@@ -1,8 +1,9 @@
 import ./airfield { Side }
 import ./log { Action }
 import ./pilot { Pilot, field, school, timeline_of }
+import ./timeline { Flags }
 
-fn text_of(pilot: Pilot) -> Text { debrief(field(), school(), timeline_of(pilot.rows)) }
+fn text_of(pilot: Pilot) -> Text { debrief(field(), school(), pilot.lesson()) }
 
 expect [0, 59_999, 60_000, 3_599_000, 3_725_000].map(ms => clock(ms))
   == ["0:00", "0:59", "1:00", "59:59", "1:02:05"]
@@ -129,6 +130,25 @@ test "a replay that never ends is pointed out" {
   expect text_of(pilot).ends_with("\nThe log ends in a replay, so nothing after 0:05 counts\n")
 }
 
+test "an export ends in a replay, or else a pause, only if its last row says so" {
+  (is_paused, is_replaying) = (each(false, true), each(false, true))
+  is_slewing = each(false, true) or not (is_paused or is_replaying)
+  (flown, time) = each((Pilot {}, "0:00"), (Pilot.lined_up(), "0:05"))
+  var pilot = copy flown
+  pilot.flag(Flags { is_paused: true, is_replaying: true })
+  pilot.flag(Flags { is_paused, is_replaying, is_slewing })
+  state = if is_replaying { "a replay" } else { "a pause" }
+  expect lines_after_flew(pilot)
+    == if is_paused or is_replaying {
+      ["The log ends in {state}, so nothing after {time} counts"]
+    } else {
+      []
+    }
+
+  pilot.wait(1)
+  expect lines_after_flew(pilot) == []
+}
+
 test "a pause or a replay that's begun again without ending is pointed out" {
   (begin, end) = each((Action.pause, Action.resume), (Action.replay, Action.replay_end))
   var pilot = Pilot.on_final()
@@ -167,7 +187,7 @@ fn airspeed_warning(from: Int, to: Int) -> Text {
 }
 
 fn lines_after_flew(pilot: Pilot) -> List<Text> {
-  copy paragraphs(field(), school(), timeline_of(pilot.rows))[0][4..]
+  copy paragraphs(field(), school(), pilot.lesson())[0][4..]
 }
 
 // Logs one step east.

@@ -9,6 +9,9 @@ const longest_step_ms = 10_000
 // Rates are taken over at least this long, so that rounding in the log doesn't swamp them.
 const rate_window_ms = 1000
 
+// A step across flagged rows has no time, so it's tested for a jump as if it took this long.
+const flagged_step_ms = 1000
+
 // How far a step may go beyond what its speed explains, before it's taken for a reposition.
 const jump_slack_meters = 50.0
 const jump_slack_knots = 60.0
@@ -23,6 +26,9 @@ pub data Point {
   clock: Int = 0,       // live milliseconds since the stretch began
   velocity: Vector = Vector { east: 0, north: 0 },
   sink_fpm: Int = 0,
+
+  // How many steps of the stretch so far took a time that nobody knows. The rates leave them out.
+  untimed_steps: Int = 0,
 }
 
 pub fn Point.feet(self) -> Int { @sample.height.to_int(:half_up) }
@@ -30,6 +36,9 @@ pub fn Point.feet(self) -> Int { @sample.height.to_int(:half_up) }
 // Why a stretch ended. A jump is a reposition that the log didn't mark.
 pub type Cut = reposition | jump | gap | end_of_log
 pub data Stretch { points: List<Point>, cut: Cut }
+
+// What a simulator's own export says of a row that isn't live.
+pub data Flags { is_paused: Bool = false, is_replaying: Bool = false, is_slewing: Bool = false }
 
 pub table Problem | message: Str {
   time_goes_back  | "time_s goes backward outside a pause or a replay"
@@ -53,6 +62,9 @@ pub type Timeline {
   // Since the last live sample, a replay had a reposition that may only have been a recorded one.
   may_have_moved: Bool = false,
 
+  // From a flagged row until the next live sample, the flags of the latest one.
+  flagged: Flags? = none,
+
   // For each hold that was begun again without ending, when the flight stopped and when that was.
   pub readonly unended: Map<Millis, Millis> = Map(),
 } where live_ms <= live_until and (doubted_ms else 0) <= live_until
@@ -64,7 +76,13 @@ pub type Timeline {
 
 pub fn Timeline.new() -> Timeline { Timeline {} }
 
-pub fn Timeline.is_live(self) -> Bool { not @is_paused and not @is_replaying }
+fn Timeline.is_live(self) -> Bool { not @is_paused and not @is_replaying }
+
+pub fn Timeline.ends_in_a_replay(self) -> Bool {
+  @is_replaying or (@flagged?.is_replaying else false)
+}
+
+pub fn Timeline.ends_in_a_pause(self) -> Bool { @is_paused or (@flagged?.is_paused else false) }
 
 pub fn Timeline.add(edit self, row: Row) {
   spec was_held = old @is_paused or old @is_replaying
@@ -148,7 +166,12 @@ pub fn Timeline.add(edit self, row: Row) {
     }
   }
 
-  // Any other closes the stretch just as it was, and no other action touches the flight.
+  // So are flagged rows.
+  claim if succeeds {
+    @flagged == if not was_held and row.event is :sample(_) { none } else { old @flagged }
+  }
+
+  // Any other reposition closes the stretch just as it was. No other action touches the flight.
   claim if succeeds and not old @is_replaying and row.event is :action(:reposition) {
     @points.is_empty() and identical(@stretches, closed(old @stretches, old @points, :reposition))
   }
@@ -160,15 +183,18 @@ pub fn Timeline.add(edit self, row: Row) {
   // A live sample is kept, and so is every earlier point. Its step takes the live time since the
   // last one, or none after a silence of over 10 s. It opens a stretch if that step can't be flown.
   // After a reposition in a replay, it also does if the wheel contact has changed, and otherwise
-  // its step has no distance.
+  // its step has no distance. After flagged rows, the step has no time and no distance, is never a
+  // gap, and has to be one that can be flown in 1 s.
   claim if not was_held and row.event is :sample(sample) and row.time >= old @live_until {
     live_ms = old @live_ms + row.time - old @live_until
-    step_ms = if live_ms > 10_000 { 0 } else { live_ms }
+    is_across = old @flagged is not none
+    is_gap = live_ms > 10_000 and not is_across
+    step_ms = if is_gap or is_across { 0 } else { live_ms }
     is_marked = old @may_have_moved
     goes_on = (old @points).last() is some(from)
-      and not is_jump(from.sample, sample, step_ms)
+      and not is_jump(from.sample, sample, if is_across { 1000 } else { step_ms })
       and (not is_marked or from.sample.is_on_ground == sample.is_on_ground)
-    cut: Cut = if is_marked { :reposition } else if live_ms > 10_000 { :gap } else { :jump }
+    cut: Cut = if is_marked { :reposition } else if is_gap { :gap } else { :jump }
     succeeds
       and @live_ms == 0
       and @points.last() is some(point)
@@ -178,9 +204,26 @@ pub fn Timeline.add(edit self, row: Row) {
         identical(@points, old @points + [point])
           and identical(@stretches, old @stretches)
           and point.step_ms == step_ms
-          and point.step_mm == if is_marked { 0 } else { millimeters_between(last.sample, sample) }
+          and point.step_mm
+            == if is_marked or is_across { 0 } else { millimeters_between(last.sample, sample) }
       } else {
         @points.size == 1 and identical(@stretches, closed(old @stretches, old @points, cut))
+      }
+  }
+
+  // However the aircraft moved across flagged rows, the row after them shows nothing for it: no
+  // more time, no distance, and either the rates of the row before them or none.
+  claim if succeeds and not was_held and row.event is :sample(_) and old @flagged is not none {
+    @points.last() is some(point)
+      and point.step_ms == 0
+      and point.step_mm == 0
+      and if @points.size > 1 {
+        before = @points[@points.size - 2]
+        identical(point.velocity, before.velocity)
+          and point.sink_fpm == before.sink_fpm
+          and point.untimed_steps > before.untimed_steps
+      } else {
+        identical(point.velocity, Vector { east: 0, north: 0 }) and point.sink_fpm == 0
       }
   }
 
@@ -189,6 +232,27 @@ pub fn Timeline.add(edit self, row: Row) {
     :sample(sample) => if @is_live() { @add_sample(row.time, sample) }
     :action(action) => if not @is_recorded(row.time, action) { @act(row.time, action) }
   }
+}
+
+pub fn Timeline.add_flagged(edit self, flags: Flags) {
+  // A flagged row adds no point and no time, and is remembered until the next live sample.
+  claim @flagged == flags
+    and @live_until == old @live_until
+    and @is_paused == old @is_paused
+    and @is_replaying == old @is_replaying
+
+  // A slew closes the stretch just as it was, unless it's replayed. No other row touches the
+  // flight.
+  claim if flags.is_slewing and not flags.is_replaying {
+    @points.is_empty() and identical(@stretches, closed(old @stretches, old @points, :reposition))
+  } else {
+    identical(@points, old @points) and identical(@stretches, old @stretches)
+  }
+
+  claim @may_have_moved == (old @may_have_moved or (flags.is_slewing and flags.is_replaying))
+
+  @flagged = flags
+  if flags.is_slewing { @reposition(flags.is_replaying) }
 }
 
 spec fn is_shown_again(before: Timeline, row: Row) -> Bool {
@@ -266,7 +330,7 @@ fn Timeline.act(edit self, time: Millis, action: Action) {
   match action {
     :pause => @is_paused = true
     :replay => @is_replaying = true
-    :reposition => if @is_replaying { @may_have_moved = true } else { @cut(:reposition) }
+    :reposition => @reposition(@is_replaying)
     :resume => {
       // Many simulators start out paused, and only log the resume.
       has_flown = not (@stretches.is_empty() and @points.is_empty())
@@ -290,12 +354,19 @@ fn Timeline.act(edit self, time: Millis, action: Action) {
   }
 }
 
+fn Timeline.reposition(edit self, is_in_a_replay: Bool) {
+  if is_in_a_replay { @may_have_moved = true } else { @cut(:reposition) }
+}
+
 fn Timeline.add_sample(edit self, time: Millis, sample: Sample) {
+  is_after_flags = @flagged is not none
+
   // If the aircraft hasn't moved in a long silence, then the logger was paused.
-  is_gap = @live_ms > longest_step_ms
-  step_ms: Millis = if is_gap { 0 } else { @live_ms }
+  is_gap = @live_ms > longest_step_ms and not is_after_flags
+  step_ms: Millis = if is_gap or is_after_flags { 0 } else { @live_ms }
   if @points.last() is some(last) {
-    has_jumped = is_jump(last.sample, sample, step_ms)
+    has_jumped =
+      is_jump(last.sample, sample, if is_after_flags { flagged_step_ms } else { step_ms })
     if @may_have_moved and (has_jumped or last.sample.is_on_ground != sample.is_on_ground) {
       @cut(:reposition)
     } else if has_jumped {
@@ -304,10 +375,10 @@ fn Timeline.add_sample(edit self, time: Millis, sample: Sample) {
   }
 
   // The step keeps its rates even if it has no distance, or a landing roll would seem to stop.
-  var point = next_point(@points, time, sample, step_ms)
-  if @may_have_moved { point.step_mm = 0 }
+  var point = next_point(@points, time, sample, step_ms, is_after_flags)
+  if @may_have_moved or is_after_flags { point.step_mm = 0 }
   @points.push(point)
-  (@live_ms, @doubted_ms, @may_have_moved) = (0, none, false)
+  (@live_ms, @doubted_ms, @may_have_moved, @flagged) = (0, none, false, none)
 }
 
 fn Timeline.cut(edit self, cut: Cut) {
@@ -329,10 +400,20 @@ fn millimeters_between(from: Sample, to: Sample) -> Int {
   geo.whole(geo.offset(from.position, to.position).length() * 1000)
 }
 
-fn next_point(points: [Point], time: Millis, sample: Sample, step_ms: Millis) -> Point {
+fn next_point(
+  points: [Point],
+  time: Millis,
+  sample: Sample,
+  step_ms: Millis,
+  is_after_flags: Bool,
+) -> Point {
   last = points.last() else return Point { time, sample }
   step_mm = millimeters_between(last.sample, sample)
   var point = Point { ..last, time, sample, step_ms, step_mm, clock: last.clock + step_ms }
+
+  // Nobody knows how long a move took across flagged rows, even if the log's clock stood still, or
+  // if a silence or a pause filled its whole step.
+  if is_after_flags or (step_ms == 0 and time != last.time) { point.untimed_steps += 1 }
 
   // A step that took no time has no rates of its own, so it keeps the last ones.
   if step_ms > 0 and rate_window(points, point.clock) is some(window) {
@@ -357,12 +438,10 @@ fn rates(window: [Point], point: Point) -> (Vector, Int) {
   var moved = geo.offset(start.sample.position, point.sample.position)
   var lost = feet_lost(start.sample, point.sample)
 
-  // Nobody knows how long a move took if a silence or a pause filled its whole step.
-  was_interrupted = point.time - start.time != point.clock - start.clock
-  if was_interrupted {
+  if point.untimed_steps > start.untimed_steps {
     for at in 1..window.size {
       (from, to) = (window[at - 1], window[at])
-      if to.step_ms > 0 or to.time == from.time { continue }
+      if to.untimed_steps == from.untimed_steps { continue }
       moved = moved.minus(geo.offset(from.sample.position, to.sample.position))
       lost -= feet_lost(from.sample, to.sample)
     }

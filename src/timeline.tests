@@ -9,8 +9,9 @@ fn cruising() -> Pilot {
 }
 
 // The reason for each cut, and the seconds and meters that were flown.
-fn summary(pilot: Pilot) -> (List<Cut>, Int, Int) {
-  lesson = timeline_of(pilot.rows)
+fn summary(pilot: Pilot) -> (List<Cut>, Int, Int) { summary_of(timeline_of(pilot.rows)) }
+
+fn summary_of(lesson: Timeline) -> (List<Cut>, Int, Int) {
   total = lesson.total_flown()
   (lesson.stretches.map(stretch => stretch.cut), total.ms / 1000, geo.whole(F64(total.mm) / 1000))
 }
@@ -61,8 +62,7 @@ fn Pilot.gliding(rows_per_second: RowsPerSecond) -> Pilot {
   pilot
 }
 
-fn expect_steady_rates(pilot: Pilot) {
-  lesson = timeline_of(pilot.rows)
+fn expect_steady_rates(lesson: Timeline) {
   expect lesson.stretches.size == 1
   for point in lesson.stretches[0].points.filter(each => each.clock >= 2000) {
     expect point.sink_fpm == 600 and point.velocity.east.is_near(30, 0.01)
@@ -91,7 +91,7 @@ test "a steady glide has steady rates, whatever interrupts its log" (
     pilot.glide()
   }
 
-  expect_steady_rates(pilot)
+  expect_steady_rates(timeline_of(pilot.rows))
 }
 
 test "a steady glide has steady rates, however coarse its log's times are" (
@@ -100,7 +100,7 @@ test "a steady glide has steady rates, however coarse its log's times are" (
   var pilot = Pilot.gliding(rows_per_second)
   tick_ms = each(100, 500, 1000)
   for edit row in pilot.rows { row.time -= row.time % tick_ms }
-  expect_steady_rates(pilot)
+  expect_steady_rates(timeline_of(pilot.rows))
 }
 
 test "a pause adds nothing, whether or not the clock and the logger go on" {
@@ -389,4 +389,89 @@ test "a step has the distance over the ground, and the clock leaves out a pause"
   points = timeline_of(pilot.rows).stretches[0].points
   expect points.map(point => (point.time, point.clock, point.step_ms, point.step_mm))
     == [(0, 0, 0, 0), (1500, 1500, 1500, 50_000), (62_500, 2500, 1000, 25_000)]
+}
+
+const paused = Flags { is_paused: true }
+const replayed = Flags { is_replaying: true }
+const replayed_slew = Flags { is_replaying: true, is_slewing: true }
+
+test "a step across flagged rows has no time and no distance, and is never a gap" {
+  var pilot = cruising()
+  pilot.flag(each(paused, replayed, replayed_slew))
+  pilot.time += each(0, 1, 5000, 600_000)
+  pilot.place(1100, 0, 1000)
+  pilot.fly_to(2100, 0, 1000)
+  expect summary_of(pilot.lesson()) == ([:end_of_log], 60, 2000)
+}
+
+test "a step across flagged rows is a jump if it can't be flown in 1 s" {
+  (flags, cut) = each((paused, Cut.jump), (replayed, Cut.jump), (replayed_slew, Cut.reposition))
+  var pilot = cruising()
+  pilot.flag(flags)
+  pilot.flag(paused)
+  pilot.time += each(0, 5000, 600_000)
+  (y, height, is_jump) = each((147.7, 1180.0, false), (147.8, 1000.0, true), (0.0, 1180.1, true))
+  pilot.place(1000, y, height)
+  pilot.fly_to(2000, y, height)
+  expect summary_of(pilot.lesson())
+    == (if is_jump { [cut, :end_of_log] } else { [:end_of_log] }, 60, 2000)
+}
+
+test "a change of wheel contact across flagged rows is a cut only after a replayed slew" {
+  (flags, before, after) = (each(paused, replayed, replayed_slew), each(0.0, 5.0), each(0.0, 5.0))
+  var pilot = Pilot {}
+  pilot.place(0, 0, before)
+  pilot.flag(flags)
+  pilot.fly_to(30, 0, after)
+  expect summary_of(pilot.lesson()).0
+    == if flags.is_slewing and before != after { [:reposition, :end_of_log] } else { [:end_of_log] }
+}
+
+test "a slew cuts the flight, even if it's paused and moves nothing" {
+  var pilot = cruising()
+  pilot.flag(Flags { is_paused: each(false, true), is_slewing: true })
+  pilot.place(1000, 0, 1000)
+  pilot.fly_to(2000, 0, 1000)
+  expect summary_of(pilot.lesson()) == ([:reposition, :end_of_log], 60, 2000)
+}
+
+test "a replayed slew cuts the flight if no live row follows" {
+  var pilot = cruising()
+  pilot.flag(replayed_slew)
+  if each(false, true) { pilot.flag(replayed) }
+  expect summary_of(pilot.lesson()) == ([:reposition], 30, 1000)
+}
+
+// Flagged rows, how long they last, and how far the aircraft has moved after them.
+type Nudge = Int where -20 <= it <= 20
+type HeldSeconds = Int where 0 <= it <= 15
+data Hold { is_replay: Bool, seconds: HeldSeconds, meters: Nudge, feet: Nudge }
+type Holds = List<Hold?> where it.size <= 30
+
+test "a steady glide has steady rates, however it's moved across flagged rows" (
+  rows_per_second: RowsPerSecond,
+  holds: Holds,
+) {
+  var pilot = Pilot.gliding(rows_per_second)
+  for step in holds {
+    hold = step else {
+      pilot.glide()
+      continue
+    }
+
+    pilot.flag(if hold.is_replay { replayed_slew } else { paused })
+    pilot.time += hold.seconds * 1000
+    pilot.place(pilot.x + F64(hold.meters), 0, pilot.height + F64(hold.feet))
+  }
+
+  pilot.glide()
+  expect_steady_rates(pilot.lesson())
+}
+
+test "a move across flagged rows is left out of the rates even if the clock stood still" {
+  var pilot = Pilot.gliding(each(1, 10))
+  pilot.flag(paused)
+  pilot.place(pilot.x + 40, 0, pilot.height - 40)
+  for _ in 0..12 { pilot.glide() }
+  expect_steady_rates(pilot.lesson())
 }
