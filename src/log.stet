@@ -3,7 +3,7 @@ import ./geo { Latitude, Longitude, Position }
 import ./sheet { BadRow, Sheet }
 
 // These ranges are far beyond any flight. They only keep the arithmetic safe.
-const max_seconds = 1_000_000_000
+pub const max_seconds = 1_000_000_000
 const max_reading = 1_000_000
 
 pub type Millis = Int where 0 <= it <= max_seconds * 1000
@@ -23,6 +23,10 @@ pub data Row { time: Millis, event: Event }
 
 pub fn float_feet(height: HeightChange) -> F64 { F64(height.units) / F64(units_per_foot) }
 
+pub fn millis(seconds: F64) -> Millis {
+  (seconds * 1000).round().to_int(0, max_seconds * 1000) else panic("the time is in range")
+}
+
 const columns: List<Text> = [
   "time_s", "latitude", "longitude", "height_ft", "speed_kt", "on_ground", "action",
 ]
@@ -41,8 +45,7 @@ pub fn Reader.finish(self) { @sheet.finish() }
 // The measurements beside an action aren't read, since a logger may have taken them either before
 // or after the action.
 fn Reader.row(self) -> Row {
-  seconds = @number("time_s", 0, max_seconds)
-  time = (seconds * 1000).round().to_int(0, max_seconds * 1000) else panic("the time is in range")
+  time = millis(@number("time_s", 0, max_seconds))
   word = @sheet.cell("action")
   if word.is_empty() { return Row { time, event: :sample(@sample()) } }
 
