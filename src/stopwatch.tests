@@ -45,3 +45,42 @@ test "a time that's no number, earlier than the last or out of range is refused"
   expect times(:s, ["7", "1000000007"]) == [0, 1_000_000_000_000]
   expect times(:s, ["7", each("1000000007.001", "1e28")]) fails :too_late
 }
+
+test "a clock time may have one digit of hours, and any number of places" {
+  expect times(:clock, ["9:05:07", "09:05:07.25", "9:05:08.000600000000000000001", "10:00:00"])
+    == [0, 250, 1001, 3_293_000]
+}
+
+test "a clock time is on the day that's nearest the last row, and the later on a tie" {
+  expect times(:clock, ["23:59:59.5", "0:00:00", "12:00:00", "0:00:00", "0:00:01"])
+    == [0, 500, 43_200_500, 86_400_500, 86_401_500]
+  expect times(:clock, ["0:00:01", each("0:00:00", "23:59:59", "12:00:01.001")]) fails :goes_back
+  expect times(:clock, ["13:00:00", "1:00:00.001"]) fails :goes_back
+}
+
+test "anything else is no clock time" {
+  cell = each(
+    "",
+    "7",
+    "9:05",
+    "1:9:05:07",
+    ":05:07",
+    "009:05:07",
+    "9:5:07",
+    "9:05:7",
+    "9:05:007",
+    "24:00:00",
+    "9:60:00",
+    "9:05:60",
+    "-9:05:07",
+    "+9:05:07",
+    "9:05:+7",
+    "9:05:07.",
+    "9:05:07.2e1",
+    "9:05:07.2.5",
+    "9:05:07,25",
+    "9:05:07 PM",
+    "9: 5:07",
+  )
+  expect times(:clock, [cell]) fails :not_a_clock
+}
