@@ -4,7 +4,7 @@ import ./sheet { BadRow, Sheet }
 
 // These ranges are far beyond any flight. They only keep the arithmetic safe.
 pub const max_seconds = 1_000_000_000
-const max_reading = 1_000_000
+pub const max_reading = 1_000_000
 
 pub type Millis = Int where 0 <= it <= max_seconds * 1000
 
@@ -58,28 +58,41 @@ fn Reader.row(self) -> Row {
 }
 
 fn Reader.sample(self) -> Sample {
-  latitude: Latitude = @number("latitude", -90, 90)
-  longitude: Longitude = @number("longitude", -180, 180)
-  units = (@number("height_ft", -max_reading, max_reading) * F64(units_per_foot)).round()
-  knots = @number("speed_kt", -max_reading, max_reading).round()
-  is_on_ground = match @sheet.cell("on_ground") {
-    "1" | "true" => true
-    "0" | "false" => false
-    else => fail BadRow { message: "on_ground must be 0, 1, false or true" }
-  }
-
-  Sample {
-    position: Position { latitude, longitude },
-    height: Feet.units(units.to_int() else panic("the height is in range")),
-    speed: knots.to_int() else panic("the speed is in range"),
-    is_on_ground,
-  }
+  rounded_sample(
+    latitude: @number("latitude", -90, 90),
+    longitude: @number("longitude", -180, 180),
+    feet: @number("height_ft", -max_reading, max_reading),
+    knots: @number("speed_kt", -max_reading, max_reading),
+    is_on_ground: match @sheet.cell("on_ground") {
+      "1" | "true" => true
+      "0" | "false" => false
+      else => fail BadRow { message: "on_ground must be 0, 1, false or true" }
+    },
+  )
 }
 
 fn Reader.number(self, column: Str, low: Int, high: Int) -> F64 {
-  if @sheet.cell(column).to_float() is some(number) and F64(low) <= number <= F64(high) {
-    return number
-  }
+  in_range(column, @sheet.cell(column).to_float(), low, high)
+}
 
-  fail BadRow { message: "{column} must be a number from {low} to {high}" }
+// `unit` says what the range is in, if the column's name doesn't.
+pub fn in_range(column: Str, value: F64?, low: Int, high: Int, unit: Str = "") -> F64 {
+  if value is some(number) and F64(low) <= number <= F64(high) { return number }
+  fail BadRow { message: "{column} must be a number from {low} to {high}{unit}" }
+}
+
+pub fn rounded_sample(
+  latitude: Latitude,
+  longitude: Longitude,
+  feet: F64,
+  knots: F64,
+  is_on_ground: Bool,
+) -> Sample {
+  units = (feet * F64(units_per_foot)).round()
+  Sample {
+    position: Position { latitude, longitude },
+    height: Feet.units(units.to_int() else panic("the height is in range")),
+    speed: knots.round().to_int() else panic("the speed is in range"),
+    is_on_ground,
+  }
 }
