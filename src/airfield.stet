@@ -34,7 +34,13 @@ pub data Runway {
 } where geo.offset(threshold, end).length() >= 1, "a runway's threshold and end must be apart"
 
 pub type Runways = List<Runway> where it.size > 0, "must list a runway"
-pub data Airfield { name: Text, runways: Runways }
+
+pub data Airfield {
+  name: Text,
+  runways: Runways,
+  elevation_ft: F64? = none,  // for an export whose heights are above the sea
+}
+
 pub Airfield is Json
 
 // A Vector as a pilot who is landing on the runway sees it.

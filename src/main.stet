@@ -4,6 +4,7 @@ import io
 import json
 import system
 import ./airfield { Airfield }
+import ./export { Format }
 import ./limits { Limits }
 import ./log
 import ./report
@@ -15,20 +16,55 @@ data Options {
   log: cli.FileOrDash,  // the simulator's log, as CSV, or - for standard input
   airfield: cli.File,   // the runways, as JSON
   limits: cli.File,     // the school's limits, as JSON
+  format: cli.File?,    // the columns and units of a simulator's own export, as JSON
 }
 
 Options is cli.Cli {
-  log as "LOG", airfield as "--airfield FILE", limits as "--limits FILE"
+  log as "LOG", airfield as "--airfield FILE", limits as "--limits FILE", format as "--format FILE"
 }
 
 // A file that could be read, but doesn't hold what it should.
 data BadInput { message: Text }
 
-fn read_log(file: cli.FileOrDash) -> Timeline {
-  var reader = log.Reader.new(), lesson = Timeline.new(), line_number = 0
+type Reader = plain(log.Reader) | export(export.Reader)
+
+fn reader_for(options: Options, field: Airfield) -> Reader {
+  file = options.format else return :plain(log.Reader.new())
+  reader = export.Reader.new(
+    read_json<Format>(file),
+    field.elevation_ft,
+  ) catch export.NoElevation(_) {
+    fail BadInput {
+      message: "{options.airfield.text()}: elevation_ft is required, since the format has above_sea",
+    }
+  }
+
+  :export(reader)
+}
+
+fn Reader.add_line(edit self, line: [u8], edit lesson: Timeline) {
+  match edit self {
+    :plain(reader) => if reader.add_line(line) is some(row) { lesson.add(row) }
+    :export(reader) => match reader.add_line(line) {
+      some(:live(row)) => lesson.add(row)
+      some(:flagged(flags)) => lesson.add_flagged(flags)
+      none => {}
+    }
+  }
+}
+
+fn Reader.finish(self) {
+  match self {
+    :plain(reader) => reader.finish()
+    :export(reader) => reader.finish()
+  }
+}
+
+fn read_log(file: cli.FileOrDash, take reader: Reader) -> Timeline {
+  var lesson = Timeline.new(), line_number = 0
   io.reader_or_stdin(file.path()).each_line(line => {
     line_number += 1
-    if reader.add_line(line) is some(row) { lesson.add(row) }
+    reader.add_line(line, edit lesson)
   }) catch e {
     message: Text = match e {
       sheet.BadRow(bad) => bad.message
@@ -55,7 +91,7 @@ fn read_json<T: json.Json + Owned>(file: cli.File) -> T {
 fn debrief(options: Options) -> Text {
   field = read_json<Airfield>(options.airfield)
   school = read_json<Limits>(options.limits)
-  report.debrief(field, school, read_log(options.log))
+  report.debrief(field, school, read_log(options.log, reader_for(options, field)))
 }
 
 fn report_error(exit_code: u8, message: Str) -> u8 {

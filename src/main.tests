@@ -46,7 +46,8 @@ test "the example lesson" with scenarios {
   })
 }
 
-// Each lesson is a log, NAME.csv, with its debrief in NAME.txt.
+// Each lesson is a log, NAME.csv, with its debrief in NAME.txt, and an export's format in
+// NAME.json.
 const golden = embed "golden/"
 
 fn golden_file(name: Str) -> [u8] {
@@ -110,6 +111,93 @@ test "a right-hand circuit is on the correct side of a right-hand runway" with s
 
 test "a go-around from 1,100 ft under a 1,500 ft circuit is an attempt" with scenarios {
   expect_golden_debrief("high_go_around", airfield: "high_circuit")
+}
+
+// Debriefs this log, in the format of a golden export.
+fn run_export(format: Str, log: [u8], airfield: Str = "airfield") -> CommandResult {
+  write_file("log.csv", log)
+  write_file("format.json", golden_file("{format}.json"))
+  write_file("field.json", golden_file("{airfield}.json"))
+  write_file("school.json", example_limits)
+  run_command("log.csv --format format.json {settings}")
+}
+
+fn expect_golden_export(lesson: Str, airfield: Str) {
+  with_tool(() => {
+    expect run_export(lesson, golden_file("{lesson}.csv"), airfield)
+      == CommandResult { stdout: golden_file("{lesson}.txt").utf8_lossy() }
+  })
+}
+
+test "an export may be padded, above the sea, metric, or cross midnight" with scenarios {
+  expect_golden_export(each("padded_export", "export_over_midnight"), "elevated_airfield")
+}
+
+test "an export's paused, replayed and slewing rows aren't flown" with scenarios {
+  expect_golden_export(
+    each("paused_export", "replayed_export", "slewed_export"),
+    each("airfield", "elevated_airfield"),
+  )
+}
+
+test "heights above the sea need the airfield's elevation" with scenarios {
+  with_tool(() => {
+    expect run_export("export_over_midnight", golden_file("export_over_midnight.csv"))
+      == refusal(1, "field.json: elevation_ft is required, since the format has above_sea")
+  })
+}
+
+test "a mistake in an export exits with 1, and gives its line and its column" with scenarios {
+  flags = """
+    Time,Lat,Lon,AGL,IAS,Ground,Frozen,Replay,Slew
+    0,52,-1.01893,380,68,0,0,0,0
+    1,52,-1.0184,367.7,71,0,0,0,0
+    2,52,-1.01784,355.4,74,0,maybe,0,0
+    3,52,-1.01727,343.2,77,0,0,0,0
+    """
+  clock = """
+    UTC;Lat;Lon;Alt;IAS;Ground
+    0:00:01;52;-1,01893;241,554;125,936;0
+    0:00:02;52;-1,0184;237,80496;131,492;0
+    0:00:03;52;-1,01784;234,05592;137,048;0
+    23:59:59;52;-1,01727;230,33736;142,604;0
+    """
+  with_tool(() => {
+    expect run_export("slewed_export", flags)
+      == refusal(1, "log.csv: line 4: Frozen must be true, false or a number")
+    expect run_export("export_over_midnight", clock, "elevated_airfield")
+      == refusal(1, "log.csv: line 5: UTC is earlier than in the last live row")
+    expect run_export("slewed_export", short_log)
+      == refusal(1, "log.csv: line 1: the header has no column Time")
+    expect run_export("slewed_export", "") == refusal(1, "log.csv: the log has no header")
+  })
+}
+
+test "a bad format exits with 1, and a missing one with 2" with scenarios {
+  good = `{"time":"time_s","time_unit":"s","latitude":"latitude","longitude":"longitude",`
+    + `"height":"height_ft","height_unit":"ft","speed":"speed_kt","speed_unit":"kt",`
+    + `"on_ground":["on_ground"]}`
+  (part, mistake, entry) = each(
+    (`"time_unit":"s",`, "", "time_unit"),
+    (`{`, `{"pause":"Frozen",`, "pause"),
+    (`{`, `{"separator":":",`, "separator"),
+    (`{`, `{"separator":"tab",`, "separator"),
+    (`"s"`, `"min"`, "time_unit"),
+    (`"ft"`, `"yd"`, "height_unit"),
+    (`"kt"`, `"kmh"`, "speed_unit"),
+    (`["on_ground"]`, "[]", "on_ground"),
+  )
+  with_tool(() => {
+    command = "log.csv --format format.json {settings}"
+    expect run_command(command) == refusal(2, "\"format.json\": no such file or folder")
+    write_file("format.json", good)
+    expect run_command(command) == run_command("log.csv {settings}")
+
+    write_file("format.json", good.replace(part, mistake))
+    refused = run_command(command)
+    expect refused.exit_code == 1 and refused.stdout == ""
+    expect refused.stderr.starts_with("debrief: format.json: ") and refused.stderr.contains(entry)
+  })
 }
 
 // Debriefs 15 s of a steady descent on final, which ends at `end_ft`, against this sink rate.

@@ -1,0 +1,22 @@
+{
+  "name": "Meadow Field",
+  "elevation_ft": 412.5,
+  "runways": [
+    {
+      "name": "09",
+      "threshold": { "latitude": 52.0, "longitude": -1.0 },
+      "end": { "latitude": 52.0, "longitude": -0.9825272 },
+      "width_m": 30,
+      "circuit_side": "left",
+      "circuit_height_ft": 1000
+    },
+    {
+      "name": "27",
+      "threshold": { "latitude": 52.0, "longitude": -0.9825272 },
+      "end": { "latitude": 52.0, "longitude": -1.0 },
+      "width_m": 30,
+      "circuit_side": "right",
+      "circuit_height_ft": 1000
+    }
+  ]
+}

@@ -1,0 +1,16 @@
+{
+  "separator": ";",
+  "decimal_comma": true,
+  "time": "UTC",
+  "time_unit": "clock",
+  "latitude": "Lat",
+  "longitude": "Lon",
+  "height": "Alt",
+  "height_unit": "m",
+  "above_sea": true,
+  "speed": "IAS",
+  "speed_unit": "km/h",
+  "on_ground": [
+    "Ground"
+  ]
+}

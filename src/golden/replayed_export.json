@@ -1,0 +1,17 @@
+{
+  "time": "Time",
+  "time_unit": "s",
+  "latitude": "Lat",
+  "longitude": "Lon",
+  "height": "AGL",
+  "height_unit": "ft",
+  "speed": "IAS",
+  "speed_unit": "m/s",
+  "on_ground": [
+    "Ground"
+  ],
+  "paused": "Frozen",
+  "replaying": "Replay",
+  "slewing": "Slew",
+  "separator": "\t"
+}
