@@ -18,17 +18,18 @@ const jump_slack_knots = 60.0
 const jump_slack_feet = 30.0
 const fastest_climb_feet_per_second = 150.0
 
+// A lesson may have millions of these, so two of the fields are narrow, and share a word.
 pub data Point {
   time: Millis,  // on the log's clock
   sample: Sample,
-  step_ms: Millis = 0,  // live time since the point before
-  step_mm: Int = 0,     // distance from the point before, or 0 if it may be a reposition
-  clock: Int = 0,       // live milliseconds since the stretch began
+  step_ms: u32 = 0,  // live time since the point before
+  step_mm: Int = 0,  // distance from the point before, or 0 if it may be a reposition
+  clock: Int = 0,    // live milliseconds since the stretch began
   velocity: Vector = Vector { east: 0, north: 0 },
   sink_fpm: Int = 0,
 
   // How many steps of the stretch so far took a time that nobody knows. The rates leave them out.
-  untimed_steps: Int = 0,
+  untimed_steps: u32 = 0,
 }
 
 pub fn Point.feet(self) -> Int { @sample.height.to_int(:half_up) }
@@ -363,7 +364,7 @@ fn Timeline.add_sample(edit self, time: Millis, sample: Sample) {
 
   // If the aircraft hasn't moved in a long silence, then the logger was paused.
   is_gap = @live_ms > longest_step_ms and not is_after_flags
-  step_ms: Millis = if is_gap or is_after_flags { 0 } else { @live_ms }
+  step_ms: u32 = if is_gap or is_after_flags { 0 } else { u32(@live_ms) }
   if @points.last() is some(last) {
     has_jumped =
       is_jump(last.sample, sample, if is_after_flags { flagged_step_ms } else { step_ms })
@@ -404,7 +405,7 @@ fn next_point(
   points: [Point],
   time: Millis,
   sample: Sample,
-  step_ms: Millis,
+  step_ms: u32,
   is_after_flags: Bool,
 ) -> Point {
   last = points.last() else return Point { time, sample }
