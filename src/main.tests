@@ -1,6 +1,10 @@
 // These tests run the real main on a simulated machine.
 import server/scenarios { CommandResult, run_command, start_command, write_file }
-import ./pilot
+import ./export { HeightUnit, Separator, SpeedUnit }
+import ./log { Row }
+import ./pilot { Pilot }
+import ./stopwatch { TimeUnit }
+import ./timeline { Flags }
 
 const header = "time_s,latitude,longitude,height_ft,speed_kt,on_ground,action\n"
 const short_log = "{header}0,0,0,9,0,0,\n2,0,0,9,0,0,\n"
@@ -266,4 +270,140 @@ test "a reader that goes away ends the tool with 141" with scenarios {
     process.close_output()
     expect process.wait_for_exit(1m) == 141
   })
+}
+
+// How a simulator writes its export.
+type Start = Int where -2_000_000_000_000_000 <= it <= 2_000_000_000_000_000
+type Elevation = Decimal(2) where -1300 <= it <= 15_000
+type Column = Int where 0 <= it <= 10
+
+data Simulator {
+  separator: Separator = :comma,
+  decimal_comma: Bool = false,
+  is_padded: Bool = false,
+  first_column: Column = 0,
+  time_unit: TimeUnit = :s,
+  start_micros: Start = 0,
+  height_unit: HeightUnit = :ft,
+  elevation: Elevation? = none,
+  speed_unit: SpeedUnit = :kt,
+}
+
+type SixPlaces = Decimal(6)
+type ThreePlaces = Decimal(3)
+
+fn Simulator.line(self, cells: [Text]) -> Text {
+  order = cells[@first_column..] + cells[..@first_column]
+  written = order.map(cell => {
+    text = if @decimal_comma { cell.replace(".", ",") } else { cell }
+    quoted = if text.has(@separator.character) { "\"{text}\"" } else { text }
+    if @is_padded { "  {quoted} " } else { quoted }
+  })
+
+  written.join("{Char(@separator.character)}")
+}
+
+fn Simulator.time(self, ms: Int) -> Text {
+  micros = @start_micros + ms * 1000
+  match @time_unit {
+    :s => SixPlaces.units(micros).text()
+    :ms => ThreePlaces.units(micros).text()
+    :clock => {
+      // Most lessons start just before midnight.
+      of_day = (@start_micros % 600_000_000 + ms * 1000).floor_mod(86_400_000_000)
+      (minutes, seconds) = (of_day / 60_000_000, SixPlaces.units(of_day % 60_000_000).text())
+      "{minutes / 60}:{(minutes % 60).zero_pad(2)}:{seconds.pad_start(9, '0')}"
+    }
+  }
+}
+
+fn Simulator.row(self, row: Row, flags: Flags = Flags {}) -> Text {
+  :sample(sample) = row.event else panic("an export has no actions")
+  feet = log.float_feet(sample.height) + F64(@elevation else 0)
+  per_knot = match @speed_unit {
+    :kt => 1.0
+    :mph => 1.150779
+    :kmh => 1.852
+    :mps => 0.514444
+  }
+
+  // The aircraft rocks from one wheel to the other.
+  is_left = row.time % 2000 == 0
+  @line([
+    @time(row.time),
+    "{sample.position.latitude}",
+    "{sample.position.longitude}",
+    (if @height_unit is :m { feet * 0.3048 } else { feet }).to_fixed(6),
+    (F64(sample.speed) * per_knot).to_fixed(2),
+    if sample.is_on_ground and is_left { "812.6" } else { "0.0" },
+    "{sample.is_on_ground and not is_left}",
+    "{flags.is_paused}",
+    "{flags.is_replaying}",
+    "{flags.is_slewing}",
+    "replay",
+  ])
+}
+
+fn Simulator.debrief(self, rows: [Text]) -> Text {
+  format = Format {
+    separator: @separator,
+    decimal_comma: @decimal_comma,
+    time: "T",
+    time_unit: @time_unit,
+    latitude: "Lat",
+    longitude: "Lon",
+    height: "Alt",
+    height_unit: @height_unit,
+    above_sea: @elevation is not none,
+    speed: "IAS",
+    speed_unit: @speed_unit,
+    on_ground: ["Left", "Right"],
+    paused: "P",
+    replaying: "R",
+    slewing: "S",
+  }
+
+  var reader = Reader.export(export.Reader.new(format, @elevation.map(feet => F64(feet))))
+  var lesson = Timeline.new()
+  names = @line(["T", "Lat", "Lon", "Alt", "IAS", "Left", "Right", "P", "R", "S", "action"])
+  reader.add_line(names, edit lesson)
+  for row in rows { reader.add_line(row, edit lesson) }
+  lesson.finish()
+  report.debrief(pilot.field(), pilot.school(), lesson)
+}
+
+// A circuit that's too high and too fast, and ends in a bounce and a full stop.
+fn circuit() -> Pilot {
+  var student = Pilot.lined_up()
+  student.take_off()
+  student.fly_to_final(downwind_height: 1150)
+  student.descend_to(0, knots: 78)
+  student.bounce(5)
+  student.stop()
+  student
+}
+
+test "the same flight gets the same debrief, whatever its columns, units and starting time" (
+  simulator: Simulator,
+) {
+  student = circuit()
+  expect simulator.debrief(student.rows.map(row => simulator.row(row)))
+    == report.debrief(pilot.field(), pilot.school(), student.lesson())
+}
+
+type Place = Int where 0 <= it <= 280
+
+test "a replayed landing makes no attempt, wherever it's shown and whatever else it's flagged as" (
+  place: Place,
+  is_paused: Bool,
+  is_slewing: Bool,
+) {
+  (simulator, rows) = (Simulator {}, circuit().rows)
+  live = rows.map(row => simulator.row(row))
+  replay =
+    rows[200..].map(row => simulator.row(row, Flags { is_replaying: true, is_paused, is_slewing }))
+
+  // The simulator comes back to the row at which it stopped, so not a moment of the flight is lost.
+  expect simulator.debrief(live[..=place] + replay + live[place..]).lines()[..4]
+    == simulator.debrief(live).lines()[..4]
 }
