@@ -23,8 +23,8 @@ The exit code is 0 for a debrief, whatever it finds, 1 for a mistake in a file, 
 option or a file that can't be read, and 3 if the output was lost.
 
 ## The log
-A CSV file, or `-` for standard input, with these columns in any order. Others are ignored. Write at
-least one row a second, and more to catch short bounces.
+A CSV file, or `-` for standard input. Write at least one row a second, and more to catch short
+bounces. Without `--format`, it has these columns in any order, and others are ignored.
 
 | Column | What it holds |
 |-|-|
@@ -35,9 +35,56 @@ least one row a second, and more to catch short bounces.
 | `on_ground` | `1` or `true` if any wheel touches, and otherwise `0` or `false` |
 | `action` | Empty, or what the instructor did: `pause`, `resume`, `replay`, `replay_end` or `reposition`. Of a row with an action, only the time is read, so the rest may be empty. If a replay shows an earlier action again, that row should keep its time, and a `pause` or a `resume` has to. |
 
+## A simulator's own export
+Describe the simulator once, in a JSON file, and name that with `--format`:
+
+    tmp/main example/export.csv --format example/format.json --airfield example/airfield.json --limits example/school.json
+
+That prints [example/export.txt](example/export.txt). Its format, [example/format.json](example/format.json),
+has every entry. Columns that a format doesn't name are ignored, even `action`, and spaces around
+the log's names and values don't count.
+
+| Entry | What it holds |
+|-|-|
+| `time`, `latitude`, `longitude`, `height`, `speed` | The name of each column. The speed is the airspeed. |
+| `time_unit` | `s` or `ms` from any start, such as Unix time, or `clock`, as in `9:05:07` or `09:05:07.25` |
+| `height_unit` | `ft` or `m` |
+| `speed_unit` | `kt`, `mph`, `km/h` or `m/s` |
+| `on_ground` | A list of flag columns. The wheels touch if any is on. |
+| `separator` | Optional: `","`, which is the default, `";"`, `"\|"` or `"\t"` |
+| `decimal_comma` | Optional: `true` if numbers and clock times have a comma for their point. A point is then refused. |
+| `above_sea` | Optional: `true` if heights are above the sea. The airfield's `elevation_ft` is then required, and is subtracted. |
+| `paused`, `replaying`, `slewing` | Optional: the name of a flag column |
+
+A flag is on if it's `true`, in any case, or a number other than 0, and off if it's `false` or 0.
+A row is live unless `paused`, `replaying` or `slewing` is on, and of a flagged row only those three
+are read.
+
+- The debrief's times count from the first live row, and one that's earlier than the last is refused.
+  A clock time is on the day that puts it nearest the last live row's, the later on a tie, so a
+  lesson may cross midnight.
+- The step across flagged rows has no time and no distance, and its move is left out of the rates.
+  It's never a gap in the log, but it's a jump if it couldn't have been flown in 1 s, by NOTES.md's
+  rule for unmarked repositions.
+- A slewing row is a marked reposition. If it's replaying too, the next live row settles it as
+  [a reposition in a replay](#a-reposition-in-a-replay), using that 1 s, and the step is still one
+  across flagged rows.
+- If the last row is replaying, or else paused, the debrief says that the log ends there.
+
+These rules have limits.
+- A small unflagged move during a pause is taken as flown. It adds no distance and counts in no rate,
+  but a lift of 150 ft goes toward a climb away.
+- One elevation serves the whole airfield, so heights over a higher or lower runway are off by the
+  difference.
+- In an export with less than a row a second, a pause may be taken for a jump, as it is at 65 kt with
+  a row every 5 s.
+- If several rows share a time, as with a clock of whole seconds, the rates may read up to twice too
+  high just after flagged rows, since the rows on both sides of them count toward one second.
+
 ## The airfield
 See [example/airfield.json](example/airfield.json). List each direction of a strip as its own
 runway, with its threshold, its far end, its width, and its circuit's side and height.
+`elevation_ft`, which may be negative or fractional, is only for a format with `above_sea`.
 
 ## The limits
 See [example/school.json](example/school.json). Each limit has a `min`, a `max` or both, as whole

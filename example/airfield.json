@@ -1,5 +1,6 @@
 {
   "name": "Meadow Field",
+  "elevation_ft": 412.5,
   "runways": [
     {
       "name": "24",

@@ -20,7 +20,7 @@ expect_text() {
 
 example=$(dirname "$0")/../example
 debrief() {
-  "$PROGRAM" "$1" --airfield "$example/airfield.json" --limits "$example/school.json"
+  "$PROGRAM" "$@" --airfield "$example/airfield.json" --limits "$example/school.json"
 }
 
 expect_exit 0 debrief "$example/lesson.csv"
@@ -43,6 +43,30 @@ awk -F, -v OFS=, '
 expect_exit 0 debrief long.csv
 expect_text out '4,500 attempts: 1,500 full stop, 1,500 touch-and-go, 1,500 climb away'
 expect_text out '3,000 complete circuits'
+
+expect_exit 0 debrief "$example/export.csv" --format "$example/format.json"
+diff "$example/export.txt" out
+
+# The example export 6,000 times over, with a slew in between, is about a million rows, and its clock
+# goes past midnight 14 times.
+awk -F';' -v OFS=';' '
+  NR == 1 { print; next }
+  { rows[++count] = $0 }
+  END {
+    for (copy = 0; copy < 6000; copy++) {
+      print ";;;;;;;;0;0;1"
+      for (row = 1; row <= count; row++) {
+        $0 = rows[row]
+        split($1, time, ":")
+        s = (time[1] * 3600 + time[2] * 60 + time[3] + copy * 200) % 86400
+        $1 = sprintf("%d:%02d:%02d", s / 3600, s / 60 % 60, s % 60)
+        print
+      }
+    }
+  }' "$example/export.csv" > long.csv
+expect_exit 0 debrief long.csv --format "$example/format.json"
+expect_text out '12,000 attempts: 6,000 full stop, 6,000 climb away'
+expect_text out 'Attempt 12000 at 333:18:59, runway 24: full stop'
 
 expect_exit 2 debrief missing
 expect_text err 'no such file or folder'
