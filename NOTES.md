@@ -54,8 +54,9 @@ A simulator's own export
 - Every flag that's read has to be valid, even if another has already settled the matter.
 - A clock time has one or two digits of hours, up to 23, and two each of minutes and seconds, up to
   59. So `24:00:00` and a leap second are refused.
-- A time is read to the nanosecond, and may be negative. It's compared with the last live row's as
-  it's read, and only the time since the first live row is rounded, to a millisecond.
+- A time is read to the nanosecond, and may be up to 10^28 s either side of 0. It's compared with
+  the last live row's as it's read, and only the time since the first live row is rounded, to a
+  millisecond.
 - The ranges are those of any log, once the values are converted: a million feet above or below the
   airfield, a million knots, and a billion seconds from the first live row.
 - A slewing row that isn't replaying cuts the flight even if it's paused too. If the last row is only

@@ -78,8 +78,8 @@ These rules have limits.
   difference.
 - In an export with less than a row a second, a pause may be taken for a jump, as it is at 65 kt with
   a row every 5 s.
-- If several rows share a time, as with a clock of whole seconds, the rates may read up to twice too
-  high just after flagged rows, since the rows on both sides of them count toward one second.
+- If several rows share a time, as with a clock of whole seconds, the rates may be far too high or
+  too low for a second after flagged rows, since the part seconds on each side count as one second.
 
 ## The airfield
 See [example/airfield.json](example/airfield.json). List each direction of a strip as its own
@@ -191,7 +191,8 @@ The log
   NOTES.md, leave a trace.
 - Every live sample is kept, and so are those before it. Its step has the live time since the one
   before, or no time after a silence of over 10 s, and the distance from it, or none after a
-  reposition. The flight's own clock, which times an orbit, goes on by those steps alone.
+  reposition. Across flagged rows it has neither. The flight's own clock, which times an orbit, goes
+  on by those steps alone.
 - A marked reposition outside a replay closes the stretch as it was, and the first point of a stretch
   carries no time and no distance. No row of a replay adds to the flight or cuts it, and a reposition
   there that isn't known as recorded is settled by the rule above. Spotting a jump is only tested.
@@ -201,6 +202,16 @@ The log
 - A pause or a replay that's begun again later, without having ended, is noted with the time that it
   may have hidden. Its line in the debrief is only tested.
 - The lesson's time and distance are the sums of the steps that began or ended in the air.
+
+An export
+- A flagged row adds nothing to the flight. A slewing one closes the stretch as it was, or if it's
+  replaying, is settled by the next live row. Telling which rows are flagged is only tested.
+- The step across flagged rows is never a gap, and is tested for a jump as if it took 1 s. The row
+  that ends it keeps the rates of the one before, or has none after a cut. Leaving its move out of
+  the later rows' rates is only tested, and so is the line on how the log ends.
+- The time starts at 0, and goes on by the exact difference between two live rows, wherever they
+  start. It's refused exactly when it goes back, or past a billion seconds. A clock time is on the
+  nearest day, the later on a tie. Reading and rounding times, and converting units, are only tested.
 
 Attempts
 - Once the aircraft is flying, its next approach or wheel contact is always an attempt, and nothing
@@ -244,6 +255,9 @@ side, the summary's count of each outcome, the rest of each line's wording and f
 the lines. The tests fly generated lessons with a pause, a replay or a reposition at any row, with
 actions among a replay's recorded rows, at their old times or new ones, with a lost action, a silence
 or a failed airspeed, with orbits and detours, with another strip to leave from or across the
-approach, and with a side and a circuit height for each runway. None uses a real simulator's log.
+approach, and with a side and a circuit height for each runway. One circuit is exported with generated
+separators, units, elevations and starting times, and has to get the same debrief each time. None
+uses a real simulator's log.
 
-Ten hours at 50 rows a second take one or two seconds and 165 to 245 MB.
+Ten hours at 50 rows a second take one or two seconds and 165 to 245 MB. An export with a clock and
+decimal commas takes about three seconds.
