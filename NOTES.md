@@ -1,7 +1,10 @@
 # Notes
 
 ## Open questions
-None.
+- Should `--skip-damaged` leave out a line that's cut short inside quotes? The ticket doesn't list a
+  mistake in quoting as damage, and such a line runs on into the next, so today it refuses the log.
+- Should it leave out a damaged `pause` or `replay`? Rules 4 and 5 forbid that if live samples follow,
+  so today that refuses the log too.
 
 ## Rules that must always hold
 Where a log can't show what happened, they hold within the limits that README.md gives.
@@ -20,12 +23,16 @@ Where a log can't show what happened, they hold within the limits that README.md
 11. The same flight gets the same debrief, whatever its columns, units and starting time.
 12. A flagged row never counts as flying, and a replayed one never creates an attempt.
 13. The move across flagged rows never adds distance, or counts in a sink rate or ground speed.
+14. No damaged row is left out without being counted in the debrief.
+15. A log with no damaged row gets the same debrief with `--skip-damaged` as without it.
+16. Without `--skip-damaged`, no row is left out for its damage.
 
 ## Other rules
 The log
 - Pauses and replays have to be marked. A log is refused if its time goes backward while live, or if
   it has a `replay_end` or a `resume` with no start, since it may hide one. A `resume` before the
-  first sample is allowed. One bad row refuses the whole log, and the message gives its line.
+  first sample is allowed. One bad row refuses the whole log, and the message gives its line, unless
+  it's damaged and `--skip-damaged` leaves it out.
 - A pause and a replay are independent, and the flight goes on only when both have ended. If the log
   ends inside one, the debrief says so. It also does if one is begun again before it has ended, at a
   later time than the flight stopped, since its end may have been lost.
@@ -45,8 +52,8 @@ The log
 - No maneuver is recognized in the first 2 s of the log or after a cut, while the simulator settles.
   After that, an aircraft in the air is first flying once its airspeed and ground speed are both over
   15 kt.
-- Times in the debrief are the log's own, and an export's count from its first live row. Durations
-  leave out pauses and replays, and the distance and time flown leave out the ground roll.
+- Times in the debrief are the log's own, and an export's count from its first live row that's kept.
+  Durations leave out pauses and replays, and the distance and time flown leave out the ground roll.
 
 A simulator's own export
 - Spaces don't count around a quoted cell either, or around a name in the format. So two columns
@@ -61,6 +68,25 @@ A simulator's own export
   airfield, a million knots, and a billion seconds from the first live row.
 - A slewing row that isn't replaying cuts the flight even if it's paused too. If the last row is only
   slewing, the debrief says nothing of how the log ends.
+
+Damaged rows, with `--skip-damaged`
+- A row is damaged if it would be refused for its number of cells, or for a value that's empty,
+  unreadable or out of range. That includes an unknown action, a point for a decimal comma, and an
+  export's time that's over a billion seconds from the first. It counts even in a pause or a replay.
+- An export's time is read before its measurements, so one that goes backward refuses the log even if
+  they're damaged. In the program's own log, such a row is left out.
+- A row with a line break in a quoted cell is one row, numbered by its last line. A damaged one
+  refuses the log if it may have taken in other rows: if it runs over several lines and its quotes
+  are wrong, or such a cell has as many separators as the header.
+- A damaged row shows an action if its `action` cell is that name or the start of it, in any case.
+  With more or fewer cells than the header, it also does if any cell is the whole name.
+- One that shows a `reposition` still cuts the flight at the next live sample, as a jump or a gap if
+  the step is one. In a replay, it's settled as any reposition there is.
+- One that shows a `pause` or a `replay` that isn't already on refuses the log, if a live sample comes
+  before its `resume` or `replay_end`. Any other mistake in the log is reported first.
+- An export's damaged row keeps the flags that can be read, unless it has too many cells. If
+  `replaying` can't be read, it's as it was in the row before.
+- The count has commas, as in `1,500`, and the line has none.
 
 Attempts
 - An approach begins when the aircraft is descending, has lost 50 ft, is no higher than 80% of the
