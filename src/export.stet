@@ -90,6 +90,10 @@ pub fn Reader.new(take format: Format, elevation_ft: F64?) -> Reader {
 
 // Returns none for the header, a blank line, or a line that ends inside quotes.
 pub fn Reader.add_line(edit self, line: [u8]) -> Entry? {
+  // The times count from the live rows that are kept, and from no other.
+  claim if fails { @stopwatch == old @stopwatch }
+  claim if succeeds and result is not some(:live(_)) { @stopwatch == old @stopwatch }
+
   if not @sheet.add_line(line) { return none }
   flags = Flags {
     is_paused: @is_flagged(@format.paused),
@@ -98,11 +102,17 @@ pub fn Reader.add_line(edit self, line: [u8]) -> Entry? {
   }
 
   if flags.is_paused or flags.is_replaying or flags.is_slewing { return :flagged(flags) }
-  time = @stopwatch.read(@cell(@format.time)) catch stopwatch.Problem(problem) {
-    fail BadRow { message: "{@format.time} {problem.message}" }
+  var watch = @stopwatch
+  time = watch.read(@cell(@format.time)) catch stopwatch.Problem(problem) {
+    fail BadRow {
+      message: "{@format.time} {problem.message}",
+      is_damage: problem is not :goes_back,
+    }
   }
 
-  :live(Row { time, event: :sample(@sample()) })
+  sample = @sample()
+  @stopwatch = watch
+  :live(Row { time, event: :sample(sample) })
 }
 
 pub fn Reader.finish(self) { @sheet.finish() }
@@ -142,7 +152,7 @@ fn Reader.is_on(self, column: Str) -> Bool {
   word = @sheet.cell(column)
   if word.equals_no_case_ascii("true") { return true }
   if word.equals_no_case_ascii("false") { return false }
-  number = @number(column) else fail BadRow { message: "{column} must be true, false or a number" }
+  number = @number(column) else fail sheet.damaged("{column} must be true, false or a number")
   number != 0
 }
 
@@ -153,7 +163,7 @@ fn Reader.cell(self, column: Str) -> Text {
   cell = @sheet.cell(column)
   if not @format.decimal_comma { return cell }
   if cell.has('.') {
-    fail BadRow { message: "{column} must have a decimal comma, and no point" }
+    fail sheet.damaged("{column} must have a decimal comma, and no point")
   }
 
   cell.replace(",", ".")

@@ -162,3 +162,33 @@ test "a mistake names the export's own column" {
   expect complaint(plain, "{header}2,0,0,0,0,0,0,0,0,0\n,,,,,,,1,0,0\n1,0,0,0,0,0,0,0,0,0")
     == "T is earlier than in the last live row"
 }
+
+test "a bad value is damage, and a time that goes backward isn't" {
+  start = "{header}2,0,0,0,0,0,0,0,0,0\n"
+  row = each(
+    ",0,0,0,0,0,0,0,0,0",
+    "1000000003,0,0,0,0,0,0,0,0,0",
+    "3,0,0,NaN,0,0,0,0,0,0",
+    "3,0,0,0,0,0,0,maybe,0,0",
+    "3,0,0,0.5,0,0,0,0,0,0",
+  )
+  expect entries(Format { ..plain, decimal_comma: true }, start + row) fails BadRow {
+    is_damage: true,
+    ..,
+  }
+
+  expect entries(plain, "{start}1,0,0,{each("0", "NaN")},0,0,0,0,0,0") fails BadRow {
+    is_damage: false,
+    ..,
+  }
+}
+
+test "a damaged row's time neither starts the clock nor moves it on" {
+  var reader = Reader.new(plain, none)
+  expect reader.add_line(header.trim()) is none
+  expect reader.add_line("5,52.5,-1.25,NaN,68,0,0,0,0,0") fails BadRow { .. }
+  expect reader.add_line("7,52.5,-1.25,380,68,0,0,0,0,0") == first_row
+  expect reader.add_line("99,52.5,-1.25,380,68,0,,0,0,0") fails BadRow { .. }
+  expect reader.add_line("9,52.5,-1.25,380,68,0,0,0,0,0")
+    == :live(Row { time: 2000, event: :sample(sample) })
+}

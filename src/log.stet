@@ -1,6 +1,6 @@
 // Reads the rows of a simulator log from CSV.
 import ./geo { Latitude, Longitude, Position }
-import ./sheet { BadRow, Sheet }
+import ./sheet { Sheet }
 
 // These ranges are far beyond any flight. They only keep the arithmetic safe.
 pub const max_seconds = 1_000_000_000
@@ -51,7 +51,7 @@ fn Reader.row(self) -> Row {
 
   action = Action.from_name(word) else {
     known = Action.all.map(action => action.name).join(", ")
-    fail BadRow { message: "action must be empty or one of {known}" }
+    fail sheet.damaged("action must be empty or one of {known}")
   }
 
   Row { time, event: :action(action) }
@@ -66,7 +66,7 @@ fn Reader.sample(self) -> Sample {
     is_on_ground: match @sheet.cell("on_ground") {
       "1" | "true" => true
       "0" | "false" => false
-      else => fail BadRow { message: "on_ground must be 0, 1, false or true" }
+      else => fail sheet.damaged("on_ground must be 0, 1, false or true")
     },
   )
 }
@@ -78,7 +78,7 @@ fn Reader.number(self, column: Str, low: Int, high: Int) -> F64 {
 // `unit` says what the range is in, if the column's name doesn't.
 pub fn in_range(column: Str, value: F64?, low: Int, high: Int, unit: Str = "") -> F64 {
   if value is some(number) and F64(low) <= number <= F64(high) { return number }
-  fail BadRow { message: "{column} must be a number from {low} to {high}{unit}" }
+  fail sheet.damaged("{column} must be a number from {low} to {high}{unit}")
 }
 
 pub fn rounded_sample(

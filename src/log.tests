@@ -85,3 +85,21 @@ test "a bad log is refused with the reason" {
     == "action must be empty or one of pause, resume, reposition, replay, replay_end"
   expect complaint("{header}1,0,0") == "{csv.ErrorKind.wrong_cell_count.message()}"
 }
+
+test "a wrong number of cells or a bad value is damage" {
+  row = each(
+    "1,0,0",
+    "1,0,0,0,0,0,,",
+    "NaN,0,0,0,0,0,",
+    "1,91,0,0,0,0,",
+    "1,0,0,,0,0,",
+    "1,0,0,0,0,2,",
+    "1,,,,,,paws",
+  )
+  expect rows_of("{header}{row}") fails sheet.BadRow { is_damage: true, .. }
+}
+
+test "a mistake in the header or in quotes isn't damage" {
+  text = each("", "time_s,latitude", "speed_kt,{header}", "{header}1,\"0", "{header}1,0\",0,0,0,0,")
+  expect rows_of(text) fails sheet.BadRow { is_damage: false, .. }
+}

@@ -1,7 +1,10 @@
 // Reads CSV a line at a time, and finds the cells of each row by their columns' names.
 import csv
 
-pub data BadRow { message: Text }
+// Damage is a wrong number of cells, or a value that's empty, unreadable or out of range.
+pub data BadRow { message: Text, is_damage: Bool = false }
+
+pub fn damaged(take message: Text) -> BadRow { BadRow { message, is_damage: true } }
 
 // Whether spaces around a column's name, or around a quoted cell, count.
 pub type Spaces = count | are_padding
@@ -32,7 +35,10 @@ pub fn Sheet.add_line(edit self, line: [u8]) -> Bool {
   // Bytes that aren't UTF-8 only matter in a column that's read, where they fit no value.
   match @lines.add_line(concat([line.utf8_lossy(), "\n"])) {
     :row => return true
-    :invalid(kind) => fail BadRow { message: "{kind.message()}" }
+    :invalid(kind) => fail BadRow {
+      message: "{kind.message()}",
+      is_damage: kind is :wrong_cell_count,
+    }
     :need_input => {}
   }
 

@@ -19,11 +19,16 @@ test "names and cells may be padded, even outside their quotes" {
 test "a name that differs only by its padding is repeated" {
   expect cells_of("a,b, a", ',', :are_padding) fails BadRow {
     message: "the header has more than one column a",
+    is_damage: false,
   }
 }
 
 test "where spaces count, a padded name is another column's" {
   expect cells_of(" a,a,b\n1, 2 ,3", ',', :count) == [("2", "3")]
-  expect cells_of("a, b", ',', :count) fails BadRow { message: "the header has no column b" }
+  expect cells_of("a, b", ',', :count) fails BadRow {
+    message: "the header has no column b",
+    is_damage: false,
+  }
+
   expect cells_of("a,b\n1, \"2\"", ',', :count) fails BadRow { .. }
 }
