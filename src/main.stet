@@ -4,6 +4,7 @@ import io
 import json
 import system
 import ./airfield { Airfield }
+import ./damage { Damage }
 import ./export { Format }
 import ./limits { Limits }
 import ./log
@@ -17,6 +18,7 @@ data Options {
   airfield: cli.File,   // the runways, as JSON
   limits: cli.File,     // the school's limits, as JSON
   format: cli.File?,    // the columns and units of a simulator's own export, as JSON
+  skip_damaged: Bool,   // leave out the log's damaged rows, and count them in the debrief
 }
 
 Options is cli.Cli {
@@ -60,24 +62,37 @@ fn Reader.finish(self) {
   }
 }
 
-fn read_log(file: cli.FileOrDash, take reader: Reader) -> Timeline {
-  var lesson = Timeline.new(), line_number = 0
-  io.reader_or_stdin(file.path()).each_line(line => {
-    line_number += 1
-    reader.add_line(line, edit lesson)
-  }) catch e {
+// A log, as far as it has been read.
+type Reading {
+  reader: Reader,
+  skips_damage: Bool,
+  line_number: Int = 0,
+  lesson: Timeline = Timeline.new(),
+  damage: Damage = Damage.new(),
+}
+
+fn Reading.add_line(edit self, line: [u8]) {
+  @line_number += 1
+  @reader.add_line(line, edit @lesson) catch sheet.BadRow(bad) {
+    if not (@skips_damage and bad.is_damage) { fail bad }
+    @damage.leave_out(@line_number)
+  }
+}
+
+fn read_log(file: cli.FileOrDash, take reading: Reading) -> Reading {
+  io.reader_or_stdin(file.path()).each_line(line => reading.add_line(line)) catch e {
     message: Text = match e {
       sheet.BadRow(bad) => bad.message
       timeline.Problem(problem) => problem.message
       io.Error(unreadable) => fail unreadable
     }
 
-    fail BadInput { message: "{file.text()}: line {line_number}: {message}" }
+    fail BadInput { message: "{file.text()}: line {reading.line_number}: {message}" }
   }
 
-  reader.finish() catch bad { fail BadInput { message: "{file.text()}: {bad.message}" } }
-  lesson.finish()
-  lesson
+  reading.reader.finish() catch bad { fail BadInput { message: "{file.text()}: {bad.message}" } }
+  reading.lesson.finish()
+  reading
 }
 
 // A misspelled name is refused, so that no setting is silently left out.
@@ -91,7 +106,9 @@ fn read_json<T: json.Json + Owned>(file: cli.File) -> T {
 fn debrief(options: Options) -> Text {
   field = read_json<Airfield>(options.airfield)
   school = read_json<Limits>(options.limits)
-  report.debrief(field, school, read_log(options.log, reader_for(options, field)))
+  start = Reading { reader: reader_for(options, field), skips_damage: options.skip_damaged }
+  whole = read_log(options.log, start)
+  report.debrief(field, school, whole.lesson, whole.damage)
 }
 
 fn report_error(exit_code: u8, message: Str) -> u8 {

@@ -204,6 +204,83 @@ test "a bad format exits with 1, and a missing one with 2" with scenarios {
   })
 }
 
+// Debriefs this log at the golden airfield.
+fn run_log(log: [u8], options: Str = "--skip-damaged") -> CommandResult {
+  write_file("log.csv", log)
+  write_file("field.json", golden_file("airfield.json"))
+  write_file("school.json", example_limits)
+  run_command("log.csv {settings} {options}")
+}
+
+fn golden_text(name: Str) -> Text { golden_file(name).utf8_lossy() }
+
+test "damaged rows are left out and counted, and over 10 s of them is a gap" with scenarios {
+  lesson = each("damaged_readings", "cut_short", "damaged_gap")
+  with_tool(() => {
+    expect run_log(golden_file("{lesson}.csv"))
+      == CommandResult { stdout: golden_text("{lesson}.txt") }
+  })
+}
+
+test "an export's times count from the first live row that's kept" with scenarios {
+  with_tool(() => {
+    write_file("format.json", golden_file("damaged_export.json"))
+    expect run_log(golden_file("damaged_export.csv"), "--format format.json --skip-damaged")
+      == CommandResult { stdout: golden_text("damaged_export.txt") }
+  })
+}
+
+test "without the option, a damaged row refuses the log" with scenarios {
+  with_tool(() => {
+    expect run_log(golden_file("damaged_readings.csv"), options: "")
+      == refusal(1, "log.csv: line 12: height_ft must be a number from -1000000 to 1000000")
+  })
+}
+
+test "a log with no damaged row gets the same debrief with the option" with scenarios {
+  mended = golden_text("damaged_readings.csv")
+    .replace("NaN", "345.4")
+    .replace("335.3,,", "335.3,79,")
+    .replace(",999,", ",52.0,")
+  stdout = golden_text("damaged_readings.txt")
+    .replace("Left out 3 damaged rows, the first at line 12\n", "")
+  with_tool(() => {
+    expect run_log(mended, each("", "--skip-damaged")) == CommandResult { stdout }
+  })
+}
+
+test "any other mistake still refuses the log, with its own line" with scenarios {
+  backward = header + """
+    0.0,52.0,-1.02475,450.0,68,0,
+    1.0,52.0,-1.02425,439.9,67,0,
+    2.0,52.0,-1.02375,NaN,67,0,
+    3.0,52.0,-1.02325,420.5,67,0,
+    4.0,52.0,-1.02275,411.1,67,0,
+    5.0,52.0,-1.02224,401.8,67,0,
+    1,52.0,-1.02174,392.7,67,0,
+    7.0,52.0,-1.02124,383.6,67,0,
+    """
+  with_tool(() => {
+    expect run_log(backward)
+      == refusal(1, "log.csv: line 8: time_s goes backward outside a pause or a replay")
+    expect run_log("time_s\n1") == refusal(1, "log.csv: line 1: the header has no column latitude")
+    expect run_log("{short_log}3,0\n4,\"0") == refusal(1, "log.csv: the log ends inside quotes")
+  })
+}
+
+// The last line of the summary of a log that has no attempt.
+fn last_line(log: Str) -> Text? { run_log(log).stdout.lines().last() }
+
+test "a damaged row has the line that its refusal would, even in a pause" with scenarios {
+  with_tool(() => {
+    expect last_line("note,{header}\n\"two\nlines\",NaN,0,0,9,0,0,\n")
+      == "Left out 1 damaged row, at line 4"
+    expect last_line("{short_log}3,,,,,,pause\n4,0\n") == "Left out 1 damaged row, at line 5"
+    expect last_line(header + "\n".repeat(1000) + "x\n".repeat(1500))
+      == "Left out 1,500 damaged rows, the first at line 1002"
+  })
+}
+
 // Debriefs 15 s of a steady descent on final, which ends at `end_ft`, against this sink rate.
 fn descent_debrief(fpm: Int, end_ft: F64, max_fpm: Int) -> Text {
   var rows: Text = header

@@ -2,6 +2,7 @@
 import printf
 import ./airfield { Airfield, Runway }
 import ./attempts { Outcome }
+import ./damage { Damage }
 import ./flights { Flight }
 import ./geo
 import ./grading { Finding }
@@ -9,15 +10,25 @@ import ./legs
 import ./limits { Limits }
 import ./timeline { Cut, Flown, Point, Timeline }
 
-pub fn debrief(field: Airfield, school: Limits, lesson: Timeline) -> Text {
+pub fn debrief(
+  field: Airfield,
+  school: Limits,
+  lesson: Timeline,
+  damage: Damage = Damage.new(),
+) -> Text {
   // Names come from a file, and mustn't reach the terminal as escapes.
-  paragraphs(field, school, lesson)
+  paragraphs(field, school, lesson, damage)
     .map(lines => lines.map(line => "{printf.replace_control_chars(line)}\n").join(""))
     .join("\n")
 }
 
 // The lines of the summary, and then those of each flight.
-fn paragraphs(field: Airfield, school: Limits, lesson: Timeline) -> List<List<Text>> {
+fn paragraphs(
+  field: Airfield,
+  school: Limits,
+  lesson: Timeline,
+  damage: Damage,
+) -> List<List<Text>> {
   spec flown = lesson.stretches.flat_map(stretch => flights.flown_in(field, stretch))
   spec listed = flights.flights(field, lesson.stretches)
 
@@ -37,10 +48,10 @@ fn paragraphs(field: Airfield, school: Limits, lesson: Timeline) -> List<List<Te
     }
   }
 
-  claim result[0] == summary(field, lesson, listed)
+  claim result[0] == summary(field, lesson, damage, listed)
 
   all = flights.flights(field, lesson.stretches)
-  var found: List<List<Text>> = [summary(field, lesson, all)], number = 0
+  var found: List<List<Text>> = [summary(field, lesson, damage, all)], number = 0
   for done, flight in all {
     invariant found.size == 1 + done
       and number == flown[..done].count(each => each.attempt is not none)
@@ -57,7 +68,7 @@ fn paragraphs(field: Airfield, school: Limits, lesson: Timeline) -> List<List<Te
   found
 }
 
-fn summary(field: Airfield, lesson: Timeline, all: [Flight]) -> List<Text> {
+fn summary(field: Airfield, lesson: Timeline, damage: Damage, all: [Flight]) -> List<Text> {
   // The counts are of the flights that are listed.
   claim result.size >= 4
     and result[1].starts_with(
@@ -67,6 +78,16 @@ fn summary(field: Airfield, lesson: Timeline, all: [Flight]) -> List<Text> {
       decimal_with_commas(all.count(flight => flight.is_complete_circuit())) + " complete"
     )
     and result[3] == "Flew {amount(lesson.total_flown())}"
+
+  // If any row was left out, the last line says how many, and where the first was.
+  claim if damage.first_line is some(line) {
+    result.last()
+      == if damage.count == 1 {
+        "Left out 1 damaged row, at line {line}"
+      } else {
+        "Left out " + decimal_with_commas(damage.count) + " damaged rows, the first at line {line}"
+      }
+  }
 
   outcomes = all.filter_map(flight => flight.arrival?.outcome)
   counts = Outcome.all.filter_map(outcome => {
@@ -95,6 +116,11 @@ fn summary(field: Airfield, lesson: Timeline, all: [Flight]) -> List<Text> {
   if lesson.ends_in_a_replay() or lesson.ends_in_a_pause() {
     state = if lesson.ends_in_a_replay() { "a replay" } else { "a pause" }
     lines.push("The log ends in {state}, so nothing after {clock(lesson.live_until)} counts")
+  }
+
+  if damage.first_line is some(line) {
+    which = if damage.count == 1 { "at" } else { "the first at" }
+    lines.push("Left out {damage.count.with_noun("damaged row")}, {which} line {line}")
   }
 
   lines

@@ -187,7 +187,7 @@ fn airspeed_warning(from: Int, to: Int) -> Text {
 }
 
 fn lines_after_flew(pilot: Pilot) -> List<Text> {
-  copy paragraphs(field(), school(), pilot.lesson())[0][4..]
+  copy paragraphs(field(), school(), pilot.lesson(), Damage.new())[0][4..]
 }
 
 // Logs one step east.
