@@ -72,7 +72,7 @@ pub type Entry = live(Row) | flagged(Flags)
 pub unique type Reader {
   format: Format,
   ground_ft: F64,  // what the height column reads on the airfield
-  sheet: Sheet,
+  pub readonly sheet: Sheet,
   stopwatch: Stopwatch,
 }
 

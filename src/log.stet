@@ -31,7 +31,7 @@ const columns: List<Text> = [
   "time_s", "latitude", "longitude", "height_ft", "speed_kt", "on_ground", "action",
 ]
 
-pub unique type Reader { sheet: Sheet }
+pub unique type Reader { pub readonly sheet: Sheet }
 
 pub fn Reader.new() -> Reader { Reader { sheet: Sheet.new(columns, ',', :count) } }
 

@@ -55,6 +55,13 @@ fn Reader.add_line(edit self, line: [u8], edit lesson: Timeline) {
   }
 }
 
+fn Reader.may_hide_rows(self) -> Bool {
+  match self {
+    :plain(reader) => reader.sheet.may_hide_rows()
+    :export(reader) => reader.sheet.may_hide_rows()
+  }
+}
+
 fn Reader.finish(self) {
   match self {
     :plain(reader) => reader.finish()
@@ -74,7 +81,7 @@ type Reading {
 fn Reading.add_line(edit self, line: [u8]) {
   @line_number += 1
   @reader.add_line(line, edit @lesson) catch sheet.BadRow(bad) {
-    if not (@skips_damage and bad.is_damage) { fail bad }
+    if not @skips_damage or not bad.is_damage or @reader.may_hide_rows() { fail bad }
     @damage.leave_out(@line_number)
   }
 }

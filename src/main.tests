@@ -281,6 +281,24 @@ test "a damaged row has the line that its refusal would, even in a pause" with s
   })
 }
 
+test "rows that an open quote took in aren't left out as one" with scenarios {
+  (opening, closing) =
+    each((`1,"0`, `3,"`), (`1,0,0,9,0,0,"pa`, `3,"`), (`1,0,0,9,0,0,2,"0`, `3,"0",0,9,0,0,`))
+  log = "{header}{opening}\n2,0,0,9,0,0,\n{closing}\n4,0,0,9,0,0,\n"
+  with_tool(() => {
+    refused = run_log(log)
+    expect refused.stderr.starts_with("debrief: log.csv: line 4: ")
+    expect refused == run_log(log, options: "")
+  })
+}
+
+test "a line with too many cells is left out, whatever its quotes hold" with scenarios {
+  with_tool(() => {
+    expect last_line("{short_log}3,0,0,9,0,0,,{each(`5"`, `"a,b,c,d,e,f,g"`)}\n")
+      == "Left out 1 damaged row, at line 4"
+  })
+}
+
 // Debriefs 15 s of a steady descent on final, which ends at `end_ft`, against this sink rate.
 fn descent_debrief(fpm: Int, end_ft: F64, max_fpm: Int) -> Text {
   var rows: Text = header

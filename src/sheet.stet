@@ -11,6 +11,7 @@ pub type Spaces = count | are_padding
 
 pub unique type Sheet {
   lines: csv.LineReader,
+  separator: csv.Separator,
   spaces: Spaces,
   columns: List<Text>,              // those that are read
   places: Map<Text, Size> = Map(),  // where the header has each of them
@@ -24,7 +25,7 @@ pub fn Sheet.new(take columns: List<Text>, separator: csv.Separator, spaces: Spa
     header_rules: csv.HeaderRules { duplicate_names: :first },
   }
 
-  Sheet { lines: csv.named_line_reader_with(options), spaces, columns }
+  Sheet { lines: csv.named_line_reader_with(options), separator, spaces, columns }
 }
 
 // Returns whether the line ends a row. The header doesn't, nor does a blank line or one that ends
@@ -54,6 +55,24 @@ pub fn Sheet.finish(self) {
 // The cell of the latest row, without the spaces around it.
 pub fn Sheet.cell(self, column: Str) -> Str {
   @lines.row[@places.get(column) else panic("the header was checked")].trim()
+}
+
+// Whether the latest row may really be several, since a quote that was left open took in the lines
+// after it.
+pub fn Sheet.may_hide_rows(self) -> Bool {
+  cells = @all_cells() else return @lines.raw_lines().count(byte => byte == '\n') > 1
+  cells.any(cell => {
+    cell.has('\n') and cell.bytes.count(byte => byte == @separator) >= @lines.names.size - 1
+  })
+}
+
+// The cells of the latest row, however many it has, or none if its quotes are wrong.
+fn Sheet.all_cells(self) -> List<Text>? {
+  rows = csv.rows(@lines.raw_lines().utf8_lossy(), @separator) catch csv.ParseError(_) {
+    return none
+  }
+
+  rows.first()
 }
 
 fn Sheet.read_header(edit self) {
