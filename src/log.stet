@@ -42,6 +42,13 @@ pub fn Reader.add_line(edit self, line: [u8]) -> Row? {
 
 pub fn Reader.finish(self) { @sheet.finish() }
 
+// Whether the latest row, which is damaged, may have had this action, by what's left of it.
+pub fn Reader.shows(self, action: Action) -> Bool {
+  word = @sheet.surviving_cell("action") else ""
+  (not word.is_empty() and action.name.starts_with(word.lower_ascii()))
+    or @sheet.has_stray(action.name)
+}
+
 // The measurements beside an action aren't read, since a logger may have taken them either before
 // or after the action.
 fn Reader.row(self) -> Row {

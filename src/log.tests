@@ -103,3 +103,20 @@ test "a mistake in the header or in quotes isn't damage" {
   text = each("", "time_s,latitude", "speed_kt,{header}", "{header}1,\"0", "{header}1,0\",0,0,0,0,")
   expect rows_of(text) fails sheet.BadRow { is_damage: false, .. }
 }
+
+// The actions that a damaged row may have had.
+fn shown_by(row: Str) -> List<Action> {
+  var reader = Reader.new()
+  _ = reader.add_line("note,{header.trim()}")
+  expect reader.add_line(row) fails sheet.BadRow { is_damage: true, .. }
+  Action.all.filter(action => reader.shows(action))
+}
+
+test "a damaged row shows an action by its name, or the start of it in its own column" {
+  expect shown_by(
+    each(",NaN,,,,,,pause", ",1,,,,,, PAUSE", ",1,,,,,,pa", ",1,,,,,,pause,", "1,pause")
+  ) == [:pause]
+  expect shown_by(",1,,,,,,rep") == [:reposition, :replay, :replay_end]
+  expect shown_by(",1,52.5,-1.,2,,,,,,reposition") == [:reposition]
+  expect shown_by(each(",1,,,,,,paws", "pause,NaN,0,0,0,0,0,", "p,1,0", ",1,,,,,,p,")) == []
+}

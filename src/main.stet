@@ -82,7 +82,16 @@ fn Reading.add_line(edit self, line: [u8]) {
   @line_number += 1
   @reader.add_line(line, edit @lesson) catch sheet.BadRow(bad) {
     if not @skips_damage or not bad.is_damage or @reader.may_hide_rows() { fail bad }
-    @damage.leave_out(@line_number)
+    @leave_out()
+  }
+}
+
+// What the row still shows of the instructor's actions is kept, or their effects would pass for
+// flight.
+fn Reading.leave_out(edit self) {
+  @damage.leave_out(@line_number)
+  if @reader is :plain(reader) and reader.shows(:reposition) {
+    @lesson.add_lost_reposition(@lesson.is_replaying)
   }
 }
 

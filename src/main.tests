@@ -4,7 +4,7 @@ import ./export { HeightUnit, Separator, SpeedUnit }
 import ./log { Row }
 import ./pilot { Pilot }
 import ./stopwatch { TimeUnit }
-import ./timeline { Flags }
+import ./timeline { Cut, Flags }
 
 const header = "time_s,latitude,longitude,height_ft,speed_kt,on_ground,action\n"
 const short_log = "{header}0,0,0,9,0,0,\n2,0,0,9,0,0,\n"
@@ -297,6 +297,35 @@ test "a line with too many cells is left out, whatever its quotes hold" with sce
     expect last_line("{short_log}3,0,0,9,0,0,,{each(`5"`, `"a,b,c,d,e,f,g"`)}\n")
       == "Left out 1 damaged row, at line 4"
   })
+}
+
+// Reads these lines with --skip-damaged.
+fn read_all(take reader: Reader, lines: [Str]) -> Reading {
+  var reading = Reading { reader, skips_damage: true }
+  for line in lines { reading.add_line(line) }
+  reading.lesson.finish()
+  reading
+}
+
+// Why each stretch ended, and the seconds and meters that were flown.
+fn Reading.flown(self) -> (List<Cut>, Int, Int) {
+  total = @lesson.total_flown()
+  (@lesson.stretches.map(stretch => stretch.cut), total.ms / 1000, total.mm / 1000)
+}
+
+// Has these rows between two that are 2 s and 111 m apart, and flies 1 s and 55 m after them.
+fn around(rows: Str, feet: Int = 500) -> Reading {
+  text = "{header}0,0,0,500,65,0,\n{rows}\n2,0,0.001,{feet},65,0,\n3,0,0.0015,{feet},65,0,"
+  read_all(:plain(log.Reader.new()), text.lines())
+}
+
+test "a reposition in a damaged row adds no distance, however small it is" {
+  row = each("NaN,,,,,,reposition", "1,,,,,,repos", "1,reposition", "1,0,01,,,,,,reposition")
+  expect around("1,,,,,,paws").flown() == ([:end_of_log], 3, 166)
+  expect around(row).flown() == ([:reposition, :end_of_log], 1, 55)
+  expect around(row, feet: 1500).flown() == ([:jump, :end_of_log], 1, 55)
+  expect around("0,,,,,,replay\n{row}\n0,,,,,,replay_end").flown() == ([:end_of_log], 3, 55)
+  expect around(row).damage.count == 1
 }
 
 // Debriefs 15 s of a steady descent on final, which ends at `end_ft`, against this sink rate.

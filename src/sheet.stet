@@ -53,8 +53,24 @@ pub fn Sheet.finish(self) {
 }
 
 // The cell of the latest row, without the spaces around it.
-pub fn Sheet.cell(self, column: Str) -> Str {
-  @lines.row[@places.get(column) else panic("the header was checked")].trim()
+pub fn Sheet.cell(self, column: Str) -> Str { @lines.row[@place(column)].trim() }
+
+// The same of a damaged row, or none if it was cut short before that cell, or has too many to tell
+// which it is.
+pub fn Sheet.surviving_cell(self, column: Str) -> Text? {
+  cells = try @all_cells()
+  if cells.size > @lines.names.size { return none }
+  (try cells.get(@place(column))).trim()
+}
+
+// Whether the latest row has this word in a cell, and too many or too few to tell the column.
+pub fn Sheet.has_stray(self, word: Str) -> Bool {
+  cells = @all_cells() else return false
+  cells.size != @lines.names.size and cells.any(cell => cell.trim().equals_no_case_ascii(word))
+}
+
+fn Sheet.place(self, column: Str) -> Size {
+  @places.get(column) else panic("the header was checked")
 }
 
 // Whether the latest row may really be several, since a quote that was left open took in the lines

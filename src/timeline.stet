@@ -63,6 +63,9 @@ pub type Timeline {
   // Since the last live sample, a replay had a reposition that may only have been a recorded one.
   may_have_moved: Bool = false,
 
+  // Since the last live sample, a damaged row outside any replay had a reposition.
+  has_lost_a_reposition: Bool = false,
+
   // From a flagged row until the next live sample, the flags of the latest one.
   flagged: Flags? = none,
 
@@ -167,7 +170,11 @@ pub fn Timeline.add(edit self, row: Row) {
     }
   }
 
-  // So are flagged rows.
+  // So are a damaged row's reposition, and flagged rows.
+  claim if succeeds {
+    @has_lost_a_reposition == (old @has_lost_a_reposition and (was_held or row.event is :action(_)))
+  }
+
   claim if succeeds {
     @flagged == if not was_held and row.event is :sample(_) { none } else { old @flagged }
   }
@@ -185,17 +192,19 @@ pub fn Timeline.add(edit self, row: Row) {
   // last one, or none after a silence of over 10 s. It opens a stretch if that step can't be flown.
   // After a reposition in a replay, it also does if the wheel contact has changed, and otherwise
   // its step has no distance. After flagged rows, the step has no time and no distance, is never a
-  // gap, and has to be one that can be flown in 1 s.
+  // gap, and has to be one that can be flown in 1 s. After a damaged row's reposition outside a
+  // replay, it always opens a stretch.
   claim if not was_held and row.event is :sample(sample) and row.time >= old @live_until {
     live_ms = old @live_ms + row.time - old @live_until
     is_across = old @flagged is not none
     is_gap = live_ms > 10_000 and not is_across
     step_ms = if is_gap or is_across { 0 } else { live_ms }
     is_marked = old @may_have_moved
-    goes_on = (old @points).last() is some(from)
+    can_go_on = (old @points).last() is some(from)
       and not is_jump(from.sample, sample, if is_across { 1000 } else { step_ms })
       and (not is_marked or from.sample.is_on_ground == sample.is_on_ground)
-    cut: Cut = if is_marked { :reposition } else if is_gap { :gap } else { :jump }
+    goes_on = can_go_on and not old @has_lost_a_reposition
+    cut: Cut = if is_marked or can_go_on { :reposition } else if is_gap { :gap } else { :jump }
     succeeds
       and @live_ms == 0
       and @points.last() is some(point)
@@ -251,9 +260,19 @@ pub fn Timeline.add_flagged(edit self, flags: Flags) {
   }
 
   claim @may_have_moved == (old @may_have_moved or (flags.is_slewing and flags.is_replaying))
+  claim @has_lost_a_reposition == old @has_lost_a_reposition
 
   @flagged = flags
   if flags.is_slewing { @reposition(flags.is_replaying) }
+}
+
+// Takes the reposition of a row that's left out, which the next live sample then settles.
+pub fn Timeline.add_lost_reposition(edit self, is_in_a_replay: Bool) {
+  claim @may_have_moved == (old @may_have_moved or is_in_a_replay)
+  claim @has_lost_a_reposition == (old @has_lost_a_reposition or not is_in_a_replay)
+  claim identical(@points, old @points) and identical(@stretches, old @stretches)
+
+  if is_in_a_replay { @may_have_moved = true } else { @has_lost_a_reposition = true }
 }
 
 spec fn is_shown_again(before: Timeline, row: Row) -> Bool {
@@ -372,6 +391,8 @@ fn Timeline.add_sample(edit self, time: Millis, sample: Sample) {
       @cut(:reposition)
     } else if has_jumped {
       @cut(if is_gap { :gap } else { :jump })
+    } else if @has_lost_a_reposition {
+      @cut(:reposition)
     }
   }
 
@@ -380,6 +401,7 @@ fn Timeline.add_sample(edit self, time: Millis, sample: Sample) {
   if @may_have_moved or is_after_flags { point.step_mm = 0 }
   @points.push(point)
   (@live_ms, @doubted_ms, @may_have_moved, @flagged) = (0, none, false, none)
+  @has_lost_a_reposition = false
 }
 
 fn Timeline.cut(edit self, cut: Cut) {
