@@ -117,6 +117,21 @@ pub fn Reader.add_line(edit self, line: [u8]) -> Entry? {
 
 pub fn Reader.finish(self) { @sheet.finish() }
 
+// The flags that can still be read in the latest row, which is damaged. A replay is taken to go on,
+// or a slew that it only shows would cut the flight.
+pub fn Reader.surviving_flags(self, was_replaying: Bool) -> Flags {
+  Flags {
+    is_paused: @surviving_flag(@format.paused) else false,
+    is_replaying: @surviving_flag(@format.replaying) else was_replaying,
+    is_slewing: @surviving_flag(@format.slewing) else false,
+  }
+}
+
+fn Reader.surviving_flag(self, column: Text?) -> Bool? {
+  name = try column
+  @flag(name, try @sheet.surviving_cell(name)) catch BadRow(_) { return none }
+}
+
 fn Reader.sample(self) -> Sample {
   format = @format
   feet = @number(format.height).map(height => format.height_unit.feet(height) - @ground_ft)
@@ -148,19 +163,22 @@ fn Reader.is_on_ground(self) -> Bool { @format.on_ground.count(column => @is_on(
 
 fn Reader.is_flagged(self, column: Text?) -> Bool { column is some(name) and @is_on(name) }
 
-fn Reader.is_on(self, column: Str) -> Bool {
-  word = @sheet.cell(column)
+fn Reader.is_on(self, column: Str) -> Bool { @flag(column, @sheet.cell(column)) }
+
+fn Reader.flag(self, column: Str, word: Str) -> Bool {
   if word.equals_no_case_ascii("true") { return true }
   if word.equals_no_case_ascii("false") { return false }
-  number = @number(column) else fail sheet.damaged("{column} must be true, false or a number")
+  number = @with_point(column, word).to_float()
+    else fail sheet.damaged("{column} must be true, false or a number")
   number != 0
 }
 
 fn Reader.number(self, column: Str) -> F64? { @cell(column).to_float() }
 
+fn Reader.cell(self, column: Str) -> Text { @with_point(column, @sheet.cell(column)) }
+
 // The cell, with a point for any decimal comma.
-fn Reader.cell(self, column: Str) -> Text {
-  cell = @sheet.cell(column)
+fn Reader.with_point(self, column: Str, cell: Str) -> Text {
   if not @format.decimal_comma { return cell }
   if cell.has('.') {
     fail sheet.damaged("{column} must have a decimal comma, and no point")

@@ -10,7 +10,7 @@ import ./limits { Limits }
 import ./log
 import ./report
 import ./sheet
-import ./timeline { Timeline }
+import ./timeline { Flags, Timeline }
 
 // Lists every approach in a flight simulator lesson, and where it left the school's limits.
 data Options {
@@ -90,8 +90,17 @@ fn Reading.add_line(edit self, line: [u8]) {
 // flight.
 fn Reading.leave_out(edit self) {
   @damage.leave_out(@line_number)
-  if @reader is :plain(reader) and reader.shows(:reposition) {
-    @lesson.add_lost_reposition(@lesson.is_replaying)
+  match @reader {
+    :plain(reader) => if reader.shows(:reposition) {
+      @lesson.add_lost_reposition(@lesson.is_replaying)
+    }
+    :export(reader) => {
+      flags = reader.surviving_flags(@lesson.ends_in_a_replay())
+      if flags.is_slewing { @lesson.add_lost_reposition(flags.is_replaying) }
+      if flags.is_paused or flags.is_replaying {
+        @lesson.add_flagged(Flags { ..flags, is_slewing: false })
+      }
+    }
   }
 }
 

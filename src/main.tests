@@ -328,6 +328,36 @@ test "a reposition in a damaged row adds no distance, however small it is" {
   expect around(row).damage.count == 1
 }
 
+// The same in an export, whose rows end with the flags for a pause, a replay and a slew.
+fn around_in_an_export(rows: Str, feet: Int = 500) -> Reading {
+  format = json.decode<Format>(golden_text("slewed_export.json"))
+  text = """
+    Time,Lat,Lon,AGL,IAS,Ground,Frozen,Replay,Slew
+    0,0,0,500,65,0,0,0,0
+    {rows}
+    2,0,0.001,{feet},65,0,0,0,0
+    3,0,0.0015,{feet},65,0,0,0,0
+    """
+  read_all(:export(export.Reader.new(format, none)), text.lines())
+}
+
+test "a damaged row that's still flagged doesn't count as flying" {
+  held = around_in_an_export(each(",,,,,,1,0,NaN", ",,,,,,,1,0", ",,,,,,1", ",,,,,,0,true,"))
+  expect held.flown() == ([:end_of_log], 1, 55) and held.damage.count == 1
+}
+
+test "a slew in a damaged row cuts the flight, unless it's in a replay" {
+  row = each(",,,,,,x,0,1", ",,,,,,0,x,1")
+  expect around_in_an_export(row).flown() == ([:reposition, :end_of_log], 1, 55)
+  expect around_in_an_export(row, feet: 1500).flown() == ([:jump, :end_of_log], 1, 55)
+  expect around_in_an_export(",,,,,,0,1,0\n,,,,,,0,x,1").flown() == ([:end_of_log], 1, 55)
+}
+
+test "the step over a damaged row that shows no flag has its time and its distance" {
+  row = each("1,0,0,NaN,65,0,0,0,0", "1,0,0,500,65,0,x,0,0", "1,0", "1,0,01,0,0,500,65,1,0,0,0")
+  expect around_in_an_export(row).flown() == ([:end_of_log], 3, 166)
+}
+
 // Debriefs 15 s of a steady descent on final, which ends at `end_ft`, against this sink rate.
 fn descent_debrief(fpm: Int, end_ft: F64, max_fpm: Int) -> Text {
   var rows: Text = header
