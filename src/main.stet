@@ -44,9 +44,12 @@ fn reader_for(options: Options, field: Airfield) -> Reader {
   :export(reader)
 }
 
-fn Reader.add_line(edit self, line: [u8], edit lesson: Timeline) {
+fn Reader.add_line(edit self, line: [u8], edit lesson: Timeline, edit damage: Damage) {
   match edit self {
-    :plain(reader) => if reader.add_line(line) is some(row) { lesson.add(row) }
+    :plain(reader) => if reader.add_line(line) is some(row) {
+      lesson.add(row)
+      damage.follow(row.event, lesson.is_live())
+    }
     :export(reader) => match reader.add_line(line) {
       some(:live(row)) => lesson.add(row)
       some(:flagged(flags)) => lesson.add_flagged(flags)
@@ -80,7 +83,7 @@ type Reading {
 
 fn Reading.add_line(edit self, line: [u8]) {
   @line_number += 1
-  @reader.add_line(line, edit @lesson) catch sheet.BadRow(bad) {
+  @reader.add_line(line, edit @lesson, edit @damage) catch sheet.BadRow(bad) {
     if not @skips_damage or not bad.is_damage or @reader.may_hide_rows() { fail bad }
     @leave_out()
   }
@@ -91,8 +94,10 @@ fn Reading.add_line(edit self, line: [u8]) {
 fn Reading.leave_out(edit self) {
   @damage.leave_out(@line_number)
   match @reader {
-    :plain(reader) => if reader.shows(:reposition) {
-      @lesson.add_lost_reposition(@lesson.is_replaying)
+    :plain(reader) => {
+      if reader.shows(:reposition) { @lesson.add_lost_reposition(@lesson.is_replaying) }
+      if reader.shows(:pause) and not @lesson.is_paused { @damage.lose_pause(@line_number) }
+      if reader.shows(:replay) and not @lesson.is_replaying { @damage.lose_replay(@line_number) }
     }
     :export(reader) => {
       flags = reader.surviving_flags(@lesson.ends_in_a_replay())
@@ -116,6 +121,13 @@ fn read_log(file: cli.FileOrDash, take reading: Reading) -> Reading {
   }
 
   reading.reader.finish() catch bad { fail BadInput { message: "{file.text()}: {bad.message}" } }
+  if reading.damage.hiding_line is some(line) {
+    fail BadInput {
+      message: "{file.text()}: line {line}: a damaged row may begin a pause or a replay, "
+        + "so it isn't known which rows were flown",
+    }
+  }
+
   reading.lesson.finish()
   reading
 }

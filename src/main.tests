@@ -358,6 +358,48 @@ test "the step over a damaged row that shows no flag has its time and its distan
   expect around_in_an_export(row).flown() == ([:end_of_log], 3, 166)
 }
 
+test "a damaged pause or replay refuses the log if its rows would pass for flight" with scenarios {
+  row = each("NaN,,,,,,pause", "3,,,,,,pau", "3,replay", "3,,,,,,repl")
+  ending = each("", "x,,,,,,resume\n", "5,,,,,,pause\n6,,,,,,resume\n")
+  with_tool(() => {
+    expect run_log("{short_log}{row}\n4,0,0,9,0,0,\n{ending}") == refusal(
+      1,
+      "log.csv: line 4: a damaged row may begin a pause or a replay, so it isn't known which rows were flown",
+    )
+  })
+}
+
+test "the end of a damaged pause is refused as one with no start" with scenarios {
+  with_tool(() => {
+    expect run_log("{short_log}NaN,,,,,,pause\n4,0,0,9,0,0,\n5,,,,,,resume\n") == refusal(
+      1,
+      "log.csv: line 6: resume without a pause, so it isn't known which rows were paused",
+    )
+  })
+}
+
+test "a damaged action that hides no row is left out" with scenarios {
+  rows = each(
+    "3,,,,,,pau",
+    "3,,,,,,pause\nx,,,,,,pause\n4,0,0,9,0,0,\n5,,,,,,resume\n6,0,0,9,0,0,",
+    "3,,,,,,replay\nx,,,,,,replay\n5,,,,,,replay_end\n6,0,0,9,0,0,",
+    "2,,,,,,pause\n3,,,,,,resume\n4,,,,,,replay\n2,,,,,,pau\n2,0,0,9,0,0,\n3,,,,,,resume\n"
+      + "5,,,,,,replay_end\n6,0,0,9,0,0,",
+  )
+  with_tool(() => {
+    expect (last_line(short_log + rows) else "").starts_with("Left out 1 damaged row, at line ")
+  })
+}
+
+test "a damaged resume is a lost one, and the debrief says what that hides" with scenarios {
+  with_tool(() => {
+    expect run_log("{short_log}3,,,,,,pause\n4,,,,,,resu\n5,0,0,9,0,0,\n").stdout.lines()[4..] == [
+      "The log ends in a pause, so nothing after 0:03 counts",
+      "Left out 1 damaged row, at line 5",
+    ]
+  })
+}
+
 // Debriefs 15 s of a steady descent on final, which ends at `end_ft`, against this sink rate.
 fn descent_debrief(fpm: Int, end_ft: F64, max_fpm: Int) -> Text {
   var rows: Text = header
@@ -517,13 +559,13 @@ fn Simulator.debrief(self, rows: [Text]) -> Text {
     slewing: "S",
   }
 
-  var reader = Reader.export(export.Reader.new(format, @elevation.map(feet => F64(feet))))
-  var lesson = Timeline.new()
+  reader = Reader.export(export.Reader.new(format, @elevation.map(feet => F64(feet))))
+  var reading = Reading { reader, skips_damage: false }
   names = @line(["T", "Lat", "Lon", "Alt", "IAS", "Left", "Right", "P", "R", "S", "action"])
-  reader.add_line(names, edit lesson)
-  for row in rows { reader.add_line(row, edit lesson) }
-  lesson.finish()
-  report.debrief(pilot.field(), pilot.school(), lesson)
+  reading.add_line(names)
+  for row in rows { reading.add_line(row) }
+  reading.lesson.finish()
+  report.debrief(pilot.field(), pilot.school(), reading.lesson, reading.damage)
 }
 
 // A circuit that's too high and too fast, and ends in a bounce and a full stop.

@@ -80,7 +80,7 @@ pub type Timeline {
 
 pub fn Timeline.new() -> Timeline { Timeline {} }
 
-fn Timeline.is_live(self) -> Bool { not @is_paused and not @is_replaying }
+pub fn Timeline.is_live(self) -> Bool { not @is_paused and not @is_replaying }
 
 pub fn Timeline.ends_in_a_replay(self) -> Bool {
   @is_replaying or (@flagged?.is_replaying else false)
