@@ -84,8 +84,8 @@ Damaged rows, with `--skip-damaged`
   the step is one. In a replay, it's settled as any reposition there is.
 - One that shows a `pause` or a `replay` that isn't already on refuses the log, if a live sample comes
   before its `resume` or `replay_end`. Any other mistake in the log is reported first.
-- An export's damaged row keeps the flags that can be read, unless it has too many cells. If
-  `replaying` can't be read, it's as it was in the row before.
+- An export's damaged row keeps the flags that can be read, unless it has too many cells. With too
+  few, only `0`, `1`, `false` or `true` can be. If `replaying` can't, it's as in the row before.
 - The count has commas, as in `1,500`, and the line has none.
 
 Attempts

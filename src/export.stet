@@ -129,7 +129,11 @@ pub fn Reader.surviving_flags(self, was_replaying: Bool) -> Flags {
 
 fn Reader.surviving_flag(self, column: Text?) -> Bool? {
   name = try column
-  @flag(name, try @sheet.surviving_cell(name)) catch BadRow(_) { return none }
+  word = try @sheet.surviving_cell(name)
+
+  // A short row may have lost cells before this one, and then a number may be another column's.
+  if @sheet.is_short() and word.lower_ascii() is not "0" | "1" | "false" | "true" { return none }
+  @flag(name, word) catch BadRow(_) { return none }
 }
 
 fn Reader.sample(self) -> Sample {

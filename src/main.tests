@@ -354,7 +354,13 @@ test "a slew in a damaged row cuts the flight, unless it's in a replay" {
 }
 
 test "the step over a damaged row that shows no flag has its time and its distance" {
-  row = each("1,0,0,NaN,65,0,0,0,0", "1,0,0,500,65,0,x,0,0", "1,0", "1,0,01,0,0,500,65,1,0,0,0")
+  row = each(
+    "1,0,0,NaN,65,0,0,0,0",
+    "1,0,0,500,65,0,x,0,0",
+    "1,0",
+    "1,0,01,0,0,500,65,1,0,0,0",
+    ",,,,,,8000",
+  )
   expect around_in_an_export(row).flown() == ([:end_of_log], 3, 166)
 }
 
@@ -513,7 +519,7 @@ fn Simulator.time(self, ms: Int) -> Text {
   }
 }
 
-fn Simulator.row(self, row: Row, flags: Flags = Flags {}) -> Text {
+fn Simulator.row(self, row: Row, flags: Flags = Flags {}, height: Text? = none) -> Text {
   :sample(sample) = row.event else panic("an export has no actions")
   feet = log.float_feet(sample.height) + F64(@elevation else 0)
   per_knot = match @speed_unit {
@@ -529,7 +535,7 @@ fn Simulator.row(self, row: Row, flags: Flags = Flags {}) -> Text {
     @time(row.time),
     "{sample.position.latitude}",
     "{sample.position.longitude}",
-    (if @height_unit is :m { feet * 0.3048 } else { feet }).to_fixed(6),
+    height else (if @height_unit is :m { feet * 0.3048 } else { feet }).to_fixed(6),
     (F64(sample.speed) * per_knot).to_fixed(2),
     if sample.is_on_ground and is_left { "812.6" } else { "0.0" },
     "{sample.is_on_ground and not is_left}",
@@ -540,7 +546,7 @@ fn Simulator.row(self, row: Row, flags: Flags = Flags {}) -> Text {
   ])
 }
 
-fn Simulator.debrief(self, rows: [Text]) -> Text {
+fn Simulator.debrief(self, rows: [Text], skips_damage: Bool = false) -> Text {
   format = Format {
     separator: @separator,
     decimal_comma: @decimal_comma,
@@ -560,7 +566,7 @@ fn Simulator.debrief(self, rows: [Text]) -> Text {
   }
 
   reader = Reader.export(export.Reader.new(format, @elevation.map(feet => F64(feet))))
-  var reading = Reading { reader, skips_damage: false }
+  var reading = Reading { reader, skips_damage }
   names = @line(["T", "Lat", "Lon", "Alt", "IAS", "Left", "Right", "P", "R", "S", "action"])
   reading.add_line(names)
   for row in rows { reading.add_line(row) }
@@ -602,4 +608,74 @@ test "a replayed landing makes no attempt, wherever it's shown and whatever else
   // The simulator comes back to the row at which it stopped, so not a moment of the flight is lost.
   expect simulator.debrief(live[..=place] + replay + live[place..]).lines()[..4]
     == simulator.debrief(live).lines()[..4]
+}
+
+// What a busy logger does to a run of rows.
+type Fault = bad_height | cut_short | extra_cell
+type RunLength = Int where 1 <= it <= 12
+type Faults = List<(Place, RunLength, Fault)> where it.size <= 4
+
+fn fault_at(faults: Faults, at: Int) -> Fault? {
+  faults.first_where(((first, length, _)) => first <= at < first + length)?.2
+}
+
+// The debrief, with a last line in its summary for the rows at these places.
+fn with_left_out(text: Str, places: [Int]) -> Text {
+  first = places.first() else return text
+  line = if places.size == 1 {
+    "Left out 1 damaged row, at line {first + 2}"
+  } else {
+    "Left out {places.size} damaged rows, the first at line {first + 2}"
+  }
+
+  (top, rest) = text.cut_text("\n\n")
+  "{top}\n{line}\n\n{rest else panic("the lesson has a flight")}"
+}
+
+test "an export's damaged rows are counted, and the rest is as if they'd been deleted" (
+  simulator: Simulator,
+  faults: Faults,
+) {
+  var written = List<Text>(), kept = List<Text>(), places = List<Int>()
+  separator = "{Char(simulator.separator.character)}"
+  for at, row in circuit().rows {
+    line = simulator.row(row)
+    written.push(match fault_at(faults, at) {
+      none => line
+      some(:bad_height) => simulator.row(row, height: "NaN")
+      some(:cut_short) =>
+        Simulator { ..simulator, first_column: 0 }.line([simulator.time(row.time)])
+      some(:extra_cell) => "{line}{separator}1"
+    })
+
+    if fault_at(faults, at) is none { kept.push(line) } else { places.push(at) }
+  }
+
+  expect simulator.debrief(written, skips_damage: true)
+    == with_left_out(simulator.debrief(kept), places)
+}
+
+test "the example lesson's damaged samples are counted, and the rest is as if they'd been deleted" (
+  faults: Faults,
+  start: Place,
+) with scenarios {
+  var written: Text = header, kept: Text = header, places = List<Int>()
+  for at, line in example_log.utf8_lossy().lines()[1..] {
+    fault = if line.ends_with(",") { fault_at(faults, at - 2 * start) } else { none }
+    written += match fault {
+      none => "{line}\n"
+      some(:bad_height) => "{line.cut(',').0},52,-1,NaN,65,0,\n"
+      some(:cut_short) => "{line.first_bytes(1 + at % (line.size - 1))}\n"
+      some(:extra_cell) => "{line},1\n"
+    }
+
+    if fault is none { kept += "{line}\n" } else { places.push(at) }
+  }
+
+  with_tool(() => {
+    write_file("field.json", example_airfield)
+    expect run_command("- {settings} --skip-damaged", input: written) == CommandResult {
+      stdout: with_left_out(run_command("- {settings}", input: kept).stdout, places),
+    }
+  })
 }

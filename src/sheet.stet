@@ -63,6 +63,10 @@ pub fn Sheet.surviving_cell(self, column: Str) -> Text? {
   (try cells.get(@place(column))).trim()
 }
 
+pub fn Sheet.is_short(self) -> Bool {
+  @all_cells() is some(cells) and cells.size < @lines.names.size
+}
+
 // Whether the latest row has this word in a cell, and too many or too few to tell the column.
 pub fn Sheet.has_stray(self, word: Str) -> Bool {
   cells = @all_cells() else return false

@@ -44,6 +44,26 @@ expect_exit 0 debrief long.csv
 expect_text out '4,500 attempts: 1,500 full stop, 1,500 touch-and-go, 1,500 climb away'
 expect_text out '3,000 complete circuits'
 
+# Damages every tenth line of long.csv, unless it has an action, and deletes it by hand too. The two
+# debriefs differ by just the count.
+expect_damage_left_out() {
+  separator=$1
+  shift
+  awk -F"$separator" -v OFS="$separator" '
+    NR % 10 || /[a-z]$/ || /;1;0;0$|;1;0$|;1$/ { print; print > "mended.csv"; next }
+    NR % 20 { $4 = "NaN"; print; next }
+    { print substr($0, 1, 12) }' long.csv > damaged.csv
+  count=$(($(wc -l < damaged.csv) - $(wc -l < mended.csv)))
+  expect_exit 0 debrief mended.csv "$@"
+  mv out mended.txt
+  expect_exit 0 debrief damaged.csv --skip-damaged "$@"
+  grep -v '^Left out ' out | diff mended.txt -
+  tr -d , < out > bare
+  expect_text bare "Left out $count damaged rows the first at line 10"
+}
+
+expect_damage_left_out ,
+
 expect_exit 0 debrief "$example/export.csv" --format "$example/format.json"
 diff "$example/export.txt" out
 
@@ -67,6 +87,7 @@ awk -F';' -v OFS=';' '
 expect_exit 0 debrief long.csv --format "$example/format.json"
 expect_text out '12,000 attempts: 6,000 full stop, 6,000 climb away'
 expect_text out 'Attempt 12000 at 333:18:59, runway 24: full stop'
+expect_damage_left_out ';' --format "$example/format.json"
 
 expect_exit 2 debrief missing
 expect_text err 'no such file or folder'
