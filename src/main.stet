@@ -82,6 +82,25 @@ type Reading {
 }
 
 fn Reading.add_line(edit self, line: [u8]) {
+  // A row that's refused either stops the reading or is counted, and no other is counted.
+  claim if succeeds {
+    if Reader.add_line failed _ {
+      @damage.count == old @damage.count + 1
+        and @damage.first_line == (old @damage.first_line else @line_number)
+    } else {
+      @damage.count == old @damage.count and @damage.first_line == old @damage.first_line
+    }
+  }
+
+  claim @line_number == old @line_number + 1 and @skips_damage == old @skips_damage
+
+  // A row is only left out for its damage, and with the option, which does nothing to any other.
+  claim before Reading.leave_out(_) {
+    old @skips_damage and Reader.add_line failed sheet.BadRow { is_damage: true, .. }
+  }
+
+  claim if Reader.add_line returned _ { succeeds }
+
   @line_number += 1
   @reader.add_line(line, edit @lesson, edit @damage) catch sheet.BadRow(bad) {
     if not @skips_damage or not bad.is_damage or @reader.may_hide_rows() { fail bad }
