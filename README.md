@@ -81,6 +81,33 @@ These rules have limits.
 - If several rows share a time, as with a clock of whole seconds, the rates may be far too high or
   too low for a second after flagged rows, since the part seconds on each side count as one second.
 
+## Damaged rows
+A busy logger may write `NaN` for a reading, or cut a line short, and one such row refuses the log.
+Add `--skip-damaged`, with or without `--format`, to leave those rows out and debrief the rest. The
+exit code is then 0, and if any row was left out, the summary ends with one of these:
+
+    Left out 1 damaged row, at line 79
+    Left out 3 damaged rows, the first at line 12
+
+- A row is damaged if it has more or fewer cells than the header, or if a value that's read is empty,
+  unreadable or out of range. Other mistakes, such as a missing column, a time that goes backward or
+  a misplaced quote, still refuse the log. So does a line that's cut short inside quotes.
+- The flight goes on from the sample before to the one after, as when a logger misses rows. That step
+  has its time and its distance, and one of over 10 s is a gap in the log.
+- An export's times count from the first live row that's kept.
+- What a damaged row still shows of the instructor's actions isn't ignored. A `reposition` cuts the
+  flight, and an export's flags hold. A damaged `pause` or `replay` refuses the log if live samples
+  follow it, since they may not have been flown, so mend that row by hand. After a damaged `resume` or
+  `replay_end`, the debrief says what it couldn't count. NOTES.md has the exact rules.
+
+These rules have limits.
+- Nothing in a damaged row is judged, so a touchdown, a bounce or a reading outside a limit may be
+  missed or placed late.
+- An action or a flag that's lost altogether is as if it had never been logged. So a small reposition
+  may be taken as flown, and so may a pause or a replay, unless its end or another flagged row shows it.
+- An export's short row is taken to have lost its last cells. If it lost earlier ones, another
+  column's `1` or `true` may be read as a flag.
+
 ## The airfield
 See [example/airfield.json](example/airfield.json). List each direction of a strip as its own
 runway, with its threshold, its far end, its width, and its circuit's side and height.
@@ -213,6 +240,16 @@ An export
   start. It's refused exactly when it goes back, or past a billion seconds. A clock time is on the
   nearest day, the later on a tie. Reading and rounding times, and converting units, are only tested.
 
+Damaged rows
+- A row that can't be read either stops the reading, or adds one to the count, which keeps the first
+  such line. No other row is counted, and one is only left out for its damage, and with the option.
+  Telling damage from other mistakes is only tested.
+- If the count isn't 0, the summary's last line gives it and that first line.
+- A row that's left out neither starts an export's time nor moves it on.
+- After a damaged row's reposition, the next live sample begins a new stretch, or in a replay, settles
+  it as usual. Finding the actions and flags that a damaged row shows is only tested, and so is
+  refusing the log for a damaged pause or replay.
+
 Attempts
 - Once the aircraft is flying, its next approach or wheel contact is always an attempt, and nothing
   else is. It's first taken to be flying after the stretch's first 2 s, once it has taken off or is
@@ -256,8 +293,9 @@ the lines. The tests fly generated lessons with a pause, a replay or a repositio
 actions among a replay's recorded rows, at their old times or new ones, with a lost action, a silence
 or a failed airspeed, with orbits and detours, with another strip to leave from or across the
 approach, and with a side and a circuit height for each runway. One circuit is exported with generated
-separators, units, elevations and starting times, and has to get the same debrief each time. None
-uses a real simulator's log.
+separators, units, elevations and starting times, and has to get the same debrief each time. That
+circuit and the example lesson are also damaged at generated rows, and have to get the debrief that
+deleting those rows gives, with the count. None uses a real simulator's log.
 
 Ten hours at 50 rows a second take one or two seconds and 165 to 245 MB. An export with a clock and
 decimal commas takes about three seconds.
