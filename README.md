@@ -209,30 +209,34 @@ before it and in it are judged.
 
 ## What's proved, and what's tested
 The log is first cut into stretches of unbroken flight, and attempts are found in one stretch at a
-time. The proofs run from a row that has been read to the lines of the debrief, for runs that don't
-panic. They take the geometry as given: distances, rates, courses, and being lined up or on final.
+time. A sample is a row of readings, and it's live if it's in no pause or replay. A step is the move
+from one live sample to the next.
+
+The proofs run from a row that has been read to the lines of the debrief, for runs that don't panic.
+They take the geometry as given: distances, rates, courses, and being lined up or on final. They know
+of a pause or a replay only from the rows that are kept. So if one of its actions is damaged or
+missing, it isn't proved that paused rows stay out of the flight, or that flown ones stay in it.
 
 The log
-- A sample between a pause and its resume, or a replay and its end, leaves no trace, and that time
-  is added to no step of the flight. Nor does an action that's known as recorded, by the rule in
-  NOTES.md, leave a trace.
-- Every live sample is kept, and so are those before it. Its step has the live time since the one
-  before, or no time after a silence of over 10 s, and the distance from it, or none after a
-  reposition. Across flagged rows it has neither. The flight's own clock, which times an orbit, goes
-  on by those steps alone.
-- A marked reposition outside a replay closes the stretch as it was, and the first point of a stretch
-  carries no time and no distance. No row of a replay adds to the flight or cuts it, and a reposition
-  there that isn't known as recorded is settled by the rule above. Spotting a jump is only tested.
+- A sample between a pause and its resume, or a replay and its end, is ignored, and that time is added
+  to no step. An action that a replay only shows again, by the rule in NOTES.md, is ignored too.
+- Every live sample is kept. Its step has the live time and the distance since the one before, but no
+  time after a silence of over 10 s, no distance after a reposition, and neither across flagged rows.
+  An orbit is timed by those steps alone.
+- A marked reposition outside a replay ends the stretch, and the move to the next stretch has no time
+  and no distance. No row of a replay adds to the flight or cuts it. A reposition there is ignored if
+  it's only shown again, and otherwise [the next live sample settles it](#a-reposition-in-a-replay).
+  Spotting a jump is only tested.
 - A row that has been read is refused exactly when it ends a pause or a replay that never began, or
-  takes live time backward. A `resume` is allowed if it's recorded, if it's before the first sample,
-  or if it follows one that may have been recorded, with no live sample between them.
+  takes live time backward. But a `resume` needs no pause if it's before the first sample, if a replay
+  only shows it again, or if it follows one that may have been replayed, with no live sample between.
 - A pause or a replay that's begun again later, without having ended, is noted with the time that it
-  may have hidden. Its line in the debrief is only tested.
+  may have hidden. Its line in the debrief is only tested, and a lost end isn't always noticed.
 - The lesson's time and distance are the sums of the steps that began or ended in the air.
 
 An export
-- A flagged row adds nothing to the flight. A slewing one closes the stretch as it was, or if it's
-  replaying, is settled by the next live row. Telling which rows are flagged is only tested.
+- A flagged row adds nothing to the flight. A slewing one ends the stretch, or if it's
+  replaying too, is settled by the next live row. Telling which rows are flagged is only tested.
 - The step across flagged rows is never a gap, and is tested for a jump as if it took 1 s. The row
   that ends it keeps the rates of the one before, or has none after a cut. Leaving its move out of
   the later rows' rates is only tested, and so is the line on how the log ends.
@@ -241,10 +245,11 @@ An export
   nearest day, the later on a tie. Reading and rounding times, and converting units, are only tested.
 
 Damaged rows
-- A row that can't be read either stops the reading, or adds one to the count, which keeps the first
-  such line. No other row is counted, and one is only left out for its damage, and with the option.
-  Telling damage from other mistakes is only tested.
-- If the count isn't 0, the summary's last line gives it and that first line.
+- A row that's found to be damaged is never passed over in silence: it's counted, or it refuses the
+  log. No other row is counted, and none is without `--skip-damaged`. Finding the damaged rows is only
+  tested, and so is going on past them. Lines that an open quote takes in aren't seen as rows, so they
+  may go uncounted.
+- If the count isn't 0, the summary's last line gives it, and the line of the first such row.
 - A row that's left out neither starts an export's time nor moves it on.
 - After a damaged row's reposition, the next live sample begins a new stretch, or in a replay, settles
   it as usual. Finding the actions and flags that a damaged row shows is only tested, and so is
@@ -287,15 +292,18 @@ Limits
   outside. Each mark has a line in its attempt's paragraph, and "Left none of the limits" is written
   only for an attempt with no mark.
 
-The rest is only tested: reading the files and passing their rows on, the geometry, the circuit's
-side, the summary's count of each outcome, the rest of each line's wording and figures, and printing
-the lines. The tests fly generated lessons with a pause, a replay or a reposition at any row, with
-actions among a replay's recorded rows, at their old times or new ones, with a lost action, a silence
-or a failed airspeed, with orbits and detours, with another strip to leave from or across the
-approach, and with a side and a circuit height for each runway. One circuit is exported with generated
-separators, units, elevations and starting times, and has to get the same debrief each time. That
-circuit and the example lesson are also damaged at generated rows, and have to get the debrief that
-deleting those rows gives, with the count. None uses a real simulator's log.
+The rest is only tested: reading the files, passing on their rows and the count of damaged ones, the
+geometry, the circuit's side, the summary's count of each outcome, the rest of each line's wording
+and figures, and printing the lines.
+
+The tests fly generated lessons with a pause, a replay or a reposition at any row, with actions among
+a replay's recorded rows, at their old times or new ones, with a lost action, a silence or a failed
+airspeed, with orbits and detours, with another strip to leave from or across the approach, and with a
+side and a circuit height for each runway. One circuit is exported with generated separators, units,
+elevations and starting times, and has to get the same debrief each time. That circuit and the example
+lesson are also damaged at generated samples, and have to get the debrief that deleting those rows
+gives, with the count. Damaged actions are only tried in a few fixed cases. No test uses a real
+simulator's log.
 
 Ten hours at 50 rows a second take one or two seconds and 165 to 245 MB. An export with a clock and
 decimal commas takes about three seconds.
