@@ -82,3 +82,73 @@ with `--skip-damaged`.
   before their action, the replayed landing is a fourth attempt.
 - **One line that's cut short inside quotes refuses the log,** so the option does little for an export
   that quotes every cell. The message names the line after it.
+
+## 2027-01-09, at 0d07902
+The review above looked mostly at damaged rows, and its three bugs are still open. This one looked at
+the flying, the airfield and the other files. Tried, through the built program:
+- 1,500 generated lessons of three tidy circuits, each debriefed with one strip and again with a
+  crossing, a parallel or two more strips. They lay at any heading, from 33° S to 78° N and across the
+  date line. Every outcome was right, and the extra strips changed nothing.
+- 4,000 circuits with a wandering height, and a downwind at 700 to 1,100 ft. In 15, bug 4 appeared.
+- A low pass, a balloon, circling to land, a practice engine failure, a downwind departure, a slew, and
+  whole seconds for times at 1 to 2.5 rows a second.
+- Limits with repeated, misspelled, null, fractional and huge entries, and names with control characters.
+- Exports with tabs, padded quotes in damaged rows, and times with signs and exponents.
+- CR alone, UTF-16, a folder, closed and full streams, and the debrief piped into the program.
+- Nine hours of circuits at 50 rows a second, with 16 runways or 8,000 repositions. Each took under 2 s.
+
+`L` and `d` are as above.
+
+### Bugs
+**4. A low downwind can become a climb away that was never flown, and lose its height mark.** Here the
+first circuit levels at 800 ft and sags to 736 ft as it turns downwind, on the same track as before.
+The airfield also has a runway 03, which the lesson never uses:
+
+    low() { awk -F, -v OFS=, 'NR > 1 && NR < 275 {
+      top = $1 < 100 ? 800 : $1 < 108 ? 800 - 8 * ($1 - 100) : 736; if ($4 > top) $4 = top } 1' $L; }
+    two() { sed '/"runways"/a {"name": "03", "width_m": 30, "circuit_side": "left",\
+      "circuit_height_ft": 1000, "threshold": {"latitude": 52.0362, "longitude": -1.104},\
+      "end": {"latitude": 52.0432, "longitude": -1.0974}},' example/airfield.json; }
+    low | tmp/main - --airfield <(two) --limits example/school.json
+
+- Right: what `low | d` prints, with 3 attempts, 2 complete circuits, and "downwind height error
+  -264 ft" for the touch-and-go. The aircraft made no approach to 03, and flew on level. NOTES.md's test
+  for an approach is met, but rules 1 and 6 are broken, and README.md gives no such limit.
+- Got: exit 0, 4 attempts and 1 complete circuit. The first is "runway 03: climb away", and both it
+  and the touch-and-go have "Left none of the limits". The low downwind isn't marked anywhere.
+- In the generated circuits, it happened with a strip that crossed at 30°, with a parallel one, and
+  once with the other direction of the strip in use, on a downwind that was 530 m out.
+
+**5. A brief mark can lack its place and its time outside.** This is minor. It happens if the only
+rows outside a limit come just after an export's pause, or share their time with the row before:
+
+    sed '46s/223,72;150,0/214,00;100,0/' example/export.csv | d --format example/format.json
+    sed '256{p;s/,66,/,90,/}' $L | d
+
+- Right: a line under the mark such as "began at 74 ft (final), 183 m before the threshold, 1 m
+  right", which `sed '256s/,66,/,90,/' $L | d` prints. NOTES.md says that each is reported "with where
+  it was first passed, the worst reading and the total time outside".
+- Got: just "0:44 approach speed 54 kt, below the limit of 60 kt", and "4:15 approach speed 90 kt,
+  above the limit of 75 kt".
+
+### For the owner to decide
+These follow the rules in README.md and NOTES.md, but could hurt a user.
+
+- **One repeated position turns a touch-and-go into a full stop.** A busy logger may write its last
+  position twice. At a row a second, that's a ground speed of 0, though the airspeed reads 48 kt:
+
+      awk -F, -v OFS=, 'NR == 273 { $2 = a; $3 = b } { a = $2; b = $3 } 1' $L | d
+
+- **With whole seconds for times, ordinary flight can pass for a jump.** If two rows share a second,
+  any move of over 50 m between them cuts the flight. At 1.02 rows a second and 105 kt, a complete
+  circuit became partial, and its downwind, 200 ft too high, wasn't marked.
+- **A go-around that moves aside can be judged against a parallel runway.** An approach on 09's
+  centerline moved left at 140 ft, toward a strip 200 m away, and sank 2 ft more. It was listed for
+  that strip, and marked as 200 m off its centerline for 36 s.
+- **A go-around is missed if the height keeps sagging.** One at 600 ft, followed by a whole circuit
+  that lost 60 ft by the end of its downwind, gave just the later landing and no complete circuit.
+- **A downwind departure is judged as the circuit's downwind.** A flight that climbed out along the
+  downwind, went 10 nm away and came back straight in was marked as 533 ft too high, 18 minutes earlier.
+- **A slew after a marked `reposition` counts as flown,** unless it's paused or an export flags it.
+  90 s at 54 kt with no airspeed added 1.3 nm and 1:29 to "Flew". The warning says only that an
+  attempt may be missing.
