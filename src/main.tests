@@ -214,6 +214,33 @@ fn run_log(log: [u8], options: Str = "--skip-damaged") -> CommandResult {
 
 fn golden_text(name: Str) -> Text { golden_file(name).utf8_lossy() }
 
+test "a position that's repeated for 2 s at a touchdown isn't a stop, and one for 3 s is"
+    with scenarios {
+  (log, stdout) = (golden_text("repeated_position.csv"), golden_text("repeated_position.txt"))
+  with_tool(() => {
+    expect run_log(log, options: "") == CommandResult { stdout }
+    expect run_log(log.replace("54,52.0,-0.99535,", "54,52.0,-0.9965,"), options: "")
+      == CommandResult { stdout: stdout.replace("touch-and-go", "full stop") }
+  })
+}
+
+test "a repeated position changes no outcome, runway or circuit in the example" with scenarios {
+  at = each(27, 270, 502) - 1
+  var lines = example_log.utf8_lossy().lines().map(line => line.split(',').map(cell => "{cell}"))
+  for column in [1, 2] { lines[at][column] = lines[at - 1][column] }
+  with_tool(() => {
+    write_file("field.json", example_airfield)
+    log = lines.map(cells => cells.join(",")).join("\n")
+    expect headlines(run_command("- {settings}", input: log).stdout)
+      == headlines(example_debrief.utf8_lossy())
+  })
+}
+
+// The counts of a debrief, and the heading of each attempt.
+fn headlines(text: Str) -> List<Str> {
+  text.lines()[..3] + text.lines().filter(line => line.starts_with("Attempt "))
+}
+
 test "damaged rows are left out and counted, and over 10 s of them is a gap" with scenarios {
   lesson = each("damaged_readings", "cut_short", "damaged_gap")
   with_tool(() => {
