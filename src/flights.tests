@@ -199,6 +199,24 @@ test "whatever the airspeed reads on the wheels, no attempt changes" (
   expect results(rows) == expected
 }
 
+test "a position that's repeated for 2 s at any row changes no attempt" (exercises: Exercises) {
+  (flown, expected) = fly(exercises)
+  var rows = copy flown
+
+  // Half of the time it's on the wheels, where it could pass for a stop.
+  is_on_wheels = Sim.below(2) == 0
+  places = List.filled_by(rows.size - 1, at => at + 1).filter(at => {
+    rows[at].event is :sample(sample) and (sample.is_on_ground or not is_on_wheels)
+  })
+
+  at = sim.one_of(places)
+  if flown[at - 1].event is :sample(before) and edit rows[at].event is :sample(sample) {
+    sample.position = before.position
+  }
+
+  expect results(rows) == expected
+}
+
 test "an airspeed that fails at any row never loses an attempt without a word" (
   exercises: Exercises,
 ) {

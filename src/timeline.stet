@@ -78,6 +78,10 @@ pub type Timeline {
     not stretch.points.is_empty() and is_unbroken(stretch.points)
   }
 
+  // A position that's repeated for up to 2 s, at over 15 kt, keeps its ground speed and its track.
+  claim keeps_its_speed(@points)
+  claim every stretch in @stretches { keeps_its_speed(stretch.points) }
+
 pub fn Timeline.new() -> Timeline { Timeline {} }
 
 pub fn Timeline.is_live(self) -> Bool { not @is_paused and not @is_replaying }
@@ -319,6 +323,27 @@ spec fn follows_on(points: [Point]) -> Bool {
       and (points[at].step_mm == 0
         or points[at].step_mm == millimeters_between(points[at - 1].sample, points[at].sample))
   }
+}
+
+spec fn keeps_its_speed(points: [Point]) -> Bool {
+  every at in 1..points.size {
+    every first in 0..at {
+      if is_at_one_position(points, first, at)
+          and points[at].clock - points[first].clock <= 2000
+          and points[at - 1].velocity.length() > 15.0 * geo.knot {
+        identical(points[at].velocity, points[at - 1].velocity)
+      }
+    }
+  }
+}
+
+// Whether `first` is a position's first point, and all the points up to `last` repeat it.
+spec fn is_at_one_position(points: [Point], first: Int, last: Int) -> Bool {
+  0 <= first <= last < points.size
+    and (first == 0 or points[first].sample.position != points[first - 1].sample.position)
+    and every at in first + 1..=last {
+      points[at].sample.position == points[at - 1].sample.position
+    }
 }
 
 pub fn Timeline.finish(edit self) {

@@ -103,6 +103,37 @@ test "a steady glide has steady rates, however coarse its log's times are" (
   expect_steady_rates(timeline_of(pilot.rows))
 }
 
+test "a repeated position keeps its ground speed for 2 s of flying time, and then has none" (
+  rows_per_second: RowsPerSecond,
+  is_paused: Bool,
+) {
+  var pilot = Pilot.gliding(rows_per_second)
+  first = pilot.rows.size - 1
+  for _ in 0..3 * rows_per_second {
+    pilot.time += pilot.step_ms
+    pilot.place(pilot.x, 0, pilot.height - 0.01 * F64(pilot.step_ms))
+  }
+
+  if is_paused { pilot.pause_after(first + 1) }
+  points = timeline_of(pilot.rows).stretches[0].points
+  for point in points[first + 1..] {
+    speed = if point.clock - points[first].clock <= 2000 { 30.0 } else { 0.0 }
+    expect point.velocity.east.is_near(speed, 0.01) and point.sink_fpm == 600 and point.step_mm == 0
+  }
+}
+
+test "a repeated position keeps only a ground speed of over 15 kt" {
+  (knots, ms, is_kept) = each((15.1, 2000, true), (15.1, 2001, false), (14.9, 1000, false))
+  var pilot = Pilot {}
+  for (step_ms, x) in [(0, 0.0), (1000, knots * geo.knot), (ms, knots * geo.knot)] {
+    pilot.time += step_ms
+    pilot.place(x, 0, 0)
+  }
+
+  points = timeline_of(pilot.rows).stretches[0].points
+  expect points[2].velocity == if is_kept { points[1].velocity } else { points[0].velocity }
+}
+
 test "a pause adds nothing, whether or not the clock and the logger go on" {
   var pilot = cruising()
   pilot.act(:pause)
