@@ -26,6 +26,7 @@ Where a log can't show what happened, they hold within the limits that README.md
 14. No damaged row is left out without being counted in the debrief.
 15. A log with no damaged row gets the same debrief with `--skip-damaged` as without it.
 16. Without `--skip-damaged`, no row is left out for its damage.
+17. A position that's repeated for up to 2 s, at over 15 kt, is never itself a stop.
 
 ## Other rules
 The log
@@ -48,7 +49,8 @@ The log
   otherwise it cuts the flight as a reposition does.
 - Ground speed, track and sink rate are taken over the last second or more, from the first of any
   rows that share a time. They leave out a move across a silence, across a pause with no live time,
-  or across flagged rows. The row that ends such a step keeps the rates of the one before.
+  or across flagged rows. The row that ends such a step keeps the rates of the one before. So does a repeated
+  position keep its ground speed and track, as README.md says.
 - No maneuver is recognized in the first 2 s of the log or after a cut, while the simulator settles.
   After that, an aircraft in the air is first flying once its airspeed and ground speed are both over
   15 kt.

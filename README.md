@@ -155,6 +155,20 @@ attempt or a circuit, as a lift of 250 ft between rows that are 2 s apart does. 
 with a new time still cuts the flight if the wheels touch or lift in that very step. The attempt may
 then be unfinished, and the rest of a long bounce may be listed as another.
 
+### A repeated position
+A busy logger may write its last position again. So a row with exactly the latitude and longitude of
+the row before keeps that row's ground speed and track, if that speed was over 15 kt. This lasts for
+2 s of flying time from the position's first row, exactly 2 s included, and after that it's a stop.
+Sink rates, distances and jumps take the positions as they're logged.
+
+These rules have limits.
+- A longer repeat on the wheels is a full stop, and so is one in a log whose rows are over 2 s apart.
+  A position that changes in its last digit isn't a repeat.
+- A real halt from over 15 kt is seen up to 2 s late, and is missed if the flight is cut by then.
+- The rows after a repeat are measured as usual. If the position catches up, that step may be a jump
+  in a log of many rows a second. If it goes on from where it stuck, they may be slow enough for a stop.
+- A touchdown in a repeat is placed where the position stuck.
+
 ### A failed airspeed
 A full stop goes by the ground speed alone. But a stretch of flight that begins in the air with no
 airspeed can't be told from slewing, so its first landing is left out, and the debrief warns of it.
@@ -223,6 +237,8 @@ The log
 - Every live sample is kept. Its step has the live time and the distance since the one before, but no
   time after a silence of over 10 s, no distance after a reposition, and neither across flagged rows.
   An orbit is timed by those steps alone.
+- A position that's repeated for up to 2 s, at over 15 kt, keeps the ground speed and the track of the
+  row before. That it's a stop after those 2 s is only tested.
 - A marked reposition outside a replay ends the stretch, and the move to the next stretch has no time
   and no distance. No row of a replay adds to the flight or cuts it. A reposition there is ignored if
   it's only shown again, and otherwise [the next live sample settles it](#a-reposition-in-a-replay).

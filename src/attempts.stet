@@ -17,9 +17,6 @@ const climb_away_feet: HeightChange = 200
 // An approach is also given up after this long with no runway ahead and no further descent.
 const given_up_ms = 20_000
 
-// Slowing to taxi speed is a full stop, since a pilot needn't halt before leaving the runway.
-const taxi_knots = 15
-
 // A hop after the wheels have been down for this long isn't a bounce of the arrival.
 const wheels_settled_ms = 3000
 
@@ -104,11 +101,10 @@ pub fn circuits(field: Airfield, points: [Point]) -> List<Circuit> {
   found
 }
 
-// This leaves out the airspeed, which may have failed.
-fn is_slow(point: Point) -> Bool { point.velocity.length() <= F64(taxi_knots) * geo.knot }
-
 // An aircraft that's being slewed moves over the ground, but has no airspeed.
-fn has_flying_speed(point: Point) -> Bool { point.sample.speed > taxi_knots and not is_slow(point) }
+fn has_flying_speed(point: Point) -> Bool {
+  point.sample.speed > timeline.taxi_knots and not point.is_slow()
+}
 
 // The first point, once the simulator has settled, at which the aircraft is flying or on its
 // wheels.
@@ -128,8 +124,8 @@ pub fn low_airspeed(points: [Point]) -> (Size, Size)? {
   }
 
   skipped = points[..first_trusted(points) else points.size]
-  first = try skipped.find_where(point => point.clock >= settling_ms and not is_slow(point))
-  last = try skipped.find_last_where(point => point.clock >= settling_ms and not is_slow(point))
+  first = try skipped.find_where(point => point.clock >= settling_ms and not point.is_slow())
+  last = try skipped.find_last_where(point => point.clock >= settling_ms and not point.is_slow())
   if points[last].clock - points[first].clock >= possible_flight_ms { (first, last) } else { none }
 }
 
@@ -249,7 +245,7 @@ fn landing(points: [Point], approach: Size, touchdown: Size) -> Attempt {
   last = next?.aloft else (points.size - 1)
   var outcome: Outcome = if next is none { :unfinished } else { :touch_and_go }, end = last
   for at in touchdown..last + 1 {
-    if points[at].sample.is_on_ground and is_slow(points[at]) {
+    if points[at].sample.is_on_ground and points[at].is_slow() {
       (outcome, end) = (:full_stop, at)
       break
     }

@@ -9,6 +9,12 @@ const longest_step_ms = 10_000
 // Rates are taken over at least this long, so that rounding in the log doesn't swamp them.
 const rate_window_ms = 1000
 
+// Slowing to taxi speed is a full stop, since a pilot needn't halt before leaving the runway.
+pub const taxi_knots = 15
+
+// A busy logger may write its last position again for this long.
+const longest_repeat_ms = 2000
+
 // A step across flagged rows has no time, so it's tested for a jump as if it took this long.
 const flagged_step_ms = 1000
 
@@ -34,6 +40,9 @@ pub data Point {
 
 pub fn Point.feet(self) -> Int { @sample.height.to_int(:half_up) }
 
+// This leaves out the airspeed, which may have failed.
+pub fn Point.is_slow(self) -> Bool { @velocity.length() <= F64(taxi_knots) * geo.knot }
+
 // Why a stretch ended. A jump is a reposition that the log didn't mark.
 pub type Cut = reposition | jump | gap | end_of_log
 pub data Stretch { points: List<Point>, cut: Cut }
@@ -53,6 +62,7 @@ pub type Timeline {
   pub readonly is_replaying: Bool = false,
   pub readonly live_until: Millis = 0,   // the last time at which the simulator was live
   points: List<Point> = [],              // the stretch that's still open
+  first_here: Size = 0,                  // which of those points first had the latest position
   live_ms: Millis = 0,                   // live time since the last point
   taken: Set<(Millis, Action)> = Set(),  // the actions outside replays, which one may show again
 
@@ -81,6 +91,7 @@ pub type Timeline {
   // A position that's repeated for up to 2 s, at over 15 kt, keeps its ground speed and its track.
   claim keeps_its_speed(@points)
   claim every stretch in @stretches { keeps_its_speed(stretch.points) }
+  claim @points.is_empty() or is_at_one_position(@points, @first_here, @points.size - 1)
 
 pub fn Timeline.new() -> Timeline { Timeline {} }
 
@@ -424,6 +435,13 @@ fn Timeline.add_sample(edit self, time: Millis, sample: Sample) {
   // The step keeps its rates even if it has no distance, or a landing roll would seem to stop.
   var point = next_point(@points, time, sample, step_ms, is_after_flags)
   if @may_have_moved or is_after_flags { point.step_mm = 0 }
+  if @points.last() is some(last) and sample.position == last.sample.position {
+    is_brief = point.clock - @points[@first_here].clock <= longest_repeat_ms
+    if is_brief and not last.is_slow() { point.velocity = last.velocity }
+  } else {
+    @first_here = @points.size
+  }
+
   @points.push(point)
   (@live_ms, @doubted_ms, @may_have_moved, @flagged) = (0, none, false, none)
   @has_lost_a_reposition = false
