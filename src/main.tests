@@ -204,10 +204,14 @@ test "a bad format exits with 1, and a missing one with 2" with scenarios {
   })
 }
 
-// Debriefs this log at the golden airfield.
-fn run_log(log: [u8], options: Str = "--skip-damaged") -> CommandResult {
+// Debriefs this log at a golden airfield.
+fn run_log(
+  log: [u8],
+  options: Str = "--skip-damaged",
+  airfield: Str = "airfield",
+) -> CommandResult {
   write_file("log.csv", log)
-  write_file("field.json", golden_file("airfield.json"))
+  write_file("field.json", golden_file("{airfield}.json"))
   write_file("school.json", example_limits)
   run_command("log.csv {settings} {options}")
 }
@@ -239,6 +243,15 @@ test "a repeated position changes no outcome, runway or circuit in the example" 
 // The counts of a debrief, and the heading of each attempt.
 fn headlines(text: Str) -> List<Str> {
   text.lines()[..3] + text.lines().filter(line => line.starts_with("Attempt "))
+}
+
+test "a downwind that sags by 99 ft isn't an approach, and a final that loses 100 ft is"
+    with scenarios {
+  (lesson, airfield) = each(("sagging_downwind", "parallel_strip"), ("high_approach", "airfield"))
+  with_tool(() => {
+    expect run_log(golden_file("{lesson}.csv"), options: "", airfield)
+      == CommandResult { stdout: golden_text("{lesson}.txt") }
+  })
 }
 
 test "damaged rows are left out and counted, and over 10 s of them is a gap" with scenarios {
