@@ -263,6 +263,69 @@ test "an approach can begin at up to 80% of its own runway's circuit height" (
     == if excess > 0 { [] } else { [:climb_away] }
 }
 
+test "an approach from above half its runway's circuit height needs 100 ft after a departure" (
+  is_27: Bool,
+  own: CircuitHeight,
+  other: CircuitHeight,
+) {
+  (origin, excess, loss) = (each(Origin.all), each(0.0, 0.1), each(49.9, 50.0, 99.9, 100.0))
+  lowest = F64(own) / 2 + excess
+  var pilot = Pilot { step_ms: 4000 }
+  match origin {
+    :takeoff => {
+      pilot.place(-7000, 0, 0)
+      pilot.fly_to(-6000, 0, 0)
+    }
+    :climb_away => {
+      pilot.place(-7000, 0, 100)
+      pilot.fly_to(-6000, 0, 10)
+    }
+    :mid_air => pilot.place(-6000, 0, lowest)
+  }
+
+  pilot.fly_to(-4000, 0, lowest + loss)
+  pilot.fly_to(-3000, 0, lowest + loss)
+  pilot.fly_to(-2900, 0, lowest)
+  if is_27 { pilot.swap_ends() }
+  lesson = timeline_of(pilot.rows)
+  last =
+    flights(field_with_heights(is_27, own, other), lesson.stretches).last() else panic("it flew")
+  needed = if excess > 0 and origin is not :mid_air { 100.0 } else { 50.0 }
+  expect last.origin == origin and (last.arrival is not none) == (loss >= needed)
+}
+
+type LowDownwind = Int where 600 <= it <= 890
+type Sag = Int where 0 <= it <= 99
+type Skew = Int where -30 <= it <= 30
+
+test "a low downwind that sags is one marked circuit, whatever strip it's in line with" (
+  height: LowDownwind,
+  sag: Sag,
+  skew: Skew,
+  aside: Near,
+  has_gone_around: Bool,
+) {
+  (top, bottom) = (F64(height), F64(height - sag))
+  var pilot = if has_gone_around { Pilot.on_final(2000) } else { Pilot.lined_up(2000) }
+  if has_gone_around { pilot.descend_to(100) } else { pilot.fly_to(200, 0, 0) }
+  for (x, y, feet) in [(2500.0, 0.0, top), (2500.0, 1200.0, top), (1200.0, 1200.0, bottom)] {
+    pilot.fly_to(x, y, feet)
+  }
+
+  pilot.fly_to(-2000, 1200, bottom)
+  pilot.fly_to(-2000, 0, bottom)
+  pilot.land(0)
+  pilot.stop()
+
+  var airfield = field()
+  (y, angle) = (1200 + F64(aside), F64(skew).to_radians())
+  airfield.runways.push(strip("other", 800, y, 800 - 900 * angle.cos(), y + 900 * angle.sin()))
+  lesson = timeline_of(pilot.rows)
+  text = report.debrief(airfield, school(), lesson)
+  expect text.contains(" downwind height error {height - sag - 1000} ft, below ")
+  expect text == report.debrief(field(), school(), lesson)
+}
+
 type OrbitRadius = Int where -900 <= it <= 900 and it.abs() >= 300
 
 test "no flying that stays short of the runway completes a circuit" (
