@@ -95,6 +95,8 @@ Attempts
   circuit's height, and tracks within 30° of a runway inside its funnel. That runs from 5 nm out to
   the runway's middle, and reaches 100 m beyond each edge, widening by 10° from the threshold. So
   breaking off on base isn't an attempt.
+- After a takeoff or a climb away, it has to have lost 100 ft if it's above half of the circuit height
+  of the runway that it's approaching. A loss is counted from the flight's highest point so far.
 - A landing is any wheel contact after flight, with or without an approach, on or off a runway.
 - An attempt's runway is one that it was lined up with, at its touchdown or last before its lowest
   point, or else the nearest. Of several, it's one that the wheels touched, and then the one with the

@@ -143,6 +143,15 @@ it turns early, even for one row, the rest of its climb may be marked as a low d
 climb from a runway that the airfield doesn't list, or one whose takeoff is before the log or a
 reposition, or in the 2 s after.
 
+### A sagging downwind
+A low downwind may sink a little while it's in line with another runway. So after a takeoff or a climb
+away, an approach that begins above half of its runway's circuit height needs a loss of 100 ft, and
+exactly 100 ft is enough. At half that height or lower, and in a flight that begins in the air, 50 ft is.
+
+A downwind that loses that much in line with a runway is still listed as a climb away, and its height
+may go unmarked. And a real go-around from above half the height isn't an attempt if it had lost under
+100 ft, so its two circuits are listed as one.
+
 ### A reposition in a replay
 A `reposition` in a replay that isn't known as recorded is settled by the next live sample. If that's
 no jump from the last one, by NOTES.md's rule for unmarked repositions, and its wheel contact is the

@@ -106,10 +106,6 @@ pub fn Airfield.is_lined_up(self, point: Point) -> Bool {
   @runways.any(runway => runway.is_lined_up(point))
 }
 
-pub fn Airfield.is_on_final(self, point: Point) -> Bool {
-  @runways.any(runway => runway.is_on_final(point))
-}
-
 // The runway that the aircraft is using at the end of this track, or else the nearest. One place
 // can't tell two runways apart where their centerlines cross, so the drift across each counts too.
 // Distances are rounded, so that the angle decides between the two directions of a strip.

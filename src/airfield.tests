@@ -10,6 +10,10 @@ fn flying(x: F64, y: F64, track: F64, height: Feet = 300) -> Point {
   }
 }
 
+fn Airfield.is_on_final(self, point: Point) -> Bool {
+  @runways.any(runway => runway.is_on_final(point))
+}
+
 test "places are measured from the threshold, as the pilot sees them" {
   spot = strip("04", 0, 0, 600, 800).locate(flying(-380, -340, 0))
   expect spot.ahead.is_near(-500, 0.01) and spot.left.is_near(100, 0.01)

@@ -1,6 +1,6 @@
 // Cuts one stretch of flight into circuits, each of which leads to at most one landing attempt.
 // Every Size here is an index into the stretch's points.
-import ./airfield { Airfield }
+import ./airfield { Airfield, Runway }
 import ./geo
 import ./log { HeightChange }
 import ./timeline { Point }
@@ -10,6 +10,9 @@ const airborne_feet: HeightChange = 50
 
 // Being on final is only an approach after this much descent, which a takeoff or a climb lacks.
 const descent_feet: HeightChange = 50
+
+// High in a circuit it takes this much, since a low downwind may sag in line with another runway.
+const high_descent_feet: HeightChange = 100
 
 // A smaller climb on final is a correction of the glide path.
 const climb_away_feet: HeightChange = 200
@@ -60,7 +63,7 @@ pub fn circuits(field: Airfield, points: [Point]) -> List<Circuit> {
 
   // No approach is missed or made up, and each ends as soon as the aircraft climbs away.
   claim every circuit in result {
-    is_first_approach(field, points, circuit.departure.aloft, circuit.attempt)
+    is_first_approach(field, points, circuit.departure, circuit.attempt)
   }
 
   // No flying is skipped: each circuit begins where the one before it left off, to the very end.
@@ -93,7 +96,7 @@ pub fn circuits(field: Airfield, points: [Point]) -> List<Circuit> {
       every j in i + 1..found.size { are_apart(points, found[i], found[j]) }
     }
 
-    attempt = next_attempt(field, points, departure.aloft)
+    attempt = next_attempt(field, points, departure)
     found.push(Circuit { departure, attempt })
     next = (attempt else break).next
   }
@@ -179,31 +182,44 @@ fn takeoff_after(points: [Point], contact: Size) -> Departure? {
 
 fn climb(from: Point, to: Point) -> HeightChange { to.sample.height - from.sample.height }
 
-fn next_attempt(field: Airfield, points: [Point], aloft: Size) -> Attempt? {
-  require aloft < points.size
+fn next_attempt(field: Airfield, points: [Point], departure: Departure) -> Attempt? {
+  require departure.aloft < points.size
   claim match result {
-    none => is_airborne(points, aloft + 1, points.size)
-    some(attempt) => was_flown(points, aloft, attempt)
+    none => is_airborne(points, departure.aloft + 1, points.size)
+    some(attempt) => was_flown(points, departure.aloft, attempt)
   }
 
-  claim is_first_approach(field, points, aloft, result)
+  claim is_first_approach(field, points, departure, result)
 
+  aloft = departure.aloft
   var highest = aloft
   for at in aloft + 1..points.size {
     invariant aloft <= highest < at and every earlier in aloft..at {
       points[earlier].sample.height <= points[highest].sample.height
     }
 
-    invariant every earlier in aloft + 1..at { not is_approaching(field, points, aloft, earlier) }
+    invariant every earlier in aloft + 1..at {
+      not is_approaching(field, points, departure, earlier)
+    }
 
     point = points[at]
     if point.sample.is_on_ground { return landing(points, at, at) }
     if climb(points[highest], point) > 0 { highest = at }
-    is_descending = point.sink_fpm > 0 and climb(point, points[highest]) >= descent_feet
-    if is_descending and field.is_on_final(point) { return follow_approach(field, points, at) }
+    lost = climb(point, points[highest])
+    has_begun = point.sink_fpm > 0 and field.runways.any(runway => {
+      lost >= descent_needed(runway, departure.origin, point) and runway.is_on_final(point)
+    })
+
+    if has_begun { return follow_approach(field, points, at) }
   }
 
   none
+}
+
+// The loss of height that it takes for an approach to this runway to begin at this point.
+fn descent_needed(runway: Runway, origin: Origin, point: Point) -> HeightChange {
+  is_high = point.sample.height.units * 2 > runway.circuit_height_ft * log.units_per_foot
+  if is_high and origin is not :mid_air { high_descent_feet } else { descent_feet }
 }
 
 fn follow_approach(field: Airfield, points: [Point], approach: Size) -> Attempt {
@@ -398,26 +414,35 @@ spec fn was_flown(points: [Point], aloft: Int, attempt: Attempt) -> Bool {
   }
 }
 
-// Whether the aircraft is descending on final, 50 ft or more below where it has been since `aloft`.
-spec fn is_approaching(field: Airfield, points: [Point], aloft: Int, at: Int) -> Bool {
-  0 <= aloft < at < points.size
-    and points[at].sink_fpm > 0
-    and field.is_on_final(points[at])
-    and any earlier in aloft..at {
-      points[earlier].sample.height - points[at].sample.height >= 50
+// Whether the aircraft is descending on a runway's final, 50 ft or more below where it has been
+// since it was aloft. After a takeoff or a climb away, it takes 100 ft above half of that runway's
+// circuit height.
+spec fn is_approaching(field: Airfield, points: [Point], departure: Departure, at: Int) -> Bool {
+  departure.aloft < at < points.size and points[at].sink_fpm > 0 and any runway in field.runways {
+    height = points[at].sample.height
+    is_low = 2 * height.units <= runway.circuit_height_ft * 1_000_000
+    runway.is_on_final(points[at]) and any earlier in departure.aloft..at {
+      lost = points[earlier].sample.height - height
+      lost >= 100 or (lost >= 50 and (is_low or departure.origin is :mid_air))
     }
+  }
 }
 
-// Whether the attempt begins with the first approach after `aloft`, or with a wheel contact before
-// it.
-spec fn is_first_approach(field: Airfield, points: [Point], aloft: Int, attempt: Attempt?) -> Bool {
-  (every at in aloft + 1..(attempt?.approach else points.size) {
-    not is_approaching(field, points, aloft, at)
+// Whether the attempt begins with the first approach after the departure, or with a wheel contact
+// before it.
+spec fn is_first_approach(
+  field: Airfield,
+  points: [Point],
+  departure: Departure,
+  attempt: Attempt?,
+) -> Bool {
+  (every at in departure.aloft + 1..(attempt?.approach else points.size) {
+    not is_approaching(field, points, departure, at)
   })
     and if attempt is some(found) {
       found.approach < points.size
         and (points[found.approach].sample.is_on_ground
-          or (is_approaching(field, points, aloft, found.approach)
+          or (is_approaching(field, points, departure, found.approach)
             and is_followed(field, points, found)))
     }
 }
