@@ -446,6 +446,26 @@ test "a damaged resume is a lost one, and the debrief says what that hides" with
   })
 }
 
+test "a damaged or missing resume is pointed out, though a replay shows it" with scenarios {
+  (log, stdout) = (golden_text("damaged_resume.csv"), golden_text("damaged_resume.txt"))
+  with_tool(() => {
+    expect run_log(log) == CommandResult { stdout }
+    expect run_log(log.replace("34,,,,,,resu\n", ""), each("", "--skip-damaged"))
+      == CommandResult { stdout: stdout.replace("Left out 1 damaged row, at line 18\n", "") }
+  })
+}
+
+test "a damaged resume is pointed out, though the next pause is damaged too" with scenarios {
+  log = example_log.utf8_lossy().replace("\n523.22,", "\nNaN,").replace("\n595.86,", "\nNaN,")
+  with_tool(() => {
+    write_file("field.json", example_airfield)
+    expect run_command("- {settings} --skip-damaged", input: log).stdout.lines()[4..6] == [
+      "A resume or a replay_end may be missing, and nothing from 7:58 to 10:15 counts",
+      "Left out 2 damaged rows, the first at line 481",
+    ]
+  })
+}
+
 // Debriefs 15 s of a steady descent on final, which ends at `end_ft`, against this sink rate.
 fn descent_debrief(fpm: Int, end_ft: F64, max_fpm: Int) -> Text {
   var rows: Text = header
