@@ -1,7 +1,8 @@
 // These tests run the real main on a simulated machine.
+import sim
 import server/scenarios { CommandResult, run_command, start_command, write_file }
 import ./export { HeightUnit, Separator, SpeedUnit }
-import ./log { Row }
+import ./log { Action, Row }
 import ./pilot { Pilot }
 import ./stopwatch { TimeUnit }
 import ./timeline { Cut, Flags }
@@ -464,6 +465,117 @@ test "a damaged resume is pointed out, though the next pause is damaged too" wit
       "Left out 2 damaged rows, the first at line 481",
     ]
   })
+}
+
+// What an instructor does between two spells of flying, and which of its rows are damaged.
+type HoldKind = pause | replay | replay_in_a_pause | pause_in_a_replay
+type Back = Int where 0 <= it <= 12
+
+data Hold {
+  kind: HoldKind,
+  damages_pause: Bool,
+  damages_resume: Bool,
+  damages_replay_end: Bool,
+  rewind: Back,  // a replay goes back this many rows, and shows them all but the last `unshown`
+  unshown: Back?,
+}
+
+type Holds = List<Hold> where 1 <= it.size <= 4
+
+// A line of a log, and the time of its sample if that was really flown.
+data Line { text: Text, flown_at: Int? = none }
+
+// Writes the log of a straight flight, at a row a second. Its clock may stand still in a hold.
+data Logger {
+  clock_runs: Bool,
+  second: Int = 0,
+  flown_seconds: Int = 0,
+  lines: List<Line> = [Line { text: header.trim() }],
+  recording: List<Text> = [],
+}
+
+fn Logger.sample(self) -> Text { "{@second},0,{F64(@flown_seconds) * 0.0003},500,65,0," }
+
+fn Logger.fly(edit self) {
+  for _ in 0..2 {
+    @second += 1
+    @flown_seconds += 1
+    @lines.push(Line { text: @sample(), flown_at: @second * 1000 })
+    @recording.push(@sample())
+  }
+}
+
+fn Logger.wait(edit self) {
+  if @clock_runs { @second += 1 }
+  @lines.push(Line { text: @sample() })
+}
+
+fn Logger.act(edit self, action: Action, is_damaged: Bool = false, is_recorded: Bool = true) {
+  text = "{@second},,,,,,{action.name}"
+  @lines.push(Line { text: if is_damaged { "NaN,,,,,,{action.name}" } else { text } })
+  if is_recorded { @recording.push(text) }
+}
+
+fn Logger.replay(edit self, hold: Hold) {
+  shown = @recording.last_items(hold.rewind)
+  rows = copy shown[..max(shown.size - (hold.unshown else 0), 0)]
+  pause_at = if hold.kind is :pause_in_a_replay { Sim.below(rows.size + 1) } else { -1 }
+  @act(:replay, is_recorded: false)
+  if @clock_runs { @second += 1 }
+  for at in 0..=rows.size {
+    if at == pause_at { @act(:pause, hold.damages_pause, is_recorded: false) }
+    if rows.get(at) is some(text) { @lines.push(Line { text }) }
+  }
+
+  @act(:replay_end, hold.damages_replay_end, is_recorded: false)
+}
+
+fn lines_with(holds: Holds, clock_runs: Bool) -> List<Line> {
+  var logger = Logger { clock_runs }
+  logger.fly()
+  for hold in holds {
+    if hold.kind is :pause | :replay_in_a_pause {
+      logger.act(:pause, hold.damages_pause)
+      if clock_runs { logger.second += 1 }
+    }
+
+    if hold.kind is not :pause { logger.replay(hold) }
+    if hold.kind is not :replay {
+      if Sim.below(2) == 0 { logger.wait() }
+      logger.act(:resume, hold.damages_resume)
+    }
+
+    logger.fly()
+  }
+
+  logger.lines
+}
+
+// The flight in a log that ends after these lines, or none if it's refused.
+fn lesson_of(lines: [Line]) -> Timeline? {
+  reading = read_all(:plain(log.Reader.new()), lines.map(line => line.text[..])) catch _ {
+    return none
+  }
+
+  if reading.damage.hiding_line is none { reading.lesson } else { none }
+}
+
+fn Timeline.says_it_lacks(self, time: Int) -> Bool {
+  @unended.any((from, to) => from <= time <= to) or (not @is_live() and @live_until <= time)
+}
+
+test "whichever actions are damaged, a sample that was flown counts or is said not to" (
+  holds: Holds,
+  clock_runs: Bool,
+) {
+  lines = lines_with(holds, clock_runs)
+  for end in 1..=lines.size {
+    lesson = lesson_of(lines[..end]) else continue
+    counted = lesson.stretches.flat_map(stretch => stretch.points.map(point => point.time))
+    for time in lines[..end].filter_map(line => line.flown_at) {
+      expect counted.has(time) or lesson.says_it_lacks(time)
+    }
+  }
 }
 
 // Debriefs 15 s of a steady descent on final, which ends at `end_ft`, against this sink rate.
