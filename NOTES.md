@@ -1,10 +1,9 @@
 # Notes
 
 ## Open questions
-- Should `--skip-damaged` leave out a line that's cut short inside quotes? The ticket doesn't list a
-  mistake in quoting as damage, and such a line runs on into the next, so today it refuses the log.
-- Should it leave out a damaged `pause` or `replay`? Rules 4 and 5 forbid that if live samples follow,
-  so today that refuses the log too.
+- Should a damaged row in a pause or a replay get the warning of a missing end, even if it shows no
+  action? It may be a `resume` that was cut short before its name, but it may as well be a sample. So
+  today it's as if it had never been logged, and rule 18 doesn't cover it.
 
 ## Rules that must always hold
 Where a log can't show what happened, they hold within the limits that README.md gives.
@@ -27,6 +26,7 @@ Where a log can't show what happened, they hold within the limits that README.md
 15. A log with no damaged row gets the same debrief with `--skip-damaged` as without it.
 16. Without `--skip-damaged`, no row is left out for its damage.
 17. A position that's repeated for up to 2 s, at over 15 kt, is never itself a stop.
+18. Flying that's lost to a damaged `resume` or `replay_end` is never lost in silence.
 
 ## Other rules
 The log
@@ -36,7 +36,9 @@ The log
   it's damaged and `--skip-damaged` leaves it out.
 - A pause and a replay are independent, and the flight goes on only when both have ended. If the log
   ends inside one, the debrief says so. It also does if one is begun again before it has ended, at a
-  later time than the flight stopped, since its end may have been lost.
+  later time than the flight stopped, since its end may have been lost. And it does, up to when the
+  simulator is live again, if a replay ends a pause with a `resume` that's timed after the latest
+  `pause` and before the replay's start.
 - In a replay, a `pause`, `resume` or `reposition` that repeats the time and the action of a row
   outside any replay is part of the recording, and is ignored. Any other action may be the
   instructor's. So may a repeat whose time isn't before the flight stopped, since the clock may be
@@ -86,6 +88,10 @@ Damaged rows, with `--skip-damaged`
   the step is one. In a replay, it's settled as any reposition there is.
 - One that shows a `pause` or a `replay` that isn't already on refuses the log, if a live sample comes
   before its `resume` or `replay_end`. Any other mistake in the log is reported first.
+- One that shows a `resume` in a pause, or a `replay_end` in a replay, doesn't end it. If any sample
+  comes before that hold ends or is begun again, the debrief says that nothing counts from when the
+  flight stopped until the simulator is live again. A hold has one such line, so one that was begun
+  again keeps that earlier end, unless such a sample came later.
 - An export's damaged row keeps the flags that can be read, unless it has too many cells. With too
   few, only `0`, `1`, `false` or `true` can be. If `replaying` can't, it's as in the row before.
 - The count has commas, as in `1,500`, and the line has none.

@@ -97,14 +97,19 @@ exit code is then 0, and if any row was left out, the summary ends with one of t
 - An export's times count from the first live row that's kept.
 - What a damaged row still shows of the instructor's actions isn't ignored. A `reposition` cuts the
   flight, and an export's flags hold. A damaged `pause` or `replay` refuses the log if live samples
-  follow it, since they may not have been flown, so mend that row by hand. After a damaged `resume` or
-  `replay_end`, the debrief says what it couldn't count. NOTES.md has the exact rules.
+  follow it, since they may not have been flown, so mend that row by hand. If samples go uncounted
+  after a damaged `resume` or `replay_end`, the summary says so. NOTES.md has the exact rules.
+
+      A resume or a replay_end may be missing, and nothing from 0:14 to 1:30 counts
 
 These rules have limits.
 - Nothing in a damaged row is judged, so a touchdown, a bounce or a reading outside a limit may be
   missed or placed late.
 - An action or a flag that's lost altogether is as if it had never been logged. So a small reposition
   may be taken as flown, and so may a pause or a replay, unless its end or another flagged row shows it.
+  That includes a row that's cut short before its action, so see [a missing resume](#a-missing-resume).
+- The flying after a damaged `resume` or `replay_end` is pointed out, but isn't debriefed. The line may
+  also be given when only paused or replayed samples followed, and no flying was lost.
 - An export's short row is taken to have lost its last cells. If it lost earlier ones, another
   column's `1` or `true` may be read as a flag.
 
@@ -163,6 +168,16 @@ distance, but it counts in the ground speed, the track and the sink rate, and it
 attempt or a circuit, as a lift of 250 ft between rows that are 2 s apart does. And a recorded one
 with a new time still cuts the flight if the wheels touch or lift in that very step. The attempt may
 then be unfinished, and the rest of a long bounce may be listed as another.
+
+### A missing resume
+With or without `--skip-damaged`, the summary says that a `resume` may be missing if a pause is begun
+again, or if a replay ends it with a `resume` that's timed after the pause and before the replay's
+start. If the log ends in that pause, it says that instead.
+
+Otherwise a missing `resume` isn't noticed. That's so if the next `pause` is lost or damaged too, or if
+a replay shows the `resume` with just the time of the pause, as when the clock stands still, or of the
+replay's start. And if the instructor has paused again before a replay shows it, it ends that pause too,
+so the log is refused at the real `resume`, or if there's none, the paused rows count.
 
 ### A repeated position
 A busy logger may write its last position again. So a row with exactly the latitude and longitude of
@@ -256,7 +271,8 @@ The log
   takes live time backward. But a `resume` needs no pause if it's before the first sample, if a replay
   only shows it again, or if it follows one that may have been replayed, with no live sample between.
 - A pause or a replay that's begun again later, without having ended, is noted with the time that it
-  may have hidden. Its line in the debrief is only tested, and a lost end isn't always noticed.
+  may have hidden. So is a pause whose missing `resume` a replay shows, by the rule above, once the
+  simulator is live again. The line in the debrief is only tested, and a lost end isn't always noticed.
 - The lesson's time and distance are the sums of the steps that began or ended in the air.
 
 An export
@@ -277,8 +293,8 @@ Damaged rows
 - If the count isn't 0, the summary's last line gives it, and the line of the first such row.
 - A row that's left out neither starts an export's time nor moves it on.
 - After a damaged row's reposition, the next live sample begins a new stretch, or in a replay, settles
-  it as usual. Finding the actions and flags that a damaged row shows is only tested, and so is
-  refusing the log for a damaged pause or replay.
+  it as usual. Finding the actions and flags that a damaged row shows is only tested, and so are
+  refusing the log for a damaged pause or replay, and finding the samples that a damaged end hides.
 
 Attempts
 - Once the aircraft is flying, its next approach or wheel contact is always an attempt, and nothing
@@ -327,8 +343,8 @@ airspeed, with orbits and detours, with another strip to leave from or across th
 side and a circuit height for each runway. One circuit is exported with generated separators, units,
 elevations and starting times, and has to get the same debrief each time. That circuit and the example
 lesson are also damaged at generated samples, and have to get the debrief that deleting those rows
-gives, with the count. Damaged actions are only tried in a few fixed cases. No test uses a real
-simulator's log.
+gives, with the count. Generated pauses and replays have any of their `pause`, `resume` and `replay_end`
+rows damaged, and the log may end at any row. No test uses a real simulator's log.
 
 Ten hours at 50 rows a second take one or two seconds and 165 to 245 MB. An export with a clock and
 decimal commas takes about three seconds.

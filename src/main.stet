@@ -48,7 +48,8 @@ fn Reader.add_line(edit self, line: [u8], edit lesson: Timeline, edit damage: Da
   match edit self {
     :plain(reader) => if reader.add_line(line) is some(row) {
       lesson.add(row)
-      damage.follow(row.event, lesson.is_live())
+      damage.follow(row, lesson)
+      if damage.may_be_lost_flying(row) { lesson.add_lost_flying(row.time) }
     }
     :export(reader) => match reader.add_line(line) {
       some(:live(row)) => lesson.add(row)
@@ -117,6 +118,8 @@ fn Reading.leave_out(edit self) {
       if reader.shows(:reposition) { @lesson.add_lost_reposition(@lesson.is_replaying) }
       if reader.shows(:pause) and not @lesson.is_paused { @damage.lose_pause(@line_number) }
       if reader.shows(:replay) and not @lesson.is_replaying { @damage.lose_replay(@line_number) }
+      if reader.shows(:resume) and @lesson.is_paused { @damage.lose_resume() }
+      if reader.shows(:replay_end) and @lesson.is_replaying { @damage.lose_replay_end() }
     }
     :export(reader) => {
       flags = reader.surviving_flags(@lesson.ends_in_a_replay())

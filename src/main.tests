@@ -467,6 +467,34 @@ test "a damaged resume is pointed out, though the next pause is damaged too" wit
   })
 }
 
+test "a lost end has one line, which covers the samples that it may have hidden" with scenarios {
+  // A word is an action, which is damaged if it has an x for its time, and a number is a sample.
+  (rows, until) = each<(Str, Str?)>(
+    ("3:replay x:replay_end 5 x:replay 8:replay_end", "0:08"),
+    ("3:pause x:resume 5 6:pause 7 8:resume", "0:06"),
+    ("3:pause x:resume 5 6:pause x:resume 7 x:pause 8:resume", "0:08"),
+    ("3:pause x:resume 5 6:replay 7:pause 8 9:resume 9:replay_end", "0:07"),
+    ("3:pause 4 x:resume 6:resume 7 7:pause 8 9:resume", none),
+    ("3:pause 4:resume 5:replay 3:pause x:resume 4 8:replay_end", none),
+    ("3:pause 6:replay 4:resume 8:replay_end", "0:08"),
+    ("3:pause 6:replay 3:resume 8:replay_end", none),
+    ("3:pause 6:replay 6:resume 8:replay_end", none),
+  )
+  written = rows.words().map(word => match word.cut(':') {
+    (time, some(action)) => "{time},,,,,,{action}\n"
+    (time, none) => "{time},0,0,9,0,0,\n"
+  })
+
+  with_tool(() => {
+    debriefed = run_log("{short_log}{written.join("")}10,0,0,9,0,0,\n")
+    expect debriefed.exit_code == 0
+    expect debriefed.stdout.lines().filter(line => line.ends_with(" counts")) == match until {
+      some(to) => ["A resume or a replay_end may be missing, and nothing from 0:03 to {to} counts"]
+      none => []
+    }
+  })
+}
+
 // What an instructor does between two spells of flying, and which of its rows are damaged.
 type HoldKind = pause | replay | replay_in_a_pause | pause_in_a_replay
 type Back = Int where 0 <= it <= 12

@@ -79,7 +79,13 @@ pub type Timeline {
   // From a flagged row until the next live sample, the flags of the latest one.
   flagged: Flags? = none,
 
-  // For each hold that was begun again without ending, when the flight stopped and when that was.
+  replay_from: Millis = 0,  // when the latest replay began
+
+  // While the simulator seems to be held, the latest time at which it may really have been flying.
+  lost_until: Millis? = none,
+
+  // For each hold that may have lost its end, when the flight stopped, and when the hold was begun
+  // again or else the simulator was live.
   pub readonly unended: Map<Millis, Millis> = Map(),
 } where live_ms <= live_until and (doubted_ms else 0) <= live_until
   // In every stretch, the steps and the clock account for just the flight from point to point.
@@ -93,6 +99,9 @@ pub type Timeline {
   claim every stretch in @stretches { keeps_its_speed(stretch.points) }
   claim @points.is_empty() or is_at_one_position(@points, @first_here, @points.size - 1)
 
+  // Flying that may have been lost is settled by the time that the simulator is live again.
+  claim @lost_until is none or @is_paused or @is_replaying
+
 pub fn Timeline.new() -> Timeline { Timeline {} }
 
 pub fn Timeline.is_live(self) -> Bool { not @is_paused and not @is_replaying }
@@ -102,6 +111,11 @@ pub fn Timeline.ends_in_a_replay(self) -> Bool {
 }
 
 pub fn Timeline.ends_in_a_pause(self) -> Bool { @is_paused or (@flagged?.is_paused else false) }
+
+// Whether an action with this time may be one that a replay shows, even if it isn't known as one.
+pub fn Timeline.may_be_recorded(self, time: Millis) -> Bool {
+  @is_replaying and time <= @replay_from
+}
 
 pub fn Timeline.add(edit self, row: Row) {
   spec was_held = old @is_paused or old @is_replaying
@@ -138,10 +152,30 @@ pub fn Timeline.add(edit self, row: Row) {
   }
 
   // One that's begun again later may have lost its end, so the time that it hid is kept, for good.
-  claim if succeeds and is_new and is_begun_again(old self, row) {
+  // So is the time until the simulator is live again, if flying may have been lost beyond that.
+  claim if succeeds
+      and is_new
+      and (is_begun_again(old self, row)
+        or (row.event is :action(_) and @is_live() and has_untold_flying(old self))) {
     @unended.get(old @live_until) == row.time
   } else {
     identical(@unended, old @unended)
+  }
+
+  // Such flying isn't forgotten before then. A replay that shows a missing resume is a sign of it.
+  claim if succeeds and is_new {
+    @lost_until
+      == if row.event is :action(_) and @is_live() {
+        none
+      } else if shows_a_missing_resume(old self, row) {
+        max(old @replay_from, old @lost_until else 0)
+      } else {
+        old @lost_until
+      }
+  }
+
+  claim if succeeds and is_new {
+    @replay_from == if row.event is :action(:replay) { row.time } else { old @replay_from }
   }
 
   claim every from: Millis {
@@ -290,6 +324,13 @@ pub fn Timeline.add_lost_reposition(edit self, is_in_a_replay: Bool) {
   if is_in_a_replay { @may_have_moved = true } else { @has_lost_a_reposition = true }
 }
 
+// Takes a time at which the simulator seems to be held, but may have been flying.
+pub fn Timeline.add_lost_flying(edit self, time: Millis) {
+  require not @is_live()
+
+  @lost_until = max(time, @lost_until else time)
+}
+
 spec fn is_shown_again(before: Timeline, row: Row) -> Bool {
   before.is_replaying
     and row.event is :action(action)
@@ -315,6 +356,20 @@ spec fn is_begun_again(before: Timeline, row: Row) -> Bool {
     :action(:replay) => before.is_replaying
     else => false
   }
+}
+
+// Whether flying may have been lost at a time that isn't yet noted for this hold.
+spec fn has_untold_flying(before: Timeline) -> Bool {
+  before.lost_until is some(until) and until > (before.unended.get(before.live_until) else -1)
+}
+
+// Whether a replay ends a pause with a resume that's timed after the pause and before the replay.
+spec fn shows_a_missing_resume(before: Timeline, row: Row) -> Bool {
+  paused_at = before.unended.get(before.live_until) else before.live_until
+  row.event is :action(:resume)
+    and before.is_paused
+    and before.is_replaying
+    and paused_at < row.time < before.replay_from
 }
 
 spec fn closed(stretches: [Stretch], points: List<Point>, cut: Cut) -> [Stretch] {
@@ -381,17 +436,23 @@ fn Timeline.is_recorded(self, time: Millis, action: Action) -> Bool {
 fn Timeline.act(edit self, time: Millis, action: Action) {
   if not @is_replaying { @taken.add((time, action)) }
 
+  noted_until = @unended.get(@live_until)
   is_repeat = (action is :pause and @is_paused) or (action is :replay and @is_replaying)
   if is_repeat and time > @live_until { @unended[@live_until] = time }
   match action {
     :pause => @is_paused = true
-    :replay => @is_replaying = true
+    :replay => (@is_replaying, @replay_from) = (true, time)
     :reposition => @reposition(@is_replaying)
     :resume => {
       // Many simulators start out paused, and only log the resume.
       has_flown = not (@stretches.is_empty() and @points.is_empty())
       if not @is_paused {
         if @doubted_ms is some(ms) { @live_ms = ms } else if has_flown { fail Problem.not_paused }
+      }
+
+      // A replay can only show a resume from within this pause if the log has lost it.
+      if @is_paused and @is_replaying and (noted_until else @live_until) < time < @replay_from {
+        @add_lost_flying(@replay_from)
       }
 
       @is_paused = false
@@ -404,8 +465,13 @@ fn Timeline.act(edit self, time: Millis, action: Action) {
   }
 
   // If this action brought the simulator back to life, the time in between is skipped.
-  if @is_live() {
+  if not @is_paused and not @is_replaying {
+    lost_until = @lost_until.take()
     if time < @live_until { fail Problem.time_goes_back }
+    if lost_until is some(until) and (noted_until.map(noted => noted < until) else true) {
+      @unended[@live_until] = time
+    }
+
     @live_until = time
   }
 }
