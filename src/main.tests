@@ -255,6 +255,13 @@ test "a downwind that sags by 99 ft isn't an approach, and a final that loses 10
   })
 }
 
+test "a circuit at 105 kt isn't cut where two rows share a whole second" with scenarios {
+  with_tool(() => {
+    expect run_log(golden_file("whole_seconds.csv"), options: "")
+      == CommandResult { stdout: golden_text("whole_seconds.txt") }
+  })
+}
+
 test "damaged rows are left out and counted, and over 10 s of them is a gap" with scenarios {
   lesson = each("damaged_readings", "cut_short", "damaged_gap")
   with_tool(() => {
