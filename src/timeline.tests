@@ -103,6 +103,23 @@ test "a steady glide has steady rates, however coarse its log's times are" (
   expect_steady_rates(timeline_of(pilot.rows))
 }
 
+type StepMs = Int where 200 <= it <= 1000
+type Airspeed = Int where 40 <= it <= 250
+type ClimbFpm = Int where -4000 <= it <= 4000
+
+test "whole seconds for times never cut a flight, or change its distance" (
+  step_ms: StepMs,
+  knots: Airspeed,
+  fpm: ClimbFpm,
+) {
+  var pilot = Pilot { step_ms }
+  pilot.place(0, 0, 5000, knots)
+  pilot.fly_to(F64(knots * 60) * geo.knot, 0, F64(5000 + fpm), knots)
+  exact = summary(pilot)
+  for edit row in pilot.rows { row.time -= row.time % 1000 }
+  expect summary(pilot) == ([:end_of_log], exact.1, exact.2)
+}
+
 test "a repeated position keeps its ground speed for 2 s of flying time, and then has none" (
   rows_per_second: RowsPerSecond,
   is_paused: Bool,
