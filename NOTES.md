@@ -46,7 +46,8 @@ The log
   and such a `reposition` is settled by the next live sample, as README.md says. If a repeat ends a
   pause, and another `resume` comes before any live sample, the pause lasted until that one.
 - A step that can't have been flown is a reposition, even if it isn't marked. That's 50 m more than
-  twice the airspeed plus 60 kt would cover, or 30 ft more than 9,000 fpm would.
+  twice the airspeed plus 60 kt would cover, or 30 ft more than 9,000 fpm would. Two samples that
+  share a whole second are tested as README.md says. A damaged row's `reposition` is an action between them.
 - More than 10 s without a sample isn't flying time. It's a pause if the aircraft stayed put, and
   otherwise it cuts the flight as a reposition does.
 - Ground speed, track and sink rate are taken over the last second or more, from the first of any

@@ -193,6 +193,16 @@ These rules have limits.
   in a log of many rows a second. If it goes on from where it stuck, they may be slow enough for a stop.
 - A touchdown in a repeat is placed where the position stuck.
 
+### Whole seconds
+Two samples that have the same time, a whole second, and no action between them, are tested for a jump
+as if they were 1 s apart. The step still has its distance and no time. An export's seconds count from
+its first live row.
+
+So an unmarked reposition between two such rows is missed if it could have been flown in 1 s, as 180 ft
+can, or 147 m at 65 kt. If the time that they share has a fraction, or there's an action between them,
+a move of over 50 m or 30 ft is still a jump. And the rates are only as exact as the times: at just
+over a row a second, the row after such a pair has twice the real sink rate, which may be marked.
+
 ### A failed airspeed
 A full stop goes by the ground speed alone. But a stretch of flight that begins in the air with no
 airspeed can't be told from slewing, so its first landing is left out, and the debrief warns of it.
@@ -266,7 +276,8 @@ The log
 - A marked reposition outside a replay ends the stretch, and the move to the next stretch has no time
   and no distance. No row of a replay adds to the flight or cuts it. A reposition there is ignored if
   it's only shown again, and otherwise [the next live sample settles it](#a-reposition-in-a-replay).
-  Spotting a jump is only tested.
+  Two samples in one whole second, with no action between them, are tested for a jump as if they were
+  1 s apart. Spotting a jump is only tested.
 - A row that has been read is refused exactly when it ends a pause or a replay that never began, or
   takes live time backward. But a `resume` needs no pause if it's before the first sample, if a replay
   only shows it again, or if it follows one that may have been replayed, with no live sample between.

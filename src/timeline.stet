@@ -15,8 +15,9 @@ pub const taxi_knots = 15
 // A busy logger may write its last position again for this long.
 const longest_repeat_ms = 2000
 
-// A step across flagged rows has no time, so it's tested for a jump as if it took this long.
-const flagged_step_ms = 1000
+// A step has no time if it's across flagged rows, or within one second of a log that has only whole
+// seconds. So it's tested for a jump as if it took this long.
+const timeless_step_ms = 1000
 
 // How far a step may go beyond what its speed explains, before it's taken for a reposition.
 const jump_slack_meters = 50.0
@@ -75,6 +76,9 @@ pub type Timeline {
 
   // Since the last live sample, a damaged row outside any replay had a reposition.
   has_lost_a_reposition: Bool = false,
+
+  // Since the last live sample, the instructor has done something.
+  has_acted: Bool = false,
 
   // From a flagged row until the next live sample, the flags of the latest one.
   flagged: Flags? = none,
@@ -219,7 +223,11 @@ pub fn Timeline.add(edit self, row: Row) {
     }
   }
 
-  // So are a damaged row's reposition, and flagged rows.
+  // So are any action, a damaged row's reposition, and flagged rows.
+  claim if succeeds and is_new {
+    @has_acted == (row.event is :action(_) or (was_held and old @has_acted))
+  }
+
   claim if succeeds {
     @has_lost_a_reposition == (old @has_lost_a_reposition and (was_held or row.event is :action(_)))
   }
@@ -242,15 +250,22 @@ pub fn Timeline.add(edit self, row: Row) {
   // After a reposition in a replay, it also does if the wheel contact has changed, and otherwise
   // its step has no distance. After flagged rows, the step has no time and no distance, is never a
   // gap, and has to be one that can be flown in 1 s. After a damaged row's reposition outside a
-  // replay, it always opens a stretch.
+  // replay, it always opens a stretch. A step within one whole second, with no action in it, also
+  // has to be one that can be flown in 1 s.
   claim if not was_held and row.event is :sample(sample) and row.time >= old @live_until {
     live_ms = old @live_ms + row.time - old @live_until
     is_across = old @flagged is not none
     is_gap = live_ms > 10_000 and not is_across
     step_ms = if is_gap or is_across { 0 } else { live_ms }
     is_marked = old @may_have_moved
+    is_in_one_second =
+      (old @points).last()?.time == row.time and row.time % 1000 == 0 and not old @has_acted
     can_go_on = (old @points).last() is some(from)
-      and not is_jump(from.sample, sample, if is_across { 1000 } else { step_ms })
+      and not is_jump(
+        from.sample,
+        sample,
+        if is_across or is_in_one_second { 1000 } else { step_ms },
+      )
       and (not is_marked or from.sample.is_on_ground == sample.is_on_ground)
     goes_on = can_go_on and not old @has_lost_a_reposition
     cut: Cut = if is_marked or can_go_on { :reposition } else if is_gap { :gap } else { :jump }
@@ -321,6 +336,7 @@ pub fn Timeline.add_lost_reposition(edit self, is_in_a_replay: Bool) {
   claim @has_lost_a_reposition == (old @has_lost_a_reposition or not is_in_a_replay)
   claim identical(@points, old @points) and identical(@stretches, old @stretches)
 
+  @has_acted = true
   if is_in_a_replay { @may_have_moved = true } else { @has_lost_a_reposition = true }
 }
 
@@ -434,6 +450,7 @@ fn Timeline.is_recorded(self, time: Millis, action: Action) -> Bool {
 }
 
 fn Timeline.act(edit self, time: Millis, action: Action) {
+  @has_acted = true
   if not @is_replaying { @taken.add((time, action)) }
 
   noted_until = @unended.get(@live_until)
@@ -487,8 +504,9 @@ fn Timeline.add_sample(edit self, time: Millis, sample: Sample) {
   is_gap = @live_ms > longest_step_ms and not is_after_flags
   step_ms: u32 = if is_gap or is_after_flags { 0 } else { u32(@live_ms) }
   if @points.last() is some(last) {
-    has_jumped =
-      is_jump(last.sample, sample, if is_after_flags { flagged_step_ms } else { step_ms })
+    is_in_one_second = time == last.time and time % 1000 == 0 and not @has_acted
+    tested_ms = if is_after_flags or is_in_one_second { timeless_step_ms } else { step_ms }
+    has_jumped = is_jump(last.sample, sample, tested_ms)
     if @may_have_moved and (has_jumped or last.sample.is_on_ground != sample.is_on_ground) {
       @cut(:reposition)
     } else if has_jumped {
@@ -510,7 +528,7 @@ fn Timeline.add_sample(edit self, time: Millis, sample: Sample) {
 
   @points.push(point)
   (@live_ms, @doubted_ms, @may_have_moved, @flagged) = (0, none, false, none)
-  @has_lost_a_reposition = false
+  (@has_lost_a_reposition, @has_acted) = (false, false)
 }
 
 fn Timeline.cut(edit self, cut: Cut) {

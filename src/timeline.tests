@@ -358,9 +358,9 @@ test "a move that can't have been flown is a reposition, even if it isn't marked
   expect summary(pilot) == ([:jump, :end_of_log], 60, 2000)
 }
 
-// The cuts in a log of two samples, the first of which is at the origin at 1,000 ft.
+// The cuts in a log of two samples, the first of which is at the origin at 1,000 ft, at 0.5 s.
 fn cuts_of_step(step_ms: Int, meters: F64, feet: F64, knots: (Int, Int) = (65, 65)) -> List<Cut> {
-  var pilot = Pilot {}
+  var pilot = Pilot { time: 500 }
   pilot.place(0, 0, 1000, knots.0)
   pilot.time += step_ms
   pilot.place(meters, 0, 1000 + feet, knots.1)
@@ -379,6 +379,22 @@ test "a step may climb or sink 30 ft more than 9,000 fpm would" {
   (step_ms, feet) = each((0, 30.0), (1000, 180.0), (4000, 630.0))
   expect cuts_of_step(step_ms, 0, sign * feet) == [:end_of_log]
   expect cuts_of_step(step_ms, 0, sign * (feet + 0.1)) == [:jump, :end_of_log]
+}
+
+test "a step within one whole second is tested as one of 1 s, unless it has an action" {
+  (y, feet, is_over_1_s) =
+    each((147.7, 0.0, false), (147.8, 0.0, true), (0.0, 180.0, false), (0.0, 180.1, true))
+  actions = each<List<Action>>([], [:pause, :resume], [:replay, :replay_end])
+  var pilot = cruising()
+  pilot.pause_after(10)
+  for action in actions { pilot.act(action) }
+  pilot.place(1000, y, 1000 + feet)
+  expect summary(pilot)
+    == if is_over_1_s or not actions.is_empty() {
+      ([:jump, :end_of_log], 30, 1000)
+    } else {
+      ([:end_of_log], 30, 1000 + geo.whole(y))
+    }
 }
 
 test "a rate is taken from the latest point that's at least a second old" {
