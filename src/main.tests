@@ -416,10 +416,20 @@ test "a damaged pause or replay refuses the log if its rows would pass for fligh
   row = each("NaN,,,,,,pause", "3,,,,,,pau", "3,replay", "3,,,,,,repl")
   ending = each("", "x,,,,,,resume\n", "5,,,,,,pause\n6,,,,,,resume\n")
   with_tool(() => {
-    expect run_log("{short_log}{row}\n4,0,0,9,0,0,\n{ending}") == refusal(
-      1,
-      "log.csv: line 4: a damaged row may begin a pause or a replay, so it isn't known which rows were flown",
-    )
+    expect run_log("{short_log}{row}\n4,0,0,9,0,0,\n{ending}") == refusal_of_a_damaged_start(4)
+  })
+}
+
+fn refusal_of_a_damaged_start(line: Int) -> CommandResult {
+  refusal(
+    1,
+    "log.csv: line {line}: a damaged row may begin a pause or a replay, so it isn't known which rows were flown",
+  )
+}
+
+test "a damaged pause refuses the log, though a replay shows an earlier resume" with scenarios {
+  with_tool(() => {
+    expect run_log(golden_file("damaged_pause.csv")) == refusal_of_a_damaged_start(75)
   })
 }
 
