@@ -527,14 +527,18 @@ data Hold {
 
 type Holds = List<Hold> where 1 <= it.size <= 4
 
-// A line of a log, and the time of its sample if that was really flown.
-data Line { text: Text, flown_at: Int? = none }
+data Line {
+  text: Text,
+  flown_at: Int? = none,                  // the time of a sample that was really flown
+  follows_a_damaged_pause: Bool = false,  // of a sample in that pause, or in the flying after it
+}
 
 // Writes the log of a straight flight, at a row a second. Its clock may stand still in a hold.
 data Logger {
   clock_runs: Bool,
   second: Int = 0,
   flown_seconds: Int = 0,
+  follows_a_damaged_pause: Bool = false,
   lines: List<Line> = [Line { text: header.trim() }],
   recording: List<Text> = [],
 }
@@ -545,14 +549,19 @@ fn Logger.fly(edit self) {
   for _ in 0..2 {
     @second += 1
     @flown_seconds += 1
-    @lines.push(Line { text: @sample(), flown_at: @second * 1000 })
+    @lines.push(Line {
+      text: @sample(),
+      flown_at: @second * 1000,
+      follows_a_damaged_pause: @follows_a_damaged_pause,
+    })
+
     @recording.push(@sample())
   }
 }
 
 fn Logger.wait(edit self) {
   if @clock_runs { @second += 1 }
-  @lines.push(Line { text: @sample() })
+  @lines.push(Line { text: @sample(), follows_a_damaged_pause: @follows_a_damaged_pause })
 }
 
 fn Logger.act(edit self, action: Action, is_damaged: Bool = false, is_recorded: Bool = true) {
@@ -579,6 +588,7 @@ fn lines_with(holds: Holds, clock_runs: Bool) -> List<Line> {
   var logger = Logger { clock_runs }
   logger.fly()
   for hold in holds {
+    logger.follows_a_damaged_pause = hold.damages_pause and hold.kind is not :replay
     if hold.kind is :pause | :replay_in_a_pause {
       logger.act(:pause, hold.damages_pause)
       if clock_runs { logger.second += 1 }
@@ -620,6 +630,20 @@ test "whichever actions are damaged, a sample that was flown counts or is said n
     for time in lines[..end].filter_map(line => line.flown_at) {
       expect counted.has(time) or lesson.says_it_lacks(time)
     }
+  }
+}
+
+test "whatever a replay shows, no row and no time of a damaged pause counts as flying" (
+  holds: Holds,
+  clock_runs: Bool,
+) {
+  lines = lines_with(holds, clock_runs)
+  for at, line in lines {
+    if not line.follows_a_damaged_pause { continue }
+    lesson = lesson_of(lines[..=at]) else continue
+    if not lesson.is_live() { continue }
+    point = lesson.stretches.last()?.points.last() else panic("the sample counted")
+    expect point.time == line.flown_at and point.step_ms <= 1000
   }
 }
 
