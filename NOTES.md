@@ -27,6 +27,7 @@ Where a log can't show what happened, they hold within the limits that README.md
 16. Without `--skip-damaged`, no row is left out for its damage.
 17. A position that's repeated for up to 2 s, at over 15 kt, is never itself a stop.
 18. Flying that's lost to a damaged `resume` or `replay_end` is never lost in silence.
+19. Time after a damaged `pause` never counts as flying because of what a replay shows.
 
 ## Other rules
 The log
@@ -87,12 +88,18 @@ Damaged rows, with `--skip-damaged`
   With more or fewer cells than the header, it also does if any cell is the whole name.
 - One that shows a `reposition` still cuts the flight at the next live sample, as a jump or a gap if
   the step is one. In a replay, it's settled as any reposition there is.
-- One that shows a `pause` or a `replay` that isn't already on refuses the log, if a live sample comes
+- One that shows a `pause`, or a `replay` that isn't already on, refuses the log if a live sample comes
   before its `resume` or `replay_end`. Any other mistake in the log is reported first.
+- A `resume` in a replay doesn't end such a pause unless it's timed after the replay's start. None does if
+  a `replay_end` may have been lost, or if a replay began after live time had passed in that pause.
+- But a damaged `pause` in a replay is taken as recorded, if it's the only one, and that replay shows
+  samples and then a `resume` without the `pause` that was logged for it.
 - One that shows a `resume` in a pause, or a `replay_end` in a replay, doesn't end it. If any sample
   comes before that hold ends or is begun again, the debrief says that nothing counts from when the
   flight stopped until the simulator is live again. A hold has one such line, so one that was begun
   again keeps that earlier end, unless such a sample came later.
+- Once such an action has been lost, a replay may show a `pause` that's taken for a new one. The samples
+  in that pause get the same line.
 - An export's damaged row keeps the flags that can be read, unless it has too many cells. With too
   few, only `0`, `1`, `false` or `true` can be. If `replaying` can't, it's as in the row before.
 - The count has commas, as in `1,500`, and the line has none.

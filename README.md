@@ -97,7 +97,8 @@ exit code is then 0, and if any row was left out, the summary ends with one of t
 - An export's times count from the first live row that's kept.
 - What a damaged row still shows of the instructor's actions isn't ignored. A `reposition` cuts the
   flight, and an export's flags hold. A damaged `pause` or `replay` refuses the log if live samples
-  follow it, since they may not have been flown, so mend that row by hand. If samples go uncounted
+  follow it, since they may not have been flown, so mend that row by hand. A `resume` that a later
+  replay shows doesn't change that. If samples go uncounted
   after a damaged `resume` or `replay_end`, the summary says so. NOTES.md has the exact rules.
 
       A resume or a replay_end may be missing, and nothing from 0:14 to 1:30 counts
@@ -110,6 +111,12 @@ These rules have limits.
   That includes a row that's cut short before its action, so see [a missing resume](#a-missing-resume).
 - The flying after a damaged `resume` or `replay_end` is pointed out, but isn't debriefed. The line may
   also be given when only paused or replayed samples followed, and no flying was lost.
+- A `resume` in a replay, with no later time than the replay's start, may be a recorded one. So even if
+  it's the instructor's, it doesn't end a damaged `pause`, and the log is refused.
+- A damaged `pause` in a replay is taken as recorded if that replay then shows a `resume` without its
+  `pause`. That's wrong if the replay began among that pause's samples, and the instructor paused there.
+- If a whole `pause` follows a damaged `pause` or `replay`, with no sample between, the time up to it is
+  taken as live, which can add up to 10 s to one step.
 - An export's short row is taken to have lost its last cells. If it lost earlier ones, another
   column's `1` or `true` may be read as a flag.
 
@@ -302,6 +309,8 @@ Damaged rows
   tested, and so is going on past them. Lines that an open quote takes in aren't seen as rows, so they
   may go uncounted.
 - If the count isn't 0, the summary's last line gives it, and the line of the first such row.
+- Once a damaged `pause` is found outside a replay, no row of a replay that's timed at or before that
+  replay's start ends it.
 - A row that's left out neither starts an export's time nor moves it on.
 - After a damaged row's reposition, the next live sample begins a new stretch, or in a replay, settles
   it as usual. Finding the actions and flags that a damaged row shows is only tested, and so are

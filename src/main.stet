@@ -116,9 +116,9 @@ fn Reading.leave_out(edit self) {
   match @reader {
     :plain(reader) => {
       if reader.shows(:reposition) { @lesson.add_lost_reposition(@lesson.is_replaying) }
-      if reader.shows(:pause) and not @lesson.is_paused { @damage.lose_pause(@line_number) }
+      if reader.shows(:pause) { @damage.lose_pause(@line_number, @lesson) }
       if reader.shows(:replay) and not @lesson.is_replaying { @damage.lose_replay(@line_number) }
-      if reader.shows(:resume) and @lesson.is_paused { @damage.lose_resume() }
+      if reader.shows(:resume) { @damage.lose_resume(@lesson) }
       if reader.shows(:replay_end) and @lesson.is_replaying { @damage.lose_replay_end() }
     }
     :export(reader) => {

@@ -484,26 +484,81 @@ test "a damaged resume is pointed out, though the next pause is damaged too" wit
   })
 }
 
+// Has these rows from line 4, and then a sample at 10 s. A number is a sample's time, and an action
+// is damaged if it has an x for its time.
+fn log_with(rows: Str) -> Text {
+  written = rows.words().map(word => match word.cut(':') {
+    (time, some(action)) => "{time},,,,,,{action}\n"
+    (time, none) => "{time},0,0,9,0,0,\n"
+  })
+
+  "{short_log}{written.join("")}10,0,0,9,0,0,\n"
+}
+
+test "a resume that may be a recorded one doesn't end the instructor's damaged pause"
+    with scenarios {
+  (rows, line) = each(
+    ("3:pause 4:resume x:pause 5:replay 2 4:resume 6:replay_end", 6),
+    ("3:pause 3:resume x:pause 3:replay 3:pause 3:resume 3:replay_end", 6),
+    ("3:pause x:resume 5 x:pause 6:replay 2 3:pause 4:resume 7:replay_end", 7),
+    ("x:pause 6:replay 2 3:pause 7:replay_end 8:resume", 4),
+    ("3:pause 4:resume 5:replay x:replay_end 6 x:pause x:replay 4:resume 7:replay_end", 9),
+    ("3:replay x:replay_end 4:pause 5:resume x:pause x:replay 4:pause 5:resume 6:replay_end", 8),
+    (
+      "3:pause x:resume 4:replay 4:pause 4:replay_end 4:resume 5:replay 2 x:pause 4:resume 5:replay_end",
+      12,
+    ),
+    (
+      "3:pause 3:replay x:replay_end 3:resume 4:replay 4:pause 4:replay_end 4:resume 5 5:replay 2 x:pause 4:resume 5:replay_end",
+      15,
+    ),
+    ("x:pause 3:replay x:replay_end x:resume 5 5:pause 6:replay 7:replay_end 8:resume", 4),
+    ("3:pause 4:resume 5:replay 2 x:pause 3:pause 3 4:resume 6:replay_end", 8),
+    ("3:pause 4:resume 5:replay x:pause 4:resume 6:replay_end", 7),
+    ("3:pause 4:resume 5:replay 2 x:pause x:pause 4:resume 6:replay_end", 8),
+    ("3:pause 4:resume 5:replay x:pause 6:replay_end 6:replay 2 4:resume 7:replay_end", 7),
+    ("3:replay 3:pause 3:replay_end 4:resume 5:replay 2 x:pause 4:resume 6:replay_end", 10),
+    ("3:replay 3:pause 3:replay_end x:resume 5:replay 2 x:pause 4:resume 6:replay_end", 10),
+  )
+  with_tool(() => {
+    expect run_log(log_with(rows)) == refusal_of_a_damaged_start(line)
+  })
+}
+
+test "a damaged pause that's only shown, or that the instructor ends, is left out" with scenarios {
+  rows = each(
+    "3:pause 4:resume 5:replay 2 x:pause 3 4:resume 6:replay_end",
+    "3:pause 4:resume 5:pause 5:replay 2 x:pause 5:replay_end 6:resume",
+    "3:pause x:pause 5:replay 2 6:resume 7:replay_end",
+    "x:pause 2:replay 2 2:pause 2:replay_end 8:resume",
+  )
+  with_tool(() => {
+    expect (last_line(log_with(rows)) else "").starts_with("Left out 1 damaged row, at line ")
+  })
+}
+
 test "a lost end has one line, which covers the samples that it may have hidden" with scenarios {
-  // A word is an action, which is damaged if it has an x for its time, and a number is a sample.
   (rows, until) = each<(Str, Str?)>(
     ("3:replay x:replay_end 5 x:replay 8:replay_end", "0:08"),
     ("3:pause x:resume 5 6:pause 7 8:resume", "0:06"),
     ("3:pause x:resume 5 6:pause x:resume 7 x:pause 8:resume", "0:08"),
     ("3:pause x:resume 5 6:replay 7:pause 8 9:resume 9:replay_end", "0:07"),
+    (
+      "3:pause 3:replay x:replay_end 3:resume 4 4:replay 3:pause 4:replay_end 6 x:pause 8:resume",
+      "0:08",
+    ),
+    (
+      "x:pause 2:replay 2:pause 2:replay_end 2:resume 3 3:replay 2:pause 2:resume 3:replay_end 5 x:pause 8:resume",
+      "0:08",
+    ),
     ("3:pause 4 x:resume 6:resume 7 7:pause 8 9:resume", none),
     ("3:pause 4:resume 5:replay 3:pause x:resume 4 8:replay_end", none),
     ("3:pause 6:replay 4:resume 8:replay_end", "0:08"),
     ("3:pause 6:replay 3:resume 8:replay_end", none),
     ("3:pause 6:replay 6:resume 8:replay_end", none),
   )
-  written = rows.words().map(word => match word.cut(':') {
-    (time, some(action)) => "{time},,,,,,{action}\n"
-    (time, none) => "{time},0,0,9,0,0,\n"
-  })
-
   with_tool(() => {
-    debriefed = run_log("{short_log}{written.join("")}10,0,0,9,0,0,\n")
+    debriefed = run_log(log_with(rows))
     expect debriefed.exit_code == 0
     expect debriefed.stdout.lines().filter(line => line.ends_with(" counts")) == match until {
       some(to) => ["A resume or a replay_end may be missing, and nothing from 0:03 to {to} counts"]
@@ -520,6 +575,7 @@ data Hold {
   kind: HoldKind,
   damages_pause: Bool,
   damages_resume: Bool,
+  damages_replay: Bool,  // only after a damaged replay_end, so that it hides that loss
   damages_replay_end: Bool,
   rewind: Back,  // a replay goes back this many rows, and shows them all but the last `unshown`
   unshown: Back?,
@@ -538,6 +594,7 @@ data Logger {
   clock_runs: Bool,
   second: Int = 0,
   flown_seconds: Int = 0,
+  has_damaged_an_end: Bool = false,  // of the latest replay
   follows_a_damaged_pause: Bool = false,
   lines: List<Line> = [Line { text: header.trim() }],
   recording: List<Text> = [],
@@ -574,7 +631,7 @@ fn Logger.replay(edit self, hold: Hold) {
   shown = @recording.last_items(hold.rewind)
   rows = copy shown[..max(shown.size - (hold.unshown else 0), 0)]
   pause_at = if hold.kind is :pause_in_a_replay { Sim.below(rows.size + 1) } else { -1 }
-  @act(:replay, is_recorded: false)
+  @act(:replay, hold.damages_replay and @has_damaged_an_end, is_recorded: false)
   if @clock_runs { @second += 1 }
   for at in 0..=rows.size {
     if at == pause_at { @act(:pause, hold.damages_pause, is_recorded: false) }
@@ -582,6 +639,7 @@ fn Logger.replay(edit self, hold: Hold) {
   }
 
   @act(:replay_end, hold.damages_replay_end, is_recorded: false)
+  @has_damaged_an_end = hold.damages_replay_end
 }
 
 fn lines_with(holds: Holds, clock_runs: Bool) -> List<Line> {

@@ -83,7 +83,7 @@ pub type Timeline {
   // From a flagged row until the next live sample, the flags of the latest one.
   flagged: Flags? = none,
 
-  replay_from: Millis = 0,  // when the latest replay began
+  pub readonly replay_from: Millis = 0,  // when the latest replay began
 
   // While the simulator seems to be held, the latest time at which it may really have been flying.
   lost_until: Millis? = none,
