@@ -205,6 +205,15 @@ test "a bad format exits with 1, and a missing one with 2" with scenarios {
   })
 }
 
+test "an unknown separator is told the choices, as JSON spells them" with scenarios {
+  format = golden_text("export_over_midnight.json").replace(`";"`, each(`":"`, "9"))
+  with_tool(() => {
+    write_file("format.json", format)
+    expect run_command("log.csv --format format.json {settings}")
+      == refusal(1, `format.json: "separator": must be ",", ";", "|" or "\t"`)
+  })
+}
+
 // Debriefs this log at a golden airfield.
 fn run_log(
   log: [u8],
