@@ -214,6 +214,21 @@ test "an unknown separator is told the choices, as JSON spells them" with scenar
   })
 }
 
+test "every choice that a bad format is offered can be pasted into it" with scenarios {
+  good = golden_text("export_over_midnight.json")
+  entry = each("time_unit", "height_unit", "speed_unit", "separator")
+  value = "\"{entry}\": {json.quote(json.parse(good).at(entry).text())}"
+  with_tool(() => {
+    write_file("format.json", good.replace(value, "\"{entry}\": \"?\""))
+    message = run_command("log.csv --format format.json {settings}").stderr
+    choices = message.cut_text("must be ").1 else panic("it gives the choices")
+    for choice in choices.trim().replace(" or ", ", ").split_text(", ") {
+      pasted = good.replace(value, "\"{entry}\": \"{choice.trim_chars("\"")}\"")
+      expect json.try_decode<Format>(pasted) is not none
+    }
+  })
+}
+
 // Debriefs this log at a golden airfield.
 fn run_log(
   log: [u8],
