@@ -158,7 +158,9 @@ fn read_log(file: cli.FileOrDash, take reading: Reading) -> Reading {
 fn read_json<T: json.Json + Owned>(file: cli.File) -> T {
   contents = io.read(file.path())
   json.decode_strict<T>(contents, accepts_non_finite: false) catch e {
-    fail BadInput { message: "{file.text()}: {e}" }
+    // The reader's message spells a tab in a way that JSON refuses.
+    why = "{e}".replace(`\x09`, `\t`)
+    fail BadInput { message: "{file.text()}: {why}" }
   }
 }
 
