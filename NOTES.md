@@ -37,9 +37,9 @@ The log
   it's damaged and `--skip-damaged` leaves it out.
 - A pause and a replay are independent, and the flight goes on only when both have ended. If the log
   ends inside one, the debrief says so. It also does if one is begun again before it has ended, at a
-  later time than the flight stopped, since its end may have been lost. And it does, up to when the
-  simulator is live again, if a replay ends a pause with a `resume` that's timed after the latest
-  `pause` and before the replay's start.
+  later time than the flight stopped, since its end may have been lost. If a replay ends a pause with a
+  `resume` that's timed after the latest `pause` and before the replay's start, the debrief says that
+  nothing counts until the simulator is live again.
 - In a replay, a `pause`, `resume` or `reposition` that repeats the time and the action of a row
   outside any replay is part of the recording, and is ignored. Any other action may be the
   instructor's. So may a repeat whose time isn't before the flight stopped, since the clock may be
@@ -48,13 +48,14 @@ The log
   pause, and another `resume` comes before any live sample, the pause lasted until that one.
 - A step that can't have been flown is a reposition, even if it isn't marked. That's 50 m more than
   twice the airspeed plus 60 kt would cover, or 30 ft more than 9,000 fpm would. Two samples that
-  share a whole second are tested as README.md says. A damaged row's `reposition` is an action between them.
+  share a whole second are tested as README.md says. A damaged row's `reposition` counts as an action
+  between them.
 - More than 10 s without a sample isn't flying time. It's a pause if the aircraft stayed put, and
   otherwise it cuts the flight as a reposition does.
 - Ground speed, track and sink rate are taken over the last second or more, from the first of any
   rows that share a time. They leave out a move across a silence, across a pause with no live time,
-  or across flagged rows. The row that ends such a step keeps the rates of the one before. So does a repeated
-  position keep its ground speed and track, as README.md says.
+  or across flagged rows. The row that ends such a step keeps the rates of the one before. A repeated
+  position keeps its ground speed and track for 2 s, as README.md says.
 - No maneuver is recognized in the first 2 s of the log or after a cut, while the simulator settles.
   After that, an aircraft in the air is first flying once its airspeed and ground speed are both over
   15 kt.

@@ -98,8 +98,8 @@ exit code is then 0, and if any row was left out, the summary ends with one of t
 - What a damaged row still shows of the instructor's actions isn't ignored. A `reposition` cuts the
   flight, and an export's flags hold. A damaged `pause` or `replay` refuses the log if live samples
   follow it, since they may not have been flown, so mend that row by hand. A `resume` that a later
-  replay shows doesn't change that. If samples go uncounted
-  after a damaged `resume` or `replay_end`, the summary says so. NOTES.md has the exact rules.
+  replay shows doesn't change that. NOTES.md has the exact rules.
+- If samples go uncounted after a damaged `resume` or `replay_end`, the summary says so:
 
       A resume or a replay_end may be missing, and nothing from 0:14 to 1:30 counts
 
@@ -112,7 +112,8 @@ These rules have limits.
 - The flying after a damaged `resume` or `replay_end` is pointed out, but isn't debriefed. The line may
   also be given when only paused or replayed samples followed, and no flying was lost.
 - A `resume` in a replay, with no later time than the replay's start, may be a recorded one. So even if
-  it's the instructor's, it doesn't end a damaged `pause`, and the log is refused.
+  it's the instructor's, it doesn't end a damaged `pause`, and the log is refused. That also happens if
+  the damaged `pause` is only a recorded one, but its replay shows no sample before the `resume`.
 - A damaged `pause` in a replay is taken as recorded if that replay then shows a `resume` without its
   `pause`. That's wrong if the replay began among that pause's samples, and the instructor paused there.
 - If a whole `pause` follows a damaged `pause` or `replay`, with no sample between, the time up to it is
@@ -359,12 +360,13 @@ and figures, and printing the lines.
 
 The tests fly generated lessons with a pause, a replay or a reposition at any row, with actions among
 a replay's recorded rows, at their old times or new ones, with a lost action, a silence or a failed
-airspeed, with orbits and detours, with another strip to leave from or across the approach, and with a
-side and a circuit height for each runway. One circuit is exported with generated separators, units,
-elevations and starting times, and has to get the same debrief each time. That circuit and the example
-lesson are also damaged at generated samples, and have to get the debrief that deleting those rows
-gives, with the count. Generated pauses and replays have any of their `pause`, `resume` and `replay_end`
-rows damaged, and the log may end at any row. No test uses a real simulator's log.
+airspeed, with a repeated position or whole seconds for times, with orbits and detours, with another
+strip to leave from, across the approach or in line with a sagging downwind, and with a side and a
+circuit height for each runway. One circuit is exported with generated separators, units, elevations
+and starting times, and has to get the same debrief each time. That circuit and the example lesson are
+also damaged at generated samples, and have to get the debrief that deleting those rows gives, with
+the count. Generated pauses and replays have any of their `pause`, `resume` and `replay_end` rows
+damaged, and the log may end at any row. No test uses a real simulator's log.
 
 Ten hours at 50 rows a second take one or two seconds and 165 to 245 MB. An export with a clock and
 decimal commas takes about three seconds.

@@ -343,6 +343,7 @@ pub fn Timeline.add_lost_reposition(edit self, is_in_a_replay: Bool) {
 // Takes a time at which the simulator seems to be held, but may have been flying.
 pub fn Timeline.add_lost_flying(edit self, time: Millis) {
   require not @is_live()
+  claim @lost_until is some(until) and until >= time and until >= (old @lost_until else 0)
 
   @lost_until = max(time, @lost_until else time)
 }
