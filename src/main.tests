@@ -286,6 +286,15 @@ test "a circuit at 105 kt isn't cut where two rows share a whole second" with sc
   })
 }
 
+test "marks are listed in the order in which they began, on past the hour" with scenarios {
+  with_tool(() => {
+    write_file("field.json", golden_file("airfield.json"))
+    write_file("school.json", example_limits.utf8_lossy().replace(`_ft": 300`, `_ft": 500`))
+    expect run_command("- {settings}", input: golden_file("outside_many_limits.csv"))
+      == CommandResult { stdout: golden_text("outside_many_limits.txt") }
+  })
+}
+
 test "damaged rows are left out and counted, and over 10 s of them is a gap" with scenarios {
   lesson = each("damaged_readings", "cut_short", "damaged_gap")
   with_tool(() => {
@@ -400,6 +409,16 @@ test "a reposition in a damaged row adds no distance, however small it is" {
   expect around(row).damage.count == 1
 }
 
+test "a damaged reposition is an action between two samples in one whole second" with scenarios {
+  log = golden_text("damaged_reposition.csv")
+  with_tool(() => {
+    expect run_log(log) == CommandResult { stdout: golden_text("damaged_reposition.txt") }
+
+    // With no action between them, the same move of 100 m could have been flown.
+    expect run_log(log.replace(",reposition", ",")).stdout.contains("\n1 attempt: 1 full stop\n")
+  })
+}
+
 // The same in an export, whose rows end with the flags for a pause, a replay and a slew.
 fn around_in_an_export(rows: Str, feet: Int = 500) -> Reading {
   format = json.decode<Format>(golden_text("slewed_export.json"))
@@ -494,6 +513,27 @@ test "a damaged or missing resume is pointed out, though a replay shows it" with
     expect run_log(log) == CommandResult { stdout }
     expect run_log(log.replace("34,,,,,,resu\n", ""), each("", "--skip-damaged"))
       == CommandResult { stdout: stdout.replace("Left out 1 damaged row, at line 18\n", "") }
+  })
+}
+
+test "a missing resume is pointed out when the pause is begun again" with scenarios {
+  with_tool(() => {
+    expect run_log(golden_file("missing_resume.csv"), options: "")
+      == CommandResult { stdout: golden_text("missing_resume.txt") }
+  })
+}
+
+test "a damaged replay_end is pointed out, though the next replay is damaged too" with scenarios {
+  with_tool(() => {
+    expect run_log(golden_file("damaged_replay_end.csv"))
+      == CommandResult { stdout: golden_text("damaged_replay_end.txt") }
+  })
+}
+
+test "a damaged copy of a recorded pause leaves the approach one attempt" with scenarios {
+  with_tool(() => {
+    expect run_log(golden_file("damaged_recorded_pause.csv"))
+      == CommandResult { stdout: golden_text("damaged_recorded_pause.txt") }
   })
 }
 
@@ -786,6 +826,10 @@ test "bad limits exit with 1" with scenarios {
     write_file("school.json", `{"bounces":{"min":2,"max":1}}`)
     expect run_command("log.csv {settings}")
       == refusal(1, "school.json: \"bounces\": min is above max")
+
+    write_file("school.json", `{"bounce": {"max": 1}}`)
+    expect run_command("log.csv {settings}")
+      == refusal(1, "school.json: line 1: bounce isn't allowed here. Did you mean bounces?")
   })
 }
 
