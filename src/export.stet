@@ -69,7 +69,7 @@ fn Format.columns(self) -> List<Text> {
 
 pub type Entry = live(Row) | flagged(Flags)
 
-pub unique type Reader {
+pub unique type ExportReader {
   format: Format,
   ground_ft: F64,  // what the height column reads on the airfield
   pub readonly sheet: Sheet,
@@ -78,9 +78,9 @@ pub unique type Reader {
 
 pub data NoElevation {}
 
-pub fn Reader.new(take format: Format, elevation_ft: F64?) -> Reader {
+pub fn ExportReader.new(take format: Format, elevation_ft: F64?) -> ExportReader {
   ground_ft = if format.above_sea { elevation_ft else fail NoElevation {} } else { 0.0 }
-  Reader {
+  ExportReader {
     sheet: Sheet.new(format.columns(), format.separator.character, :are_padding),
     stopwatch: Stopwatch.new(format.time_unit),
     format,
@@ -89,7 +89,7 @@ pub fn Reader.new(take format: Format, elevation_ft: F64?) -> Reader {
 }
 
 // Returns none for the header, a blank line, or a line that ends inside quotes.
-pub fn Reader.add_line(edit self, line: [u8]) -> Entry? {
+pub fn ExportReader.add_line(edit self, line: [u8]) -> Entry? {
   // The times count from the live rows that are kept, and from no other.
   claim if fails { @stopwatch == old @stopwatch }
   claim if succeeds and result is not some(:live(_)) { @stopwatch == old @stopwatch }
@@ -115,11 +115,11 @@ pub fn Reader.add_line(edit self, line: [u8]) -> Entry? {
   :live(Row { time, event: :sample(sample) })
 }
 
-pub fn Reader.finish(self) { @sheet.finish() }
+pub fn ExportReader.finish(self) { @sheet.finish() }
 
 // The flags that can still be read in the latest row, which is damaged. A replay is taken to go on,
 // or a slew that it only shows would cut the flight.
-pub fn Reader.surviving_flags(self, was_replaying: Bool) -> Flags {
+pub fn ExportReader.surviving_flags(self, was_replaying: Bool) -> Flags {
   Flags {
     is_paused: @surviving_flag(@format.paused) else false,
     is_replaying: @surviving_flag(@format.replaying) else was_replaying,
@@ -127,7 +127,7 @@ pub fn Reader.surviving_flags(self, was_replaying: Bool) -> Flags {
   }
 }
 
-fn Reader.surviving_flag(self, column: Text?) -> Bool? {
+fn ExportReader.surviving_flag(self, column: Text?) -> Bool? {
   name = try column
   word = try @sheet.surviving_cell(name)
 
@@ -136,7 +136,7 @@ fn Reader.surviving_flag(self, column: Text?) -> Bool? {
   @flag(name, word) catch BadRow(_) { return none }
 }
 
-fn Reader.sample(self) -> Sample {
+fn ExportReader.sample(self) -> Sample {
   format = @format
   feet = @number(format.height).map(height => format.height_unit.feet(height) - @ground_ft)
   knots = @number(format.speed).map(speed => format.speed_unit.knots(speed))
@@ -163,13 +163,13 @@ fn SpeedUnit.knots(self, speed: F64) -> F64 {
 }
 
 // Every wheel's flag is read, so that a mistake in one is never passed over.
-fn Reader.is_on_ground(self) -> Bool { @format.on_ground.count(column => @is_on(column)) > 0 }
+fn ExportReader.is_on_ground(self) -> Bool { @format.on_ground.count(column => @is_on(column)) > 0 }
 
-fn Reader.is_flagged(self, column: Text?) -> Bool { column is some(name) and @is_on(name) }
+fn ExportReader.is_flagged(self, column: Text?) -> Bool { column is some(name) and @is_on(name) }
 
-fn Reader.is_on(self, column: Str) -> Bool { @flag(column, @sheet.cell(column)) }
+fn ExportReader.is_on(self, column: Str) -> Bool { @flag(column, @sheet.cell(column)) }
 
-fn Reader.flag(self, column: Str, word: Str) -> Bool {
+fn ExportReader.flag(self, column: Str, word: Str) -> Bool {
   if word.equals_no_case_ascii("true") { return true }
   if word.equals_no_case_ascii("false") { return false }
   number = @with_point(column, word).to_float()
@@ -177,12 +177,12 @@ fn Reader.flag(self, column: Str, word: Str) -> Bool {
   number != 0
 }
 
-fn Reader.number(self, column: Str) -> F64? { @cell(column).to_float() }
+fn ExportReader.number(self, column: Str) -> F64? { @cell(column).to_float() }
 
-fn Reader.cell(self, column: Str) -> Text { @with_point(column, @sheet.cell(column)) }
+fn ExportReader.cell(self, column: Str) -> Text { @with_point(column, @sheet.cell(column)) }
 
 // The cell, with a point for any decimal comma.
-fn Reader.with_point(self, column: Str, cell: Str) -> Text {
+fn ExportReader.with_point(self, column: Str, cell: Str) -> Text {
   if not @format.decimal_comma { return cell }
   if cell.has('.') {
     fail sheet.damaged("{column} must have a decimal comma, and no point")

@@ -27,7 +27,7 @@ const sample = Sample {
 const first_row: Entry = :live(Row { time: 0, event: :sample(sample) })
 
 fn entries(format: Format, text: Str, elevation_ft: F64? = none) -> List<Entry> {
-  var reader = Reader.new(format, elevation_ft)
+  var reader = ExportReader.new(format, elevation_ft)
   found = text.lines().filter_map(line => reader.add_line(line))
   reader.finish()
   found
@@ -184,7 +184,7 @@ test "a bad value is damage, and a time that goes backward isn't" {
 }
 
 test "a damaged row's time neither starts the clock nor moves it on" {
-  var reader = Reader.new(plain, none)
+  var reader = ExportReader.new(plain, none)
   expect reader.add_line(header.trim()) is none
   expect reader.add_line("5,52.5,-1.25,NaN,68,0,0,0,0,0") fails BadRow { .. }
   expect reader.add_line("7,52.5,-1.25,380,68,0,0,0,0,0") == first_row

@@ -31,19 +31,19 @@ const columns: List<Text> = [
   "time_s", "latitude", "longitude", "height_ft", "speed_kt", "on_ground", "action",
 ]
 
-pub unique type Reader { pub readonly sheet: Sheet }
+pub unique type LogReader { pub readonly sheet: Sheet }
 
-pub fn Reader.new() -> Reader { Reader { sheet: Sheet.new(columns, ',', :count) } }
+pub fn LogReader.new() -> LogReader { LogReader { sheet: Sheet.new(columns, ',', :count) } }
 
 // Returns none for the header, a blank line, or a line that ends inside quotes.
-pub fn Reader.add_line(edit self, line: [u8]) -> Row? {
+pub fn LogReader.add_line(edit self, line: [u8]) -> Row? {
   if @sheet.add_line(line) { @row() } else { none }
 }
 
-pub fn Reader.finish(self) { @sheet.finish() }
+pub fn LogReader.finish(self) { @sheet.finish() }
 
 // Whether the latest row, which is damaged, may have had this action, by what's left of it.
-pub fn Reader.shows(self, action: Action) -> Bool {
+pub fn LogReader.shows(self, action: Action) -> Bool {
   word = @sheet.surviving_cell("action") else ""
   (not word.is_empty() and action.name.starts_with(word.lower_ascii()))
     or @sheet.has_stray(action.name)
@@ -51,7 +51,7 @@ pub fn Reader.shows(self, action: Action) -> Bool {
 
 // The measurements beside an action aren't read, since a logger may have taken them either before
 // or after the action.
-fn Reader.row(self) -> Row {
+fn LogReader.row(self) -> Row {
   time = millis(@number("time_s", 0, max_seconds))
   word = @sheet.cell("action")
   if word.is_empty() { return Row { time, event: :sample(@sample()) } }
@@ -64,7 +64,7 @@ fn Reader.row(self) -> Row {
   Row { time, event: :action(action) }
 }
 
-fn Reader.sample(self) -> Sample {
+fn LogReader.sample(self) -> Sample {
   rounded_sample(
     latitude: @number("latitude", -90, 90),
     longitude: @number("longitude", -180, 180),
@@ -78,7 +78,7 @@ fn Reader.sample(self) -> Sample {
   )
 }
 
-fn Reader.number(self, column: Str, low: Int, high: Int) -> F64 {
+fn LogReader.number(self, column: Str, low: Int, high: Int) -> F64 {
   in_range(column, @sheet.cell(column).to_float(), low, high)
 }
 

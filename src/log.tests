@@ -3,7 +3,7 @@ import csv
 const header = "time_s,latitude,longitude,height_ft,speed_kt,on_ground,action\n"
 
 fn rows_of(text: [u8]) -> List<Row> {
-  var reader = Reader.new(), rows = List<Row>()
+  var reader = LogReader.new(), rows = List<Row>()
   for line in text.split('\n') {
     if reader.add_line(line) is some(row) { rows.push(row) }
   }
@@ -106,7 +106,7 @@ test "a mistake in the header or in quotes isn't damage" {
 
 // The actions that a damaged row may have had.
 fn shown_by(row: Str) -> List<Action> {
-  var reader = Reader.new()
+  var reader = LogReader.new()
   _ = reader.add_line("note,{header.trim()}")
   expect reader.add_line(row) fails sheet.BadRow { is_damage: true, .. }
   Action.all.filter(action => reader.shows(action))

@@ -5,7 +5,7 @@ import ./export { HeightUnit, Separator, SpeedUnit }
 import ./log { Action, Row }
 import ./pilot { Pilot }
 import ./stopwatch { TimeUnit }
-import ./timeline { Cut, Flags }
+import ./timeline { Cut, Flags, Timeline }
 
 const header = "time_s,latitude,longitude,height_ft,speed_kt,on_ground,action\n"
 const short_log = "{header}0,0,0,9,0,0,\n2,0,0,9,0,0,\n"
@@ -380,24 +380,23 @@ test "a line with too many cells is left out, whatever its quotes hold" with sce
   })
 }
 
-// Reads these lines with --skip-damaged.
-fn read_all(take reader: Reader, lines: [Str]) -> Reading {
-  var reading = Reading { reader, skips_damage: true }
-  for line in lines { reading.add_line(line) }
-  reading.lesson.finish()
-  reading
+fn read_lines(take source: Source, lines: [Str], skips_damage: Bool = true) -> Intake {
+  var so_far = Intake.new(source, skips_damage)
+  for line in lines { so_far.add_line(line) }
+  so_far.finish()
+  so_far
 }
 
 // Why each stretch ended, and the seconds and meters that were flown.
-fn Reading.flown(self) -> (List<Cut>, Int, Int) {
+fn Intake.flown(self) -> (List<Cut>, Int, Int) {
   total = @lesson.total_flown()
   (@lesson.stretches.map(stretch => stretch.cut), total.ms / 1000, total.mm / 1000)
 }
 
 // Has these rows between two that are 2 s and 111 m apart, and flies 1 s and 55 m after them.
-fn around(rows: Str, feet: Int = 500) -> Reading {
+fn around(rows: Str, feet: Int = 500) -> Intake {
   text = "{header}0,0,0,500,65,0,\n{rows}\n2,0,0.001,{feet},65,0,\n3,0,0.0015,{feet},65,0,"
-  read_all(:plain(log.Reader.new()), text.lines())
+  read_lines(:plain(LogReader.new()), text.lines())
 }
 
 test "a reposition in a damaged row adds no distance, however small it is" {
@@ -420,7 +419,7 @@ test "a damaged reposition is an action between two samples in one whole second"
 }
 
 // The same in an export, whose rows end with the flags for a pause, a replay and a slew.
-fn around_in_an_export(rows: Str, feet: Int = 500) -> Reading {
+fn around_in_an_export(rows: Str, feet: Int = 500) -> Intake {
   format = json.decode<Format>(golden_text("slewed_export.json"))
   text = """
     Time,Lat,Lon,AGL,IAS,Ground,Frozen,Replay,Slew
@@ -429,7 +428,7 @@ fn around_in_an_export(rows: Str, feet: Int = 500) -> Reading {
     2,0,0.001,{feet},65,0,0,0,0
     3,0,0.0015,{feet},65,0,0,0,0
     """
-  read_all(:export(export.Reader.new(format, none)), text.lines())
+  read_lines(:export(ExportReader.new(format, none)), text.lines())
 }
 
 test "a damaged row that's still flagged doesn't count as flying" {
@@ -730,11 +729,7 @@ fn lines_with(holds: Holds, clock_runs: Bool) -> List<Line> {
 
 // The flight in a log that ends after these lines, or none if it's refused.
 fn lesson_of(lines: [Line]) -> Timeline? {
-  reading = read_all(:plain(log.Reader.new()), lines.map(line => line.text[..])) catch _ {
-    return none
-  }
-
-  if reading.damage.hiding_line is none { reading.lesson } else { none }
+  read_lines(:plain(LogReader.new()), lines.map(line => line.text[..])).lesson catch _ { none }
 }
 
 fn Timeline.says_it_lacks(self, time: Int) -> Bool {
@@ -932,13 +927,10 @@ fn Simulator.debrief(self, rows: [Text], skips_damage: Bool = false) -> Text {
     slewing: "S",
   }
 
-  reader = Reader.export(export.Reader.new(format, @elevation.map(feet => F64(feet))))
-  var reading = Reading { reader, skips_damage }
+  source = Source.export(ExportReader.new(format, @elevation.map(feet => F64(feet))))
   names = @line(["T", "Lat", "Lon", "Alt", "IAS", "Left", "Right", "P", "R", "S", "action"])
-  reading.add_line(names)
-  for row in rows { reading.add_line(row) }
-  reading.lesson.finish()
-  report.debrief(pilot.field(), pilot.school(), reading.lesson, reading.damage)
+  whole = read_lines(source, [names[..]] + rows.map(row => row[..]), skips_damage)
+  report.debrief(pilot.field(), pilot.school(), whole.lesson, whole.damage)
 }
 
 // A circuit that's too high and too fast, and ends in a bounce and a full stop.
