@@ -2,7 +2,7 @@
 import json { Json }
 import ./geo { Position, Vector }
 import ./log
-import ./timeline { Point }
+import ./point { Point }
 
 // How far from a runway an aircraft may be and still be flying its circuit or its approach.
 pub const circuit_radius_m = 5 * geo.meters_per_nautical_mile

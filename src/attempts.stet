@@ -3,7 +3,7 @@
 import ./airfield { Airfield, Runway }
 import ./geo
 import ./log { HeightChange }
-import ./timeline { Point }
+import ./point { Point, taxi_knots }
 
 // A hop that stays below this height is a bounce, or a skip during the takeoff.
 const airborne_feet: HeightChange = 50
@@ -106,7 +106,7 @@ pub fn circuits(field: Airfield, points: [Point]) -> List<Circuit> {
 
 // An aircraft that's being slewed moves over the ground, but has no airspeed.
 fn has_flying_speed(point: Point) -> Bool {
-  point.sample.speed > timeline.taxi_knots and not point.is_slow()
+  point.sample.speed > taxi_knots and not point.is_slow()
 }
 
 // The first point, once the simulator has settled, at which the aircraft is flying or on its

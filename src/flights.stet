@@ -3,7 +3,8 @@ import ./airfield { Airfield, Runway }
 import ./attempts { Circuit, Origin, Outcome }
 import ./legs { Leg, Run }
 import ./log { Millis }
-import ./timeline { Cut, Point, Stretch }
+import ./point { Point }
+import ./timeline { Cut, Stretch }
 
 // A climb-out lasts until the track is further than this from the runway's direction.
 const climb_out_degrees = 45.0

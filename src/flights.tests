@@ -5,6 +5,7 @@ import ./pilot {
   CircuitHeight, Detour, Pilot, field, field_with_heights, school, strip, timeline_of,
 }
 import ./report
+import ./totals
 
 type Bounces = Int where 0 <= it <= 3
 type AbortHeight = Int where 1 <= it <= 450
@@ -113,7 +114,8 @@ test "a pause or a replay anywhere changes no attempt, time or distance" (
   (rows, expected) = fly(exercises)
   changed = interrupted(rows, Sim.below(rows.size), is_replay)
   expect results(changed) == expected
-  expect timeline_of(changed).total_flown() == timeline_of(rows).total_flown()
+  expect totals.total_flown(timeline_of(changed).stretches)
+    == totals.total_flown(timeline_of(rows).stretches)
 }
 
 test "a replay of any part of a lesson, with its actions, changes nothing that was flown" (
@@ -131,7 +133,8 @@ test "a replay of any part of a lesson, with its actions, changes nothing that w
   if is_paused { pilot.act(:resume) }
   pilot.rows.extend(lesson[after + 1..].map(row => Row { ..row, time: row.time + 60_000 }))
   expect results(pilot.rows) == expected
-  expect timeline_of(pilot.rows).total_flown() == timeline_of(rows).total_flown()
+  expect totals.total_flown(timeline_of(pilot.rows).stretches)
+    == totals.total_flown(timeline_of(rows).stretches)
 }
 
 test "a replay with new times changes no attempt or time, and its reposition adds no distance" (
@@ -154,9 +157,9 @@ test "a replay with new times changes no attempt or time, and its reposition add
   cut = rows[..=after] + [Row { time, event: :action(:reposition) }] + rows[after + 1..]
   expected = if goes_on { rows } else { cut }
   expect results(pilot.rows) == results(expected)
-  flown = timeline_of(pilot.rows).total_flown()
-  expect flown.ms == timeline_of(expected).total_flown().ms
-  expect flown.mm == timeline_of(cut).total_flown().mm
+  flown = totals.total_flown(timeline_of(pilot.rows).stretches)
+  expect flown.ms == totals.total_flown(timeline_of(expected).stretches).ms
+  expect flown.mm == totals.total_flown(timeline_of(cut).stretches).mm
 }
 
 // Whether each hold is a replay, or else a pause.
@@ -182,7 +185,8 @@ test "a log that has lost the start or the end of a hold never loses flying with
     .filter(at => rows[at].event is :action(action) and action is not :reposition)
   _ = rows.remove(marks[Sim.below(marks.size)])
   lesson = timeline_of(rows) catch _ { return }  // A refusal says what's wrong.
-  is_whole = results(rows) == expected and lesson.total_flown() == timeline_of(flown).total_flown()
+  is_whole = results(rows) == expected
+    and totals.total_flown(lesson.stretches) == totals.total_flown(timeline_of(flown).stretches)
   expect is_whole or report.debrief(field(), school(), lesson).contains(" nothing ")
 }
 

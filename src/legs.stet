@@ -1,6 +1,6 @@
 // Names the legs that were flown from a departure to an arrival, by the track over the ground.
 import ./airfield { Runway, Side }
-import ./timeline { Point }
+import ./point { Point }
 
 // A shorter run is only a wobble or a part of a turn, and belongs to the leg before it.
 const shortest_leg_ms = 5000

@@ -23,6 +23,8 @@ pub data Row { time: Millis, event: Event }
 
 pub fn float_feet(height: HeightChange) -> F64 { F64(height.units) / F64(units_per_foot) }
 
+pub fn feet_lost(from: Sample, to: Sample) -> F64 { float_feet(from.height - to.height) }
+
 pub fn millis(seconds: F64) -> Millis {
   (seconds * 1000).round().to_int(0, max_seconds * 1000) else panic("the time is in range")
 }

@@ -6,6 +6,7 @@ import ./log { Action, Row }
 import ./pilot { Pilot }
 import ./stopwatch { TimeUnit }
 import ./timeline { Cut, Flags, Timeline }
+import ./totals
 
 const header = "time_s,latitude,longitude,height_ft,speed_kt,on_ground,action\n"
 const short_log = "{header}0,0,0,9,0,0,\n2,0,0,9,0,0,\n"
@@ -389,7 +390,7 @@ fn read_lines(take source: Source, lines: [Str], skips_damage: Bool = true) -> I
 
 // Why each stretch ended, and the seconds and meters that were flown.
 fn Intake.flown(self) -> (List<Cut>, Int, Int) {
-  total = @lesson.total_flown()
+  total = totals.total_flown(@lesson.stretches)
   (@lesson.stretches.map(stretch => stretch.cut), total.ms / 1000, total.mm / 1000)
 }
 

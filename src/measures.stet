@@ -4,7 +4,7 @@ import ./geo
 import ./legs
 import ./limits { Measure, Reading }
 import ./log
-import ./timeline { Point }
+import ./point { Point }
 
 pub fn readings(measure: Measure, gate_ft: Int, flight: Flight, arrival: Arrival) -> List<Reading> {
   claim are_readings(result, measure, gate_ft, flight, arrival)
@@ -93,7 +93,7 @@ fn threshold_crossing(flight: Flight) -> Reading? {
 fn threshold_height(flight: Flight, at: Size) -> Int {
   (before, after) = (flight.path[at - 1], flight.path[at])
   (short, past) = (flight.runway.locate(before).ahead, flight.runway.locate(after).ahead)
-  lost = timeline.feet_lost(before.sample, after.sample) * past / (past - short)
+  lost = log.feet_lost(before.sample, after.sample) * past / (past - short)
   geo.whole(log.float_feet(after.sample.height) + lost)
 }
 

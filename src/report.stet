@@ -8,7 +8,9 @@ import ./geo
 import ./grading { Finding }
 import ./legs
 import ./limits { Limits }
-import ./timeline { Cut, Flown, Point, Timeline }
+import ./point { Point }
+import ./timeline { Cut, Timeline }
+import ./totals { Flown }
 
 pub fn debrief(
   field: Airfield,
@@ -77,7 +79,7 @@ fn summary(field: Airfield, lesson: Timeline, damage: Damage, all: [Flight]) -> 
     and result[2].starts_with(
       decimal_with_commas(all.count(flight => flight.is_complete_circuit())) + " complete"
     )
-    and result[3] == "Flew {amount(lesson.total_flown())}"
+    and result[3] == "Flew {amount(totals.total_flown(lesson.stretches))}"
 
   // If any row was left out, the last line says how many, and where the first was.
   claim if damage.first_line is some(line) {
@@ -101,7 +103,7 @@ fn summary(field: Airfield, lesson: Timeline, damage: Damage, all: [Flight]) -> 
     "Debrief at {field.name}",
     "{outcomes.size.with_noun("attempt", "attempts")}{breakdown}",
     "{circuits.with_noun("complete circuit", "complete circuits")}",
-    "Flew {amount(lesson.total_flown())}",
+    "Flew {amount(totals.total_flown(lesson.stretches))}",
   ]
 
   lines.append(lesson.stretches.filter_map(stretch => low_airspeed_line(stretch.points)))
@@ -210,7 +212,7 @@ fn route_lines(flight: Flight) -> List<Text> {
   }
 
   runs = flight.runs.map(run => "{run.leg.title} {clock(flight.path[run.first].time)}")
-  ["  {kind}{hand}: {amount(timeline.flown(flight.path))}", "  Legs: {runs.join(", ")}"]
+  ["  {kind}{hand}: {amount(totals.flown(flight.path))}", "  Legs: {runs.join(", ")}"]
 }
 
 fn cut_line(flight: Flight) -> Text {

@@ -2,15 +2,11 @@
 // later work is done on one stretch at a time, so no maneuver can span a reposition.
 import ./geo { Vector }
 import ./log { Action, Millis, Row, Sample }
+import ./point { Point }
+import ./rates
 
 // Nothing is known of what was flown in a longer silence.
 const longest_step_ms = 10_000
-
-// Rates are taken over at least this long, so that rounding in the log doesn't swamp them.
-const rate_window_ms = 1000
-
-// Slowing to taxi speed is a full stop, since a pilot needn't halt before leaving the runway.
-pub const taxi_knots = 15
 
 // A busy logger may write its last position again for this long.
 const longest_repeat_ms = 2000
@@ -24,25 +20,6 @@ const jump_slack_meters = 50.0
 const jump_slack_knots = 60.0
 const jump_slack_feet = 30.0
 const fastest_climb_feet_per_second = 150.0
-
-// A lesson may have millions of these, so two of the fields are narrow, and share a word.
-pub data Point {
-  time: Millis,  // on the log's clock
-  sample: Sample,
-  step_ms: u32 = 0,  // live time since the point before
-  step_mm: Int = 0,  // distance from the point before, or 0 if it may be a reposition
-  clock: Int = 0,    // live milliseconds since the stretch began
-  velocity: Vector = Vector { east: 0, north: 0 },
-  sink_fpm: Int = 0,
-
-  // How many steps of the stretch so far took a time that nobody knows. The rates leave them out.
-  untimed_steps: u32 = 0,
-}
-
-pub fn Point.feet(self) -> Int { @sample.height.to_int(:half_up) }
-
-// This leaves out the airspeed, which may have failed.
-pub fn Point.is_slow(self) -> Bool { @velocity.length() <= F64(taxi_knots) * geo.knot }
 
 // Why a stretch ended. A jump is a reposition that the log didn't mark.
 pub type Cut = reposition | jump | gap | end_of_log
@@ -400,7 +377,7 @@ spec fn is_unbroken(points: [Point]) -> Bool {
 }
 
 // A step has the distance from the point before or none, and the clock goes on by just its time.
-spec fn follows_on(points: [Point]) -> Bool {
+pub spec fn follows_on(points: [Point]) -> Bool {
   every at in 1..points.size {
     points[at].clock == points[at - 1].clock + points[at].step_ms
       and (points[at].step_mm == 0
@@ -542,10 +519,8 @@ fn is_jump(from: Sample, to: Sample, step_ms: Millis) -> Bool {
   seconds = F64(step_ms) / 1000
   knots = 2 * F64(max(from.speed.abs(), to.speed.abs())) + jump_slack_knots
   geo.offset(from.position, to.position).length() > knots * geo.knot * seconds + jump_slack_meters
-    or feet_lost(from, to).abs() > fastest_climb_feet_per_second * seconds + jump_slack_feet
+    or log.feet_lost(from, to).abs() > fastest_climb_feet_per_second * seconds + jump_slack_feet
 }
-
-pub fn feet_lost(from: Sample, to: Sample) -> F64 { log.float_feet(from.height - to.height) }
 
 fn millimeters_between(from: Sample, to: Sample) -> Int {
   geo.whole(geo.offset(from.position, to.position).length() * 1000)
@@ -567,82 +542,9 @@ fn next_point(
   if is_after_flags or (step_ms == 0 and time != last.time) { point.untimed_steps += 1 }
 
   // A step that took no time has no rates of its own, so it keeps the last ones.
-  if step_ms > 0 and rate_window(points, point.clock) is some(window) {
-    (point.velocity, point.sink_fpm) = rates(window, point)
+  if step_ms > 0 and rates.measure(points, sample, point.clock) is some(measured) {
+    (point.velocity, point.sink_fpm) = (measured.velocity, measured.sink_fpm)
   }
 
   point
-}
-
-// The points since the latest time that's old enough. Rows may share a time, so it begins with the
-// first of them, just as the point that ends it is the first at its own time.
-fn rate_window(points: [Point], clock: Int) -> [Point]? {
-  old_enough = points.partition_point(earlier => earlier.clock <= clock - rate_window_ms)
-  if old_enough == 0 { return none }
-  since = points[old_enough - 1].clock
-  points[points.partition_point(earlier => earlier.clock < since)..]
-}
-
-// The velocity and the sink rate from the start of the window to the point.
-fn rates(window: [Point], point: Point) -> (Vector, Int) {
-  start = window[0]
-  var moved = geo.offset(start.sample.position, point.sample.position)
-  var lost = feet_lost(start.sample, point.sample)
-
-  if point.untimed_steps > start.untimed_steps {
-    for at in 1..window.size {
-      (from, to) = (window[at - 1], window[at])
-      if to.untimed_steps == from.untimed_steps { continue }
-      moved = moved.minus(geo.offset(from.sample.position, to.sample.position))
-      lost -= feet_lost(from.sample, to.sample)
-    }
-  }
-
-  seconds = F64(point.clock - start.clock) / 1000
-  (moved.divided_by(seconds), geo.whole(lost * 60 / seconds))
-}
-
-pub data Flown { ms: Int = 0, mm: Int = 0 }
-
-// Adds up the steps between these points that began or ended in the air.
-pub fn flown(points: [Point]) -> Flown {
-  claim result.ms == airborne_ms(points) and result.mm == airborne_mm(points)
-
-  // Nobody is credited with more time than the flight's clock ran, which leaves out every pause.
-  claim if points.size > 0 and follows_on(points) {
-    0 <= result.ms <= points[points.size - 1].clock - points[0].clock
-  }
-
-  var total = Flown {}
-  for at in 1..points.size {
-    if points[at - 1].sample.is_on_ground and points[at].sample.is_on_ground { continue }
-    total.ms += points[at].step_ms
-    total.mm += points[at].step_mm
-  }
-
-  total
-}
-
-pub fn Timeline.total_flown(self) -> Flown {
-  // Each stretch counts once, and nothing between two stretches does.
-  claim result.ms == @stretches.sum(stretch => airborne_ms(stretch.points))
-  claim result.mm == @stretches.sum(stretch => airborne_mm(stretch.points))
-
-  parts = @stretches.map(stretch => flown(stretch.points))
-  Flown { ms: parts.sum(part => part.ms), mm: parts.sum(part => part.mm) }
-}
-
-spec fn airborne_ms(points: [Point]) -> Int {
-  range_list(1, points.size)
-    .sum(at => if is_airborne_step(points, at) { points[at].step_ms } else { 0 })
-}
-
-spec fn airborne_mm(points: [Point]) -> Int {
-  range_list(1, points.size)
-    .sum(at => if is_airborne_step(points, at) { points[at].step_mm } else { 0 })
-}
-
-spec fn is_airborne_step(points: [Point], to: Int) -> Bool {
-  0 < to < points.size
-    and (not points[to - 1].sample.is_on_ground or not points[to].sample.is_on_ground)
 }

@@ -1,4 +1,5 @@
 import ./pilot { Pilot, timeline_of }
+import ./totals
 
 // Flies 1,000 m east in 30 s.
 fn cruising() -> Pilot {
@@ -12,7 +13,7 @@ fn cruising() -> Pilot {
 fn summary(pilot: Pilot) -> (List<Cut>, Int, Int) { summary_of(timeline_of(pilot.rows)) }
 
 fn summary_of(lesson: Timeline) -> (List<Cut>, Int, Int) {
-  total = lesson.total_flown()
+  total = totals.total_flown(lesson.stretches)
   (lesson.stretches.map(stretch => stretch.cut), total.ms / 1000, geo.whole(F64(total.mm) / 1000))
 }
 
