@@ -1,10 +1,9 @@
 // Reads the rows of a simulator's own export, as a format file describes them.
 import csv
 import json { Json }
-import ./log { Row, Sample }
+import ./log { Flags, Row, Sample }
 import ./sheet { BadRow, Sheet }
 import ./stopwatch { Stopwatch, TimeUnit }
-import ./timeline { Flags }
 
 pub table Separator | character: csv.Separator {
   comma             | ','

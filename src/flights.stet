@@ -4,7 +4,7 @@ import ./attempts { Circuit, Origin, Outcome }
 import ./legs { Leg, Run }
 import ./log { Millis }
 import ./point { Point }
-import ./timeline { Cut, Stretch }
+import ./trail { Cut, Stretch }
 
 // A climb-out lasts until the track is further than this from the runway's direction.
 const climb_out_degrees = 45.0

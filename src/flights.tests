@@ -67,7 +67,7 @@ fn fly(exercises: Exercises) -> (List<Row>, List<Result>) {
 
 fn results(rows: [Row]) -> List<Result> {
   lesson = timeline_of(rows)
-  flights(field(), lesson.stretches).filter_map(flight => {
+  flights(field(), lesson.stretches()).filter_map(flight => {
     arrival = try flight.arrival
     (arrival.outcome, arrival.bounces, flight.is_complete_circuit())
   })
@@ -114,8 +114,8 @@ test "a pause or a replay anywhere changes no attempt, time or distance" (
   (rows, expected) = fly(exercises)
   changed = interrupted(rows, Sim.below(rows.size), is_replay)
   expect results(changed) == expected
-  expect totals.total_flown(timeline_of(changed).stretches)
-    == totals.total_flown(timeline_of(rows).stretches)
+  expect totals.total_flown(timeline_of(changed).stretches())
+    == totals.total_flown(timeline_of(rows).stretches())
 }
 
 test "a replay of any part of a lesson, with its actions, changes nothing that was flown" (
@@ -133,8 +133,8 @@ test "a replay of any part of a lesson, with its actions, changes nothing that w
   if is_paused { pilot.act(:resume) }
   pilot.rows.extend(lesson[after + 1..].map(row => Row { ..row, time: row.time + 60_000 }))
   expect results(pilot.rows) == expected
-  expect totals.total_flown(timeline_of(pilot.rows).stretches)
-    == totals.total_flown(timeline_of(rows).stretches)
+  expect totals.total_flown(timeline_of(pilot.rows).stretches())
+    == totals.total_flown(timeline_of(rows).stretches())
 }
 
 test "a replay with new times changes no attempt or time, and its reposition adds no distance" (
@@ -157,9 +157,9 @@ test "a replay with new times changes no attempt or time, and its reposition add
   cut = rows[..=after] + [Row { time, event: :action(:reposition) }] + rows[after + 1..]
   expected = if goes_on { rows } else { cut }
   expect results(pilot.rows) == results(expected)
-  flown = totals.total_flown(timeline_of(pilot.rows).stretches)
-  expect flown.ms == totals.total_flown(timeline_of(expected).stretches).ms
-  expect flown.mm == totals.total_flown(timeline_of(cut).stretches).mm
+  flown = totals.total_flown(timeline_of(pilot.rows).stretches())
+  expect flown.ms == totals.total_flown(timeline_of(expected).stretches()).ms
+  expect flown.mm == totals.total_flown(timeline_of(cut).stretches()).mm
 }
 
 // Whether each hold is a replay, or else a pause.
@@ -186,7 +186,7 @@ test "a log that has lost the start or the end of a hold never loses flying with
   _ = rows.remove(marks[Sim.below(marks.size)])
   lesson = timeline_of(rows) catch _ { return }  // A refusal says what's wrong.
   is_whole = results(rows) == expected
-    and totals.total_flown(lesson.stretches) == totals.total_flown(timeline_of(flown).stretches)
+    and totals.total_flown(lesson.stretches()) == totals.total_flown(timeline_of(flown).stretches())
   expect is_whole or report.debrief(field(), school(), lesson).contains(" nothing ")
 }
 
@@ -262,7 +262,7 @@ test "an approach can begin at up to 80% of its own runway's circuit height" (
   pilot.fly_to(-2000, 0, lowest + 300)
   if is_27 { pilot.swap_ends() }
   lesson = timeline_of(pilot.rows)
-  all = flights(field_with_heights(is_27, own, other), lesson.stretches)
+  all = flights(field_with_heights(is_27, own, other), lesson.stretches())
   expect all.filter_map(flight => flight.arrival?.outcome)
     == if excess > 0 { [] } else { [:climb_away] }
 }
@@ -293,7 +293,7 @@ test "an approach from above half its runway's circuit height needs 100 ft after
   if is_27 { pilot.swap_ends() }
   lesson = timeline_of(pilot.rows)
   last =
-    flights(field_with_heights(is_27, own, other), lesson.stretches).last() else panic("it flew")
+    flights(field_with_heights(is_27, own, other), lesson.stretches()).last() else panic("it flew")
   needed = if excess > 0 and origin is not :mid_air { 100.0 } else { 50.0 }
   expect last.origin == origin and (last.arrival is not none) == (loss >= needed)
 }
@@ -367,13 +367,13 @@ test "a downwind comes abeam a short runway that lies between two of its rows" {
 
   // The downwind has a row at 222 m and the next at -222 m.
   lesson = timeline_of(pilot.rows)
-  all = flights(Airfield { ..field(), runways: [strip("09", 0, 0, 210, 0)] }, lesson.stretches)
+  all = flights(Airfield { ..field(), runways: [strip("09", 0, 0, 210, 0)] }, lesson.stretches())
   expect all.map(each => each.is_complete_circuit()) == [true]
 }
 
 fn runways_used(pilot: Pilot, airfield: Airfield = field()) -> List<Text> {
   lesson = timeline_of(pilot.rows)
-  flights(airfield, lesson.stretches).map(each => each.runway.name)
+  flights(airfield, lesson.stretches()).map(each => each.runway.name)
 }
 
 test "flight with no approach keeps the runway that it left, or else the one last used" {
@@ -400,7 +400,7 @@ test "a climb away is on the runway that it last aimed at" {
 
 test "each point of a flight is on the leg that covers it" {
   lesson = timeline_of(Pilot.on_final().rows)
-  all = flights(field(), lesson.stretches)
+  all = flights(field(), lesson.stretches())
   for run in all[0].runs {
     expect all[0].leg_at(run.first) == run.leg and all[0].leg_at(run.last) == run.leg
   }
@@ -450,7 +450,7 @@ test "a straight approach is to its own runway, wherever another strip lies" (
   airfield.runways.insert(0, strip("reverse", to_x, to_y, from_x, from_y))
 
   // Wheels that miss 09 and touch the other strip may fairly be said to have landed there.
-  last = timeline_of(pilot.rows).stretches[0].points.last() else panic("it flew")
+  last = timeline_of(pilot.rows).stretches()[0].points.last() else panic("it flew")
   is_on_other = airfield.runways[0].meters_away(last) < 1
   if abort is none and offset.abs() >= 15 and is_on_other { return }
 

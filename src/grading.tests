@@ -7,7 +7,7 @@ import ./pilot {
 
 fn last_findings(pilot: Pilot, limits: Limits, airfield: Airfield = field()) -> List<Finding> {
   lesson = timeline_of(pilot.rows)
-  all = flights.flights(airfield, lesson.stretches)
+  all = flights.flights(airfield, lesson.stretches())
   flight = all.last_where(each => each.arrival is not none) else panic("there was an attempt")
   findings(limits, flight, flight.arrival else panic("it has an arrival"))
 }

@@ -2,9 +2,9 @@
 // out.
 import ./damage { Damage }
 import ./export { ExportReader }
-import ./log { LogReader }
+import ./log { Flags, LogReader }
 import ./sheet
-import ./timeline { Flags, Timeline }
+import ./timeline { Timeline }
 
 pub type Source = plain(LogReader) | export(ExportReader)
 

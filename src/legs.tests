@@ -5,7 +5,8 @@ const five_legs: List<Leg> = [:upwind, :crosswind, :downwind, :base, :final]
 // The legs, whether they're a whole circuit, and the side, for a flight that ends at runway 09.
 fn flown(pilot: Pilot, has_departed: Bool = true) -> (List<Leg>, Bool, Side?) {
   runway = field().runways[0]
-  points = timeline_of(pilot.rows).stretches[0].points
+  points = timeline_of(pilot.rows)
+    .stretches()[0].points
     .filter(point => not point.sample.is_on_ground and point.clock >= 2000)
   runs = recognize(runway, points, has_departed, arrives: true)
   expect runs[0].first == 0 and runs[runs.size - 1].last == points.size - 1

@@ -21,6 +21,9 @@ pub type Action = pause | resume | reposition | replay | replay_end
 pub type Event = sample(Sample) | action(Action)
 pub data Row { time: Millis, event: Event }
 
+// What a simulator's own export says of a row that isn't live.
+pub data Flags { is_paused: Bool = false, is_replaying: Bool = false, is_slewing: Bool = false }
+
 pub fn float_feet(height: HeightChange) -> F64 { F64(height.units) / F64(units_per_foot) }
 
 pub fn feet_lost(from: Sample, to: Sample) -> F64 { float_feet(from.height - to.height) }

@@ -2,10 +2,11 @@
 import sim
 import server/scenarios { CommandResult, run_command, start_command, write_file }
 import ./export { HeightUnit, Separator, SpeedUnit }
-import ./log { Action, Row }
+import ./log { Action, Flags, Row }
 import ./pilot { Pilot }
 import ./stopwatch { TimeUnit }
-import ./timeline { Cut, Flags, Timeline }
+import ./timeline { Timeline }
+import ./trail { Cut }
 import ./totals
 
 const header = "time_s,latitude,longitude,height_ft,speed_kt,on_ground,action\n"
@@ -390,8 +391,8 @@ fn read_lines(take source: Source, lines: [Str], skips_damage: Bool = true) -> I
 
 // Why each stretch ended, and the seconds and meters that were flown.
 fn Intake.flown(self) -> (List<Cut>, Int, Int) {
-  total = totals.total_flown(@lesson.stretches)
-  (@lesson.stretches.map(stretch => stretch.cut), total.ms / 1000, total.mm / 1000)
+  total = totals.total_flown(@lesson.stretches())
+  (@lesson.stretches().map(stretch => stretch.cut), total.ms / 1000, total.mm / 1000)
 }
 
 // Has these rows between two that are 2 s and 111 m apart, and flies 1 s and 55 m after them.
@@ -744,7 +745,7 @@ test "whichever actions are damaged, a sample that was flown counts or is said n
   lines = lines_with(holds, clock_runs)
   for end in 1..=lines.size {
     lesson = lesson_of(lines[..end]) else continue
-    counted = lesson.stretches.flat_map(stretch => stretch.points.map(point => point.time))
+    counted = lesson.stretches().flat_map(stretch => stretch.points.map(point => point.time))
     for time in lines[..end].filter_map(line => line.flown_at) {
       expect counted.has(time) or lesson.says_it_lacks(time)
     }
@@ -760,7 +761,7 @@ test "whatever a replay shows, no row and no time of a damaged pause counts as f
     if not line.follows_a_damaged_pause { continue }
     lesson = lesson_of(lines[..=at]) else continue
     if not lesson.is_live() { continue }
-    point = lesson.stretches.last()?.points.last() else panic("the sample counted")
+    point = lesson.stretches().last()?.points.last() else panic("the sample counted")
     expect point.time == line.flown_at and point.step_ms <= 1000
   }
 }

@@ -3,8 +3,8 @@
 import ./airfield { Airfield, Runway }
 import ./geo { Position }
 import ./limits { Limits, Range }
-import ./log { Action, Feet, Row, Sample }
-import ./timeline { Flags, Timeline }
+import ./log { Action, Feet, Flags, Row, Sample }
+import ./timeline { Timeline }
 
 pub data Pilot {
   rows: List<Row> = [],

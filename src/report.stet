@@ -9,7 +9,8 @@ import ./grading { Finding }
 import ./legs
 import ./limits { Limits }
 import ./point { Point }
-import ./timeline { Cut, Timeline }
+import ./timeline { Timeline }
+import ./trail { Cut }
 import ./totals { Flown }
 
 pub fn debrief(
@@ -31,8 +32,8 @@ fn paragraphs(
   lesson: Timeline,
   damage: Damage,
 ) -> List<List<Text>> {
-  spec flown = lesson.stretches.flat_map(stretch => flights.flown_in(field, stretch))
-  spec listed = flights.flights(field, lesson.stretches)
+  spec flown = lesson.stretches().flat_map(stretch => flights.flown_in(field, stretch))
+  spec listed = flights.flights(field, lesson.stretches())
 
   // Every attempt of every stretch has one paragraph, which gives its number and its outcome.
   claim result.size == 1 + flown.size and every i in 0..flown.size {
@@ -52,7 +53,7 @@ fn paragraphs(
 
   claim result[0] == summary(field, lesson, damage, listed)
 
-  all = flights.flights(field, lesson.stretches)
+  all = flights.flights(field, lesson.stretches())
   var found: List<List<Text>> = [summary(field, lesson, damage, all)], number = 0
   for done, flight in all {
     invariant found.size == 1 + done
@@ -79,7 +80,7 @@ fn summary(field: Airfield, lesson: Timeline, damage: Damage, all: [Flight]) -> 
     and result[2].starts_with(
       decimal_with_commas(all.count(flight => flight.is_complete_circuit())) + " complete"
     )
-    and result[3] == "Flew {amount(totals.total_flown(lesson.stretches))}"
+    and result[3] == "Flew {amount(totals.total_flown(lesson.stretches()))}"
 
   // If any row was left out, the last line says how many, and where the first was.
   claim if damage.first_line is some(line) {
@@ -103,10 +104,10 @@ fn summary(field: Airfield, lesson: Timeline, damage: Damage, all: [Flight]) -> 
     "Debrief at {field.name}",
     "{outcomes.size.with_noun("attempt", "attempts")}{breakdown}",
     "{circuits.with_noun("complete circuit", "complete circuits")}",
-    "Flew {amount(totals.total_flown(lesson.stretches))}",
+    "Flew {amount(totals.total_flown(lesson.stretches()))}",
   ]
 
-  lines.append(lesson.stretches.filter_map(stretch => low_airspeed_line(stretch.points)))
+  lines.append(lesson.stretches().filter_map(stretch => low_airspeed_line(stretch.points)))
 
   // A lost resume or replay_end would otherwise hide part of the lesson without a word.
   for from, to in lesson.unended {

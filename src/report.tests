@@ -1,7 +1,6 @@
 import ./airfield { Side }
-import ./log { Action }
+import ./log { Action, Flags }
 import ./pilot { Pilot, field, school, timeline_of }
-import ./timeline { Flags }
 
 fn text_of(pilot: Pilot) -> Text { debrief(field(), school(), pilot.lesson()) }
 

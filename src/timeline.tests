@@ -1,5 +1,6 @@
 import ./pilot { Pilot, timeline_of }
 import ./totals
+import ./geo
 
 // Flies 1,000 m east in 30 s.
 fn cruising() -> Pilot {
@@ -13,8 +14,8 @@ fn cruising() -> Pilot {
 fn summary(pilot: Pilot) -> (List<Cut>, Int, Int) { summary_of(timeline_of(pilot.rows)) }
 
 fn summary_of(lesson: Timeline) -> (List<Cut>, Int, Int) {
-  total = totals.total_flown(lesson.stretches)
-  (lesson.stretches.map(stretch => stretch.cut), total.ms / 1000, geo.whole(F64(total.mm) / 1000))
+  total = totals.total_flown(lesson.stretches())
+  (lesson.stretches().map(stretch => stretch.cut), total.ms / 1000, geo.whole(F64(total.mm) / 1000))
 }
 
 test "time on the ground isn't flying" {
@@ -40,7 +41,7 @@ test "rates don't depend on how often the log is written" {
   var pilot = Pilot { step_ms: each(20, 1000, 5000) }
   pilot.place(0, 0, 1000)
   pilot.fly_to(1000, 0, 750)
-  last = timeline_of(pilot.rows).stretches[0].points.last() else panic("it flew")
+  last = timeline_of(pilot.rows).stretches()[0].points.last() else panic("it flew")
   expect last.velocity.east.is_near(33.33, 0.01)
   expect (last.sink_fpm - 500).abs() <= 6  // A tenth of a foot in a second.
 }
@@ -64,8 +65,8 @@ fn Pilot.gliding(rows_per_second: RowsPerSecond) -> Pilot {
 }
 
 fn expect_steady_rates(lesson: Timeline) {
-  expect lesson.stretches.size == 1
-  for point in lesson.stretches[0].points.filter(each => each.clock >= 2000) {
+  expect lesson.stretches().size == 1
+  for point in lesson.stretches()[0].points.filter(each => each.clock >= 2000) {
     expect point.sink_fpm == 600 and point.velocity.east.is_near(30, 0.01)
   }
 }
@@ -133,7 +134,7 @@ test "a repeated position keeps its ground speed for 2 s of flying time, and the
   }
 
   if is_paused { pilot.pause_after(first + 1) }
-  points = timeline_of(pilot.rows).stretches[0].points
+  points = timeline_of(pilot.rows).stretches()[0].points
   for point in points[first + 1..] {
     speed = if point.clock - points[first].clock <= 2000 { 30.0 } else { 0.0 }
     expect point.velocity.east.is_near(speed, 0.01) and point.sink_fpm == 600 and point.step_mm == 0
@@ -148,7 +149,7 @@ test "a repeated position keeps only a ground speed of over 15 kt" {
     pilot.place(x, 0, 0)
   }
 
-  points = timeline_of(pilot.rows).stretches[0].points
+  points = timeline_of(pilot.rows).stretches()[0].points
   expect points[2].velocity == if is_kept { points[1].velocity } else { points[0].velocity }
 }
 
@@ -405,7 +406,8 @@ test "a rate is taken from the latest point that's at least a second old" {
     pilot.place(0, 0, height)
   }
 
-  expect timeline_of(pilot.rows).stretches[0].points.map(point => point.sink_fpm) == [0, 0, 0, 600]
+  expect timeline_of(pilot.rows).stretches()[0].points.map(point => point.sink_fpm)
+    == [0, 0, 0, 600]
 }
 
 test "a silence is a pause if the aircraft stayed put, and a cut if it didn't" {
@@ -451,7 +453,7 @@ test "a step has the distance over the ground, and the clock leaves out a pause"
   pilot.act(:resume)
   pilot.time += 600
   pilot.place(30, 65, 1100)
-  points = timeline_of(pilot.rows).stretches[0].points
+  points = timeline_of(pilot.rows).stretches()[0].points
   expect points.map(point => (point.time, point.clock, point.step_ms, point.step_mm))
     == [(0, 0, 0, 0), (1500, 1500, 1500, 50_000), (62_500, 2500, 1000, 25_000)]
 }

@@ -1,6 +1,6 @@
 // Adds up the time and the distance that were flown.
 import ./point { Point }
-import ./timeline { Stretch }
+import ./trail { Stretch }
 
 pub data Flown { ms: Int = 0, mm: Int = 0 }
 
@@ -9,7 +9,7 @@ pub fn flown(points: [Point]) -> Flown {
   claim result.ms == airborne_ms(points) and result.mm == airborne_mm(points)
 
   // Nobody is credited with more time than the flight's clock ran, which leaves out every pause.
-  claim if points.size > 0 and timeline.follows_on(points) {
+  claim if points.size > 0 and trail.follows_on(points) {
     0 <= result.ms <= points[points.size - 1].clock - points[0].clock
   }
 
