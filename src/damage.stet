@@ -40,11 +40,15 @@ pub fn Damage.leave_out(edit self, line: Int) {
 }
 
 pub fn Damage.lose_pause(edit self, line: Int, lesson: Timeline) {
-  claim @lost_pause is some(lost) and (lesson.is_replaying or not lost.may_be_recorded)
+  claim @lost_pause is some(lost) and (lesson.holds.is_replaying or not lost.may_be_recorded)
 
   @recording.lose_pause()
   @lost_pause = match @lost_pause {
-    none => LostPause { line, since: lesson.live_until, may_be_recorded: lesson.is_replaying }
+    none => LostPause {
+      line,
+      since: lesson.holds.live_until,
+      may_be_recorded: lesson.holds.is_replaying,
+    }
     some(first) => LostPause { ..first, may_be_recorded: false }
   }
 }
@@ -52,7 +56,7 @@ pub fn Damage.lose_pause(edit self, line: Int, lesson: Timeline) {
 pub fn Damage.lose_replay(edit self, line: Int) { @lost_replay = @lost_replay else line }
 
 pub fn Damage.lose_resume(edit self, lesson: Timeline) {
-  if lesson.is_paused or @lost_pause is not none {
+  if lesson.holds.is_paused or @lost_pause is not none {
     (@has_lost_a_resume, @has_lost_an_action) = (true, true)
   }
 }
@@ -71,27 +75,27 @@ pub fn Damage.follow(edit self, row: Row, lesson: Timeline) {
   // A live sample after a lost start is never forgotten, and nothing else is held against the log.
   claim (@hiding_line is not none)
     == (old @hiding_line is not none
-      or (lesson.is_live()
+      or (lesson.holds.is_live()
         and row.event is :sample(_)
         and (old @lost_pause is not none or old @lost_replay is not none)))
 
   // Nothing that a replay may be showing ends a pause that was lost outside it.
   claim if old @lost_pause is some(lost)
       and not lost.may_be_recorded
-      and lesson.is_replaying
-      and row.time <= lesson.replay_from {
+      and lesson.holds.is_replaying
+      and row.time <= lesson.holds.replay_from {
     @lost_pause is some(still) and still.line == lost.line and not still.may_be_recorded
   }
 
   // After a lost replay_end, nobody knows when the replay that seems to be on began.
-  may_be_recorded = lesson.may_be_recorded(row.time) or @has_lost_a_replay_end
+  may_be_recorded = lesson.holds.replay_covers(row.time) or @has_lost_a_replay_end
   is_settled = row.event is :action(:pause | :resume) and not may_be_recorded
-  if is_settled or lesson.is_live() { @has_lost_a_resume = false }
+  if is_settled or lesson.holds.is_live() { @has_lost_a_resume = false }
 
   match row.event {
     // Once an action is lost, a recorded pause may be obeyed as a new one, and its resume ignored.
     :action(:pause) => if may_be_recorded and @has_lost_an_action {
-      if lesson.is_paused and not @was_paused { @has_lost_a_resume = true }
+      if lesson.holds.is_paused and not @was_paused { @has_lost_a_resume = true }
     }
     :action(:resume) => if @lost_pause is some(lost) and not lost.has_passed_for_flight {
       was_its_pause =
@@ -102,16 +106,16 @@ pub fn Damage.follow(edit self, row: Row, lesson: Timeline) {
       @has_lost_a_replay_end = false
       if edit @lost_pause is some(lost) {
         lost.may_be_recorded = false
-        lost.has_passed_for_flight = lesson.live_until > lost.since
+        lost.has_passed_for_flight = lesson.holds.live_until > lost.since
       }
     }
     :action(:replay_end) => (@lost_replay, @has_lost_a_replay_end) = (none, false)
     :action(:reposition) => {}
-    :sample(_) => if lesson.is_live() {
+    :sample(_) => if lesson.holds.is_live() {
       @hiding_line = @hiding_line else @lost_pause?.line else @lost_replay
     }
   }
 
-  @was_paused = lesson.is_paused
-  @recording.follow(row, lesson.is_replaying)
+  @was_paused = lesson.holds.is_paused
+  @recording.follow(row, lesson.holds.is_replaying)
 }

@@ -163,16 +163,16 @@ test "a replay with new times changes no attempt or time, and its reposition add
 }
 
 // Whether each hold is a replay, or else a pause.
-type Holds = List<Bool> where 1 <= it.size <= 4
+type AreReplays = List<Bool> where 1 <= it.size <= 4
 
 test "a log that has lost the start or the end of a hold never loses flying without a word" (
   exercises: Exercises,
-  holds: Holds,
+  are_replays: AreReplays,
 ) {
   (flown, expected) = fly(exercises)
   var rows = copy flown
-  places = holds.map(_ => Sim.below(flown.size)).sorted()
-  for at, is_replay in reverse holds {
+  places = are_replays.map(_ => Sim.below(flown.size)).sorted()
+  for at, is_replay in reverse are_replays {
     (after, time) = (places[at], flown[places[at]].time)
     for edit row in rows[after + 1..] { row.time += 5000 }
     (begin, end) = if is_replay { (Action.replay, Action.replay_end) } else { (:pause, :resume) }

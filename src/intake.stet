@@ -54,11 +54,14 @@ fn Intake.leave_out(edit self) {
   @damage.leave_out(@line_number)
   match @source {
     :plain(reader) => {
-      if reader.shows(:reposition) { @lesson.add_lost_reposition(@lesson.is_replaying) }
+      if reader.shows(:reposition) { @lesson.add_lost_reposition(@lesson.holds.is_replaying) }
       if reader.shows(:pause) { @damage.lose_pause(@line_number, @lesson) }
-      if reader.shows(:replay) and not @lesson.is_replaying { @damage.lose_replay(@line_number) }
+      if reader.shows(:replay) and not @lesson.holds.is_replaying {
+        @damage.lose_replay(@line_number)
+      }
+
       if reader.shows(:resume) { @damage.lose_resume(@lesson) }
-      if reader.shows(:replay_end) and @lesson.is_replaying { @damage.lose_replay_end() }
+      if reader.shows(:replay_end) and @lesson.holds.is_replaying { @damage.lose_replay_end() }
     }
     :export(reader) => {
       flags = reader.surviving_flags(@lesson.ends_in_a_replay())

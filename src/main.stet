@@ -5,12 +5,12 @@ import json
 import system
 import ./airfield { Airfield }
 import ./export { ExportReader, Format }
+import ./holds
 import ./intake { Intake, Source }
 import ./limits { Limits }
 import ./log { LogReader }
 import ./report
 import ./sheet
-import ./timeline
 
 // Lists every approach in a flight simulator lesson, and where it left the school's limits.
 data Options {
@@ -46,7 +46,7 @@ fn read_log(file: cli.FileOrDash, take so_far: Intake) -> Intake {
   io.reader_or_stdin(file.path()).each_line(line => so_far.add_line(line)) catch e {
     message: Text = match e {
       sheet.BadRow(bad) => bad.message
-      timeline.Problem(problem) => problem.message
+      holds.Problem(problem) => problem.message
       io.Error(unreadable) => fail unreadable
     }
 

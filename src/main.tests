@@ -633,11 +633,11 @@ test "a lost end has one line, which covers the samples that it may have hidden"
 }
 
 // What an instructor does between two spells of flying, and which of its rows are damaged.
-type HoldKind = pause | replay | replay_in_a_pause | pause_in_a_replay
+type InterruptionKind = pause | replay | replay_in_a_pause | pause_in_a_replay
 type Back = Int where 0 <= it <= 12
 
-data Hold {
-  kind: HoldKind,
+data Interruption {
+  kind: InterruptionKind,
   damages_pause: Bool,
   damages_resume: Bool,
   damages_replay: Bool,  // only after a damaged replay_end, so that it hides that loss
@@ -646,7 +646,7 @@ data Hold {
   unshown: Back?,
 }
 
-type Holds = List<Hold> where 1 <= it.size <= 4
+type Interruptions = List<Interruption> where 1 <= it.size <= 4
 
 data Line {
   text: Text,
@@ -692,7 +692,7 @@ fn Logger.act(edit self, action: Action, is_damaged: Bool = false, is_recorded: 
   if is_recorded { @recording.push(text) }
 }
 
-fn Logger.replay(edit self, hold: Hold) {
+fn Logger.replay(edit self, hold: Interruption) {
   shown = @recording.last_items(hold.rewind)
   rows = copy shown[..max(shown.size - (hold.unshown else 0), 0)]
   pause_at = if hold.kind is :pause_in_a_replay { Sim.below(rows.size + 1) } else { -1 }
@@ -707,10 +707,10 @@ fn Logger.replay(edit self, hold: Hold) {
   @has_damaged_an_end = hold.damages_replay_end
 }
 
-fn lines_with(holds: Holds, clock_runs: Bool) -> List<Line> {
+fn lines_with(interruptions: Interruptions, clock_runs: Bool) -> List<Line> {
   var logger = Logger { clock_runs }
   logger.fly()
-  for hold in holds {
+  for hold in interruptions {
     logger.follows_a_damaged_pause = hold.damages_pause and hold.kind is not :replay
     if hold.kind is :pause | :replay_in_a_pause {
       logger.act(:pause, hold.damages_pause)
@@ -735,14 +735,15 @@ fn lesson_of(lines: [Line]) -> Timeline? {
 }
 
 fn Timeline.says_it_lacks(self, time: Int) -> Bool {
-  @unended.any((from, to) => from <= time <= to) or (not @is_live() and @live_until <= time)
+  @lost.spans.any((from, to) => from <= time <= to)
+    or (not @holds.is_live() and @holds.live_until <= time)
 }
 
 test "whichever actions are damaged, a sample that was flown counts or is said not to" (
-  holds: Holds,
+  interruptions: Interruptions,
   clock_runs: Bool,
 ) {
-  lines = lines_with(holds, clock_runs)
+  lines = lines_with(interruptions, clock_runs)
   for end in 1..=lines.size {
     lesson = lesson_of(lines[..end]) else continue
     counted = lesson.stretches().flat_map(stretch => stretch.points.map(point => point.time))
@@ -753,14 +754,14 @@ test "whichever actions are damaged, a sample that was flown counts or is said n
 }
 
 test "whatever a replay shows, no row and no time of a damaged pause counts as flying" (
-  holds: Holds,
+  interruptions: Interruptions,
   clock_runs: Bool,
 ) {
-  lines = lines_with(holds, clock_runs)
+  lines = lines_with(interruptions, clock_runs)
   for at, line in lines {
     if not line.follows_a_damaged_pause { continue }
     lesson = lesson_of(lines[..=at]) else continue
-    if not lesson.is_live() { continue }
+    if not lesson.holds.is_live() { continue }
     point = lesson.stretches().last()?.points.last() else panic("the sample counted")
     expect point.time == line.flown_at and point.step_ms <= 1000
   }

@@ -110,7 +110,7 @@ fn summary(field: Airfield, lesson: Timeline, damage: Damage, all: [Flight]) -> 
   lines.append(lesson.stretches().filter_map(stretch => low_airspeed_line(stretch.points)))
 
   // A lost resume or replay_end would otherwise hide part of the lesson without a word.
-  for from, to in lesson.unended {
+  for from, to in lesson.lost.spans {
     lines.push(
       "A resume or a replay_end may be missing, and nothing from {clock(from)} to {clock(to)} counts"
     )
@@ -118,7 +118,7 @@ fn summary(field: Airfield, lesson: Timeline, damage: Damage, all: [Flight]) -> 
 
   if lesson.ends_in_a_replay() or lesson.ends_in_a_pause() {
     state = if lesson.ends_in_a_replay() { "a replay" } else { "a pause" }
-    lines.push("The log ends in {state}, so nothing after {clock(lesson.live_until)} counts")
+    lines.push("The log ends in {state}, so nothing after {clock(lesson.holds.live_until)} counts")
   }
 
   if damage.first_line is some(line) {

@@ -1,5 +1,6 @@
 // Gathers what has happened since the last live sample, for the next one to settle.
-import ./log { Flags, Millis }
+import ./holds { Holds }
+import ./log { Flags, Millis, Row }
 
 // Nothing is known of what was flown in a longer silence.
 const longest_step_ms = 10_000
@@ -15,6 +16,45 @@ pub data Step {
   may_have_moved: Bool = false,         // a replay had a reposition, which may be a recorded one
   has_lost_a_reposition: Bool = false,  // a damaged row outside any replay had one
   flagged: Flags? = none,               // the flags of the latest flagged row
+}
+
+// `before` is the holds before this row. A repeat is an action in a replay that has the time of the
+// same one outside it.
+pub fn Step.after(self, row: Row, before: Holds, is_repeat: Bool) -> Step {
+  spec is_resume = row.event is :action(:resume)
+
+  // No time passes in a hold, even on its closing row. If a resume comes while another is in doubt,
+  // then the pause went on, and none of the time since counts.
+  claim result.live_ms
+    == if is_resume and not before.is_paused and @doubted_ms is some(ms) {
+      ms
+    } else if before.is_paused or before.is_replaying {
+      @live_ms
+    } else {
+      @live_ms + row.time - before.live_until
+    }
+
+  // A resume that's a repeat is in doubt until the next one.
+  claim result.doubted_ms
+    == if not is_resume { @doubted_ms } else if is_repeat { result.live_ms } else { none }
+
+  // Any action is remembered, and so is a reposition in a replay. Nothing is forgotten.
+  claim result.has_acted == (@has_acted or row.event is :action(_))
+  claim result.may_have_moved
+    == (@may_have_moved or (before.is_replaying and row.event is :action(:reposition)))
+  claim result.has_lost_a_reposition == @has_lost_a_reposition and result.flagged == @flagged
+
+  var next = self
+  if before.is_live() { next.live_ms += row.time - before.live_until }
+  :action(action) = row.event else return next
+  next.has_acted = true
+  if action is :reposition and before.is_replaying { next.may_have_moved = true }
+  if action is :resume {
+    if not before.is_paused and @doubted_ms is some(ms) { next.live_ms = ms }
+    next.doubted_ms = if is_repeat { next.live_ms } else { none }
+  }
+
+  next
 }
 
 pub fn Step.is_across_flags(self) -> Bool { @flagged is not none }

@@ -1,6 +1,7 @@
+import ./geo
+import ./holds { Problem }
 import ./pilot { Pilot, timeline_of }
 import ./totals
-import ./geo
 
 // Flies 1,000 m east in 30 s.
 fn cruising() -> Pilot {
@@ -512,15 +513,15 @@ test "a replayed slew cuts the flight if no live row follows" {
 // Flagged rows, how long they last, and how far the aircraft has moved after them.
 type Nudge = Int where -20 <= it <= 20
 type HeldSeconds = Int where 0 <= it <= 15
-data Hold { is_replay: Bool, seconds: HeldSeconds, meters: Nudge, feet: Nudge }
-type Holds = List<Hold?> where it.size <= 30
+data FlaggedStep { is_replay: Bool, seconds: HeldSeconds, meters: Nudge, feet: Nudge }
+type FlaggedSteps = List<FlaggedStep?> where it.size <= 30
 
 test "a steady glide has steady rates, however it's moved across flagged rows" (
   rows_per_second: RowsPerSecond,
-  holds: Holds,
+  steps: FlaggedSteps,
 ) {
   var pilot = Pilot.gliding(rows_per_second)
-  for step in holds {
+  for step in steps {
     hold = step else {
       pilot.glide()
       continue
