@@ -2,7 +2,7 @@
 // out.
 import ./damage { Damage }
 import ./export { ExportReader }
-import ./log { Flags, LogReader }
+import ./log { LogReader }
 import ./sheet
 import ./timeline { Timeline }
 
@@ -42,7 +42,7 @@ pub fn Intake.add_line(edit self, line: [u8]) {
   claim if Source.add_line returned _ { succeeds }
 
   @line_number += 1
-  @source.add_line(line, edit @lesson, edit @damage) catch sheet.BadRow(bad) {
+  @source.add_line(line, edit @lesson) catch sheet.BadRow(bad) {
     if not @skips_damage or not bad.is_damage or @source.may_hide_rows() { fail bad }
     @leave_out()
   }
@@ -53,29 +53,14 @@ pub fn Intake.add_line(edit self, line: [u8]) {
 fn Intake.leave_out(edit self) {
   @damage.leave_out(@line_number)
   match @source {
-    :plain(reader) => {
-      if reader.shows(:reposition) { @lesson.add_lost_reposition(@lesson.holds.is_replaying) }
-      if reader.shows(:pause) { @damage.lose_pause(@line_number, @lesson) }
-      if reader.shows(:replay) and not @lesson.holds.is_replaying {
-        @damage.lose_replay(@line_number)
-      }
-
-      if reader.shows(:resume) { @damage.lose_resume(@lesson) }
-      if reader.shows(:replay_end) and @lesson.holds.is_replaying { @damage.lose_replay_end() }
-    }
-    :export(reader) => {
-      flags = reader.surviving_flags(@lesson.ends_in_a_replay())
-      if flags.is_slewing { @lesson.add_lost_reposition(flags.is_replaying) }
-      if flags.is_paused or flags.is_replaying {
-        @lesson.add_flagged(Flags { ..flags, is_slewing: false })
-      }
-    }
+    :plain(reader) => @lesson.add_lost_actions(@line_number, reader.surviving_actions())
+    :export(reader) => @lesson.add_lost_flags(reader.surviving_flags(@lesson.ends_in_a_replay()))
   }
 }
 
 pub fn Intake.finish(edit self) {
   @source.finish()
-  if @damage.hiding_line is some(line) {
+  if @lesson.lost.starts.hiding_line is some(line) {
     fail sheet.BadRow {
       message: "line {line}: a damaged row may begin a pause or a replay, "
         + "so it isn't known which rows were flown",
@@ -85,13 +70,9 @@ pub fn Intake.finish(edit self) {
   @lesson.finish()
 }
 
-fn Source.add_line(edit self, line: [u8], edit lesson: Timeline, edit damage: Damage) {
+fn Source.add_line(edit self, line: [u8], edit lesson: Timeline) {
   match edit self {
-    :plain(reader) => if reader.add_line(line) is some(row) {
-      lesson.add(row)
-      damage.follow(row, lesson)
-      if damage.may_be_lost_flying(row) { lesson.add_lost_flying(row.time) }
-    }
+    :plain(reader) => if reader.add_line(line) is some(row) { lesson.add(row) }
     :export(reader) => match reader.add_line(line) {
       some(:live(row)) => lesson.add(row)
       some(:flagged(flags)) => lesson.add_flagged(flags)

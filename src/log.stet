@@ -47,11 +47,12 @@ pub fn LogReader.add_line(edit self, line: [u8]) -> Row? {
 
 pub fn LogReader.finish(self) { @sheet.finish() }
 
-// Whether the latest row, which is damaged, may have had this action, by what's left of it.
-pub fn LogReader.shows(self, action: Action) -> Bool {
-  word = @sheet.surviving_cell("action") else ""
-  (not word.is_empty() and action.name.starts_with(word.lower_ascii()))
-    or @sheet.has_stray(action.name)
+// The actions that the latest row, which is damaged, may have had, by what's left of it.
+pub fn LogReader.surviving_actions(self) -> List<Action> {
+  word = (@sheet.surviving_cell("action") else "").lower_ascii()
+  Action.all.filter(action => {
+    (not word.is_empty() and action.name.starts_with(word)) or @sheet.has_stray(action.name)
+  })
 }
 
 // The measurements beside an action aren't read, since a logger may have taken them either before

@@ -109,7 +109,7 @@ fn shown_by(row: Str) -> List<Action> {
   var reader = LogReader.new()
   _ = reader.add_line("note,{header.trim()}")
   expect reader.add_line(row) fails sheet.BadRow { is_damage: true, .. }
-  Action.all.filter(action => reader.shows(action))
+  reader.surviving_actions()
 }
 
 test "a damaged row shows an action by its name, or the start of it in its own column" {

@@ -735,7 +735,7 @@ fn lesson_of(lines: [Line]) -> Timeline? {
 }
 
 fn Timeline.says_it_lacks(self, time: Int) -> Bool {
-  @lost.spans.any((from, to) => from <= time <= to)
+  @lost.ends.spans.any((from, to) => from <= time <= to)
     or (not @holds.is_live() and @holds.live_until <= time)
 }
 

@@ -110,7 +110,7 @@ fn summary(field: Airfield, lesson: Timeline, damage: Damage, all: [Flight]) -> 
   lines.append(lesson.stretches().filter_map(stretch => low_airspeed_line(stretch.points)))
 
   // A lost resume or replay_end would otherwise hide part of the lesson without a word.
-  for from, to in lesson.lost.spans {
+  for from, to in lesson.lost.ends.spans {
     lines.push(
       "A resume or a replay_end may be missing, and nothing from {clock(from)} to {clock(to)} counts"
     )

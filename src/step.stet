@@ -57,6 +57,20 @@ pub fn Step.after(self, row: Row, before: Holds, is_repeat: Bool) -> Step {
   next
 }
 
+// The next live sample settles a damaged row's reposition.
+pub fn Step.after_lost_reposition(self, is_in_a_replay: Bool) -> Step {
+  claim result == Step {
+    ..self,
+    has_acted: true,
+    may_have_moved: @may_have_moved or is_in_a_replay,
+    has_lost_a_reposition: @has_lost_a_reposition or not is_in_a_replay,
+  }
+
+  var next = Step { ..self, has_acted: true }
+  if is_in_a_replay { next.may_have_moved = true } else { next.has_lost_a_reposition = true }
+  next
+}
+
 pub fn Step.is_across_flags(self) -> Bool { @flagged is not none }
 
 pub fn Step.is_silence(self) -> Bool { @live_ms > longest_step_ms and not @is_across_flags() }

@@ -2,13 +2,13 @@
 // samples go on to the trail.
 import ./holds { Holds }
 import ./log { Action, Flags, Millis, Row }
-import ./lost { LostFlying }
+import ./lost { LostActions }
 import ./step { Step }
 import ./trail { Cut, Stretch, Trail }
 
 pub type Timeline {
   pub readonly holds: Holds = Holds {},
-  pub readonly lost: LostFlying = LostFlying.new(),
+  pub readonly lost: LostActions = LostActions.new(),
   taken: Set<(Millis, Action)> = Set(),  // the actions outside replays, which one may show again
   step: Step = Step {},
   trail: Trail = Trail.new(),
@@ -17,7 +17,7 @@ pub type Timeline {
   claim @step.live_ms <= @holds.live_until and (@step.doubted_ms else 0) <= @holds.live_until
 
   // Flying that may have been lost is settled by the time that the simulator is live again.
-  claim @lost.until is none or @holds.is_paused or @holds.is_replaying
+  claim @lost.ends.flown_until is none or @holds.is_paused or @holds.is_replaying
 
 pub fn Timeline.new() -> Timeline { Timeline {} }
 
@@ -39,14 +39,21 @@ pub fn Timeline.add(edit self, row: Row) {
   // A row is refused only if it may hide a pause or a replay.
   claim fails == (is_new and may_hide_a_hold(old self, row))
 
-  // Such a row leaves no trace, and nor does a held sample, or an action that's only shown again.
-  claim if fails or is_held_sample or not is_new { identical(self, old self) }
+  claim if fails { identical(self, old self) }
+
+  // A held sample changes nothing of the flight, and nor does an action that's only shown again.
+  claim if is_held_sample or not is_new { identical(self, Timeline { ..old self, lost: @lost }) }
+  claim if not is_new { lost.has_same_warnings(old @lost.ends, @lost.ends) }
+
   claim if succeeds and is_new { has_obeyed(old self, self, row) }
-  claim if succeeds and is_new {
-    lost.notes_lost_flying(old @lost, @lost, row, old @holds, @holds)
+  claim if succeeds {
+    lost.notes_lost_flying(old @lost.ends, @lost.ends, row, old @holds, @holds)
   }
 
-  if @is_recorded(row) { return }
+  if @is_recorded(row) {
+    @lost.follow(row, @holds, @holds)
+    return
+  }
 
   // Many simulators start out paused, and only log the resume.
   resume_needs_a_pause = not @trail.is_empty() and @step.doubted_ms is none
@@ -102,22 +109,33 @@ pub fn Timeline.add_flagged(edit self, flags: Flags) {
   if flags.is_replaying { @step.may_have_moved = true } else { @trail.cut(:reposition) }
 }
 
-// Takes the reposition of a row that's left out, which the next live sample then settles.
-pub fn Timeline.add_lost_reposition(edit self, is_in_a_replay: Bool) {
-  claim @step.may_have_moved == (old @step.may_have_moved or is_in_a_replay)
-  claim @step.has_lost_a_reposition == (old @step.has_lost_a_reposition or not is_in_a_replay)
-  claim identical(@trail, old @trail)
+// Takes the actions that a row which is left out may have had.
+pub fn Timeline.add_lost_actions(edit self, line: Int, shown: [Action]) {
+  claim identical(@trail, old @trail) and @holds == old @holds
+  claim @step
+    == if shown.has(:reposition) {
+      (old @step).after_lost_reposition(@holds.is_replaying)
+    } else {
+      old @step
+    }
 
-  @step.has_acted = true
-  if is_in_a_replay { @step.may_have_moved = true } else { @step.has_lost_a_reposition = true }
+  if shown.has(:reposition) { @step = @step.after_lost_reposition(@holds.is_replaying) }
+  @lost.add(line, shown, @holds)
 }
 
-// Takes a time at which the simulator seems to be held, but may have been flying.
-pub fn Timeline.add_lost_flying(edit self, time: Millis) {
-  require not @holds.is_live()
-  claim @lost.until is some(until) and until >= time and until >= (old @lost.until else 0)
+// Takes the flags that can still be read in an export's row which is left out.
+pub fn Timeline.add_lost_flags(edit self, flags: Flags) {
+  spec moved = if flags.is_slewing {
+    (old @step).after_lost_reposition(flags.is_replaying)
+  } else {
+    old @step
+  }
 
-  @lost.extend_to(time)
+  claim identical(@trail, old @trail) and @holds == old @holds
+  claim @step == Step { ..moved, flagged: @step.flagged }
+
+  if flags.is_slewing { @step = @step.after_lost_reposition(flags.is_replaying) }
+  if flags.is_paused or flags.is_replaying { @add_flagged(Flags { ..flags, is_slewing: false }) }
 }
 
 pub fn Timeline.finish(edit self) {
