@@ -19,6 +19,12 @@ pub fn Holds.is_live(self) -> Bool { not @is_paused and not @is_replaying }
 // Whether the replay that's on began late enough to be showing a row with this time.
 pub fn Holds.replay_covers(self, time: Millis) -> Bool { @is_replaying and time <= @replay_from }
 
+// Whether an action that repeats an earlier one may be new, and not just recorded. A clock that
+// stands still gives new actions the time at which the flight stopped.
+pub fn Holds.allows_as_new(self, row: Row) -> Bool {
+  row.time >= @live_until and (@is_paused or row.event is not :action(:resume))
+}
+
 pub fn Holds.after(self, row: Row) -> Holds {
   // A pause or a replay lasts from its own action until the one that ends it.
   claim result.is_paused

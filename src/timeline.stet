@@ -50,7 +50,8 @@ pub fn Timeline.add(edit self, row: Row) {
     lost.notes_lost_flying(old @lost.ends, @lost.ends, row, old @holds, @holds)
   }
 
-  if @is_recorded(row) {
+  is_repeat = @is_repeat(row)
+  if is_repeat and not @holds.allows_as_new(row) {
     @lost.follow(row, @holds, @holds)
     return
   }
@@ -60,7 +61,7 @@ pub fn Timeline.add(edit self, row: Row) {
   if @holds.refusal(row, resume_needs_a_pause) is some(problem) { fail problem }
 
   before = @holds
-  @step = @step.after(row, before, @is_repeat(row))
+  @step = @step.after(row, before, is_repeat)
   @holds = before.after(row)
   match row.event {
     :sample(sample) => if before.is_live() {
@@ -78,14 +79,6 @@ pub fn Timeline.add(edit self, row: Row) {
 // Whether this row is an action in a replay that has the time of the same one outside it.
 fn Timeline.is_repeat(self, row: Row) -> Bool {
   @holds.is_replaying and row.event is :action(action) and @taken.has((row.time, action))
-}
-
-// Whether this is one of a replay's recorded actions. A clock that stands still gives new actions
-// the time at which the flight stopped, so a repeat from then on is new if it can be.
-fn Timeline.is_recorded(self, row: Row) -> Bool {
-  can_be_new =
-    row.time >= @holds.live_until and (@holds.is_paused or row.event is not :action(:resume))
-  @is_repeat(row) and not can_be_new
 }
 
 pub fn Timeline.add_flagged(edit self, flags: Flags) {

@@ -47,8 +47,11 @@ pub fn Trail.add(edit self, step: Step, time: Millis, sample: Sample) {
   claim has_taken(old self, self, step, time, sample)
   claim if step.flagged is not none { shows_no_move(self) }
 
-  if @cut_before(step, time, sample) is some(why) { @cut(why) }
-  next = @next_point(step, time, sample)
+  // This is the slowest part of a row's work, so it's done once for the jump and the distance.
+  meters =
+    @points.last().map(last => geo.offset(last.sample.position, sample.position).length()) else 0
+  if @cut_before(step, time, sample, meters) is some(why) { @cut(why) }
+  next = @next_point(step, time, sample, meters)
   if @points.last()?.sample.position != sample.position { @first_here = @points.size }
   @points.push(next)
 }
@@ -61,7 +64,7 @@ pub fn Trail.cut(edit self, why: Cut) {
 }
 
 // Why the open stretch can't go on to this sample, if it can't.
-fn Trail.cut_before(self, step: Step, time: Millis, sample: Sample) -> Cut? {
+fn Trail.cut_before(self, step: Step, time: Millis, sample: Sample, meters: F64) -> Cut? {
   last = try @points.last()
   is_in_one_second = time == last.time and time % 1000 == 0 and not step.has_acted
   tested_ms = if step.is_across_flags() or is_in_one_second {
@@ -70,7 +73,7 @@ fn Trail.cut_before(self, step: Step, time: Millis, sample: Sample) -> Cut? {
     step.flown_ms()
   }
 
-  has_jumped = is_jump(last.sample, sample, tested_ms)
+  has_jumped = is_jump(last.sample, sample, meters, tested_ms)
   if step.may_have_moved and (has_jumped or last.sample.is_on_ground != sample.is_on_ground) {
     return :reposition
   }
@@ -82,7 +85,7 @@ fn Trail.cut_before(self, step: Step, time: Millis, sample: Sample) -> Cut? {
   if step.has_lost_a_reposition { :reposition } else { none }
 }
 
-fn Trail.next_point(self, step: Step, time: Millis, sample: Sample) -> Point {
+fn Trail.next_point(self, step: Step, time: Millis, sample: Sample, meters: F64) -> Point {
   last = @points.last() else return Point { time, sample }
   step_ms = step.flown_ms()
   clock = last.clock + step_ms
@@ -101,7 +104,7 @@ fn Trail.next_point(self, step: Step, time: Millis, sample: Sample) -> Point {
     time,
     sample,
     step_ms,
-    step_mm: if step.has_distance() { millimeters_between(last.sample, sample) } else { 0 },
+    step_mm: if step.has_distance() { geo.whole(meters * 1000) } else { 0 },
     clock,
     velocity: if keeps_velocity { last.velocity } else { measured?.velocity else last.velocity },
     sink_fpm: measured?.sink_fpm else last.sink_fpm,
@@ -110,15 +113,11 @@ fn Trail.next_point(self, step: Step, time: Millis, sample: Sample) -> Point {
 }
 
 // Doubling the speed allows for true airspeed and for a simulator that runs fast.
-fn is_jump(from: Sample, to: Sample, step_ms: Millis) -> Bool {
+fn is_jump(from: Sample, to: Sample, meters: F64, step_ms: Millis) -> Bool {
   seconds = F64(step_ms) / 1000
   knots = 2 * F64(max(from.speed.abs(), to.speed.abs())) + jump_slack_knots
-  geo.offset(from.position, to.position).length() > knots * geo.knot * seconds + jump_slack_meters
+  meters > knots * geo.knot * seconds + jump_slack_meters
     or log.feet_lost(from, to).abs() > fastest_climb_feet_per_second * seconds + jump_slack_feet
-}
-
-fn millimeters_between(from: Sample, to: Sample) -> Int {
-  geo.whole(geo.offset(from.position, to.position).length() * 1000)
 }
 
 // The terms of the claims. They repeat the numbers, so that a slip in a constant is caught.
@@ -143,7 +142,12 @@ pub spec fn has_taken(
   // that can be flown in 1 s. After a reposition in a replay, the wheel contact has to be the same.
   is_in_one_second = before.points.last()?.time == time and time % 1000 == 0 and not step.has_acted
   can_go_on = before.points.last() is some(from)
-    and not is_jump(from.sample, sample, if is_across or is_in_one_second { 1000 } else { step_ms })
+    and not is_jump(
+      from.sample,
+      sample,
+      meters_between(from.sample, sample),
+      if is_across or is_in_one_second { 1000 } else { step_ms },
+    )
     and (not is_marked or from.sample.is_on_ground == sample.is_on_ground)
 
   // After a damaged row's reposition outside a replay, the sample always opens a stretch.
@@ -186,6 +190,14 @@ pub spec fn is_cut(before: Trail, after: Trail, why: Cut) -> Bool {
 }
 
 pub spec fn has_flown(trail: Trail) -> Bool { trail.stretches.size > 0 or trail.points.size > 0 }
+
+spec fn meters_between(from: Sample, to: Sample) -> F64 {
+  geo.offset(from.position, to.position).length()
+}
+
+spec fn millimeters_between(from: Sample, to: Sample) -> Int {
+  geo.whole(meters_between(from, to) * 1000)
+}
 
 spec fn closed(stretches: [Stretch], points: List<Point>, cut: Cut) -> [Stretch] {
   if points.is_empty() { stretches } else { stretches + [Stretch { points, cut }] }
