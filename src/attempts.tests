@@ -1,8 +1,8 @@
-import ./pilot { Pilot, field, timeline_of }
+import ./pilot { Pilot, field }
 
 // The outcome and the number of bounces of each attempt.
 fn outcomes(pilot: Pilot) -> List<(Outcome, Int)> {
-  timeline_of(pilot.rows)
+  pilot.lesson()
     .stretches()
     .flat_map(stretch => circuits(field(), stretch.points))
     .filter_map(circuit => circuit.attempt.map(attempt => (attempt.outcome, attempt.bounces)))

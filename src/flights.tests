@@ -1,11 +1,7 @@
 // Flies generated lessons, whose outcomes are known from how they were flown.
 import sim
-import ./log { Action, Knots, Row }
-import ./pilot {
-  CircuitHeight, Detour, Pilot, field, field_with_heights, school, strip, timeline_of,
-}
-import ./report
-import ./totals
+import ./log { Knots, Row }
+import ./pilot { CircuitHeight, Detour, Pilot, field, field_with_heights, strip }
 
 type Bounces = Int where 0 <= it <= 3
 type AbortHeight = Int where 1 <= it <= 450
@@ -28,7 +24,7 @@ fn Pilot.land(edit self, bounces: Bounces) {
 }
 
 // Each exercise begins and ends at the top of final.
-fn fly(exercises: Exercises) -> (List<Row>, List<Result>) {
+fn fly(exercises: Exercises) -> (Pilot, List<Result>) {
   var pilot = Pilot.on_final(step_ms: 2000), expected = List<Result>(), is_complete = true
   for exercise in exercises {
     match exercise {
@@ -62,41 +58,25 @@ fn fly(exercises: Exercises) -> (List<Row>, List<Result>) {
     if is_complete { pilot.fly_to_final() } else { pilot.reposition(-2000, 0, 550) }
   }
 
-  (pilot.rows, expected)
+  (pilot, expected)
 }
 
-fn results(rows: [Row]) -> List<Result> {
-  lesson = timeline_of(rows)
+fn results(pilot: Pilot) -> List<Result> {
+  lesson = pilot.lesson()
   flights(field(), lesson.stretches()).filter_map(flight => {
     arrival = try flight.arrival
     (arrival.outcome, arrival.bounces, flight.is_complete_circuit())
   })
 }
 
-// Puts a pause or a replay after one row, which takes ten minutes. It shows all the samples so far,
-// and a replay shows the actions too.
-fn interrupted(rows: [Row], after: Size, is_replay: Bool) -> List<Row> {
-  time = rows[after].time
-  var result = copy rows[..=after]
-  result.push(Row { time, event: :action(if is_replay { :replay } else { :pause }) })
-  result.extend(rows[..=after].filter(row => is_replay or row.event is :sample(_)))
-  result.push(Row {
-    time: time + 600_000,
-    event: :action(if is_replay { :replay_end } else { :resume }),
-  })
-
-  result.extend(rows[after + 1..].map(row => Row { ..row, time: row.time + 600_000 }))
-  result
-}
-
 test "every approach appears once, with the outcome that was flown" (exercises: Exercises) {
-  (rows, expected) = fly(exercises)
-  expect results(rows) == expected
+  (pilot, expected) = fly(exercises)
+  expect results(pilot) == expected
 }
 
 test "the printed debrief numbers every attempt, and gives its outcome" (exercises: Exercises) {
-  (rows, expected) = fly(exercises)
-  text = report.debrief(field(), school(), timeline_of(rows))
+  (pilot, expected) = fly(exercises)
+  text = pilot.debrief()
   headings = text.lines().filter(line => line.starts_with("Attempt "))
   expect headings.size == expected.size
   for at, (outcome, _, _) in expected {
@@ -111,55 +91,62 @@ test "a pause or a replay anywhere changes no attempt, time or distance" (
   exercises: Exercises,
   is_replay: Bool,
 ) {
-  (rows, expected) = fly(exercises)
-  changed = interrupted(rows, Sim.below(rows.size), is_replay)
-  expect results(changed) == expected
-  expect totals.total_flown(timeline_of(changed).stretches())
-    == totals.total_flown(timeline_of(rows).stretches())
+  (plain, expected) = fly(exercises)
+  var pilot = copy plain
+  pilot.interrupt_after(Sim.below(plain.rows.size), (edit then) => {
+    if is_replay { then.replay(copy then.rows, 600_000) } else { then.pause(samples_in(then.rows)) }
+  })
+
+  expect results(pilot) == expected
+  expect pilot.flown() == plain.flown()
 }
+
+fn samples_in(rows: [Row]) -> List<Row> { rows.filter(row => row.event is :sample(_)) }
 
 test "a replay of any part of a lesson, with its actions, changes nothing that was flown" (
   exercises: Exercises,
   is_paused: Bool,
 ) {
-  (rows, expected) = fly(exercises)
-  lesson = interrupted(rows, Sim.below(rows.size), is_replay: false)
-  resume = lesson.find_where(row => row.event is :action(:resume)) else panic("it was paused")
-  after = resume + Sim.below(lesson.size - resume)
-  var pilot = Pilot { rows: copy lesson[..=after], time: lesson[after].time }
-  if is_paused { pilot.act(:pause) }
-  to = Sim.below(pilot.rows.size + 1)
-  pilot.replay(copy pilot.rows[Sim.below(to + 1)..to])
-  if is_paused { pilot.act(:resume) }
-  pilot.rows.extend(lesson[after + 1..].map(row => Row { ..row, time: row.time + 60_000 }))
-  expect results(pilot.rows) == expected
-  expect totals.total_flown(timeline_of(pilot.rows).stretches())
-    == totals.total_flown(timeline_of(rows).stretches())
+  (plain, expected) = fly(exercises)
+  var pilot = copy plain
+  pilot.interrupt_after(
+    Sim.below(plain.rows.size),
+    (edit then) => then.pause(samples_in(then.rows)),
+  )
+  resume = pilot.rows.find_where(row => row.event is :action(:resume)) else panic("it was paused")
+  pilot.interrupt_after(resume + Sim.below(pilot.rows.size - resume), (edit then) => {
+    if is_paused { then.act(:pause) }
+    to = Sim.below(then.rows.size + 1)
+    then.replay(copy then.rows[Sim.below(to + 1)..to])
+    if is_paused { then.act(:resume) }
+  })
+
+  expect results(pilot) == expected
+  expect pilot.flown() == plain.flown()
 }
 
 test "a replay with new times changes no attempt or time, and its reposition adds no distance" (
   exercises: Exercises,
   is_paused: Bool,
 ) {
-  rows = [Row { time: 0, event: :action(:reposition) }] + fly(exercises).0
-  after = Sim.below(rows.size)
-  time = rows[after].time
-  var pilot = Pilot { rows: copy rows[..=after], time }
-  if is_paused { pilot.act(:pause) }
-  pilot.replay(List.filled_by(after + 1, at => Row { ..rows[at], time: time + 1 + at }))
-  if is_paused { pilot.act(:resume) }
-  pilot.rows.extend(rows[after + 1..].map(row => Row { ..row, time: row.time + 60_000 }))
+  plain = Pilot { rows: [Row { time: 0, event: :action(:reposition) }] + fly(exercises).0.rows }
+  after = Sim.below(plain.rows.size)
+  var pilot = copy plain, cut = copy plain
+  cut.interrupt_after(after, (edit then) => then.act(:reposition))
+  pilot.interrupt_after(after, (edit then) => {
+    if is_paused { then.act(:pause) }
+    then.replay(List.filled_by(after + 1, at => Row { ..plain.rows[at], time: then.time + 1 + at }))
+    if is_paused { then.act(:resume) }
+  })
 
   // If the wheels touch or lift in that very step, the log can't show that they weren't put there.
-  goes_on = rows[after].event is :sample(last)
-    and rows.get(after + 1)?.event is some(:sample(next))
+  goes_on = plain.rows[after].event is :sample(last)
+    and plain.rows.get(after + 1)?.event is some(:sample(next))
     and last.is_on_ground == next.is_on_ground
-  cut = rows[..=after] + [Row { time, event: :action(:reposition) }] + rows[after + 1..]
-  expected = if goes_on { rows } else { cut }
-  expect results(pilot.rows) == results(expected)
-  flown = totals.total_flown(timeline_of(pilot.rows).stretches())
-  expect flown.ms == totals.total_flown(timeline_of(expected).stretches()).ms
-  expect flown.mm == totals.total_flown(timeline_of(cut).stretches()).mm
+  expected = if goes_on { plain } else { cut }
+  expect results(pilot) == results(expected)
+  expect pilot.flown().ms == expected.flown().ms
+  expect pilot.flown().mm == cut.flown().mm
 }
 
 // Whether each hold is a replay, or else a pause.
@@ -169,75 +156,73 @@ test "a log that has lost the start or the end of a hold never loses flying with
   exercises: Exercises,
   are_replays: AreReplays,
 ) {
-  (flown, expected) = fly(exercises)
-  var rows = copy flown
-  places = are_replays.map(_ => Sim.below(flown.size)).sorted()
+  (plain, expected) = fly(exercises)
+  var pilot = copy plain
+  places = are_replays.map(_ => Sim.below(plain.rows.size)).sorted()
   for at, is_replay in reverse are_replays {
-    (after, time) = (places[at], flown[places[at]].time)
-    for edit row in rows[after + 1..] { row.time += 5000 }
-    (begin, end) = if is_replay { (Action.replay, Action.replay_end) } else { (:pause, :resume) }
-    rows.insert(after + 1, Row { time, event: :action(begin) })
-    rows.insert(after + 2, Row { time: time + 5000, event: :action(end) })
+    pilot.interrupt_after(places[at], (edit then) => {
+      if is_replay { then.replay([], 5000) } else { then.pause([], 5000) }
+    })
   }
 
   marks = List
-    .filled_by(rows.size, at => at)
-    .filter(at => rows[at].event is :action(action) and action is not :reposition)
-  _ = rows.remove(marks[Sim.below(marks.size)])
-  lesson = timeline_of(rows) catch _ { return }  // A refusal says what's wrong.
-  is_whole = results(rows) == expected
-    and totals.total_flown(lesson.stretches()) == totals.total_flown(timeline_of(flown).stretches())
-  expect is_whole or report.debrief(field(), school(), lesson).contains(" nothing ")
+    .filled_by(pilot.rows.size, at => at)
+    .filter(at => pilot.rows[at].event is :action(action) and action is not :reposition)
+  _ = pilot.rows.remove(marks[Sim.below(marks.size)])
+  text = pilot.debrief() catch _ { return }  // A refusal says what's wrong.
+  is_whole = results(pilot) == expected and pilot.flown() == plain.flown()
+  expect is_whole or text.contains(" nothing ")
 }
 
 test "whatever the airspeed reads on the wheels, no attempt changes" (
   exercises: Exercises,
   knots: Knots,
 ) {
-  (flown, expected) = fly(exercises)
-  var rows = copy flown
-  for edit row in rows {
+  (plain, expected) = fly(exercises)
+  var pilot = copy plain
+  for edit row in pilot.rows {
     if edit row.event is :sample(sample) and sample.is_on_ground { sample.speed = knots }
   }
 
-  expect results(rows) == expected
+  expect results(pilot) == expected
 }
 
 test "a position that's repeated for 2 s at any row changes no attempt" (exercises: Exercises) {
-  (flown, expected) = fly(exercises)
-  var rows = copy flown
+  (plain, expected) = fly(exercises)
+  var pilot = copy plain
 
   // Half of the time it's on the wheels, where it could pass for a stop.
   is_on_wheels = Sim.below(2) == 0
-  places = List.filled_by(rows.size - 1, at => at + 1).filter(at => {
-    rows[at].event is :sample(sample) and (sample.is_on_ground or not is_on_wheels)
+  places = List.filled_by(pilot.rows.size - 1, at => at + 1).filter(at => {
+    pilot.rows[at].event is :sample(sample) and (sample.is_on_ground or not is_on_wheels)
   })
 
   at = sim.one_of(places)
-  if flown[at - 1].event is :sample(before) and edit rows[at].event is :sample(sample) {
+  if plain.rows[at - 1].event is :sample(before) and edit pilot.rows[at].event is :sample(sample) {
     sample.position = before.position
   }
 
-  expect results(rows) == expected
+  expect results(pilot) == expected
 }
 
 test "an airspeed that fails at any row never loses an attempt without a word" (
   exercises: Exercises,
 ) {
-  (flown, expected) = fly(exercises)
-  var rows = copy flown
-  for edit row in rows[Sim.below(flown.size)..] {
+  (plain, expected) = fly(exercises)
+  var pilot = copy plain
+  for edit row in pilot.rows[Sim.below(plain.rows.size)..] {
     if edit row.event is :sample(sample) { sample.speed = 0 }
   }
 
-  text = report.debrief(field(), school(), timeline_of(rows))
-  expect results(rows) == expected or text.contains(", so an attempt may be missing\n")
+  text = pilot.debrief()
+  expect results(pilot) == expected or text.contains(", so an attempt may be missing\n")
 }
 
 test "a reposition anywhere finishes no attempt that was still open" (exercises: Exercises) {
-  (rows, _) = fly(exercises)
-  before = rows[..Sim.below(rows.size) + 1]
-  var pilot = Pilot { rows: copy before, time: before[before.size - 1].time }
+  rows = fly(exercises).0.rows
+  last = Sim.below(rows.size)
+  before = Pilot { rows: copy rows[..=last], time: rows[last].time }
+  var pilot = copy before
   if Sim.below(2) == 0 {
     pilot.reposition(300, 0, 0)
     pilot.stop()
@@ -246,7 +231,7 @@ test "a reposition anywhere finishes no attempt that was still open" (exercises:
     pilot.climb_out()
   }
 
-  expect results(pilot.rows) == results(before)
+  expect results(pilot) == results(before)
 }
 
 test "an approach can begin at up to 80% of its own runway's circuit height" (
@@ -261,7 +246,7 @@ test "an approach can begin at up to 80% of its own runway's circuit height" (
   pilot.fly_to(-3000, 0, lowest)
   pilot.fly_to(-2000, 0, lowest + 300)
   if is_27 { pilot.swap_ends() }
-  lesson = timeline_of(pilot.rows)
+  lesson = pilot.lesson()
   all = flights(field_with_heights(is_27, own, other), lesson.stretches())
   expect all.filter_map(flight => flight.arrival?.outcome)
     == if excess > 0 { [] } else { [:climb_away] }
@@ -291,7 +276,7 @@ test "an approach from above half its runway's circuit height needs 100 ft after
   pilot.fly_to(-3000, 0, lowest + loss)
   pilot.fly_to(-2900, 0, lowest)
   if is_27 { pilot.swap_ends() }
-  lesson = timeline_of(pilot.rows)
+  lesson = pilot.lesson()
   last =
     flights(field_with_heights(is_27, own, other), lesson.stretches()).last() else panic("it flew")
   needed = if excess > 0 and origin is not :mid_air { 100.0 } else { 50.0 }
@@ -324,10 +309,9 @@ test "a low downwind that sags is one marked circuit, whatever strip it's in lin
   var airfield = field()
   (y, angle) = (1200 + F64(aside), F64(skew).to_radians())
   airfield.runways.push(strip("other", 800, y, 800 - 900 * angle.cos(), y + 900 * angle.sin()))
-  lesson = timeline_of(pilot.rows)
-  text = report.debrief(airfield, school(), lesson)
+  text = pilot.debrief(airfield)
   expect text.contains(" downwind height error {height - sag - 1000} ft, below ")
-  expect text == report.debrief(field(), school(), lesson)
+  expect text == pilot.debrief()
 }
 
 type OrbitRadius = Int where -900 <= it <= 900 and it.abs() >= 300
@@ -345,7 +329,7 @@ test "no flying that stays short of the runway completes a circuit" (
   pilot.fly_to(-3000, 0, 1000)
   pilot.descend_to(0)
   pilot.stop()
-  expect results(pilot.rows) == [(:climb_away, 0, false), (:full_stop, 0, false)]
+  expect results(pilot) == [(:climb_away, 0, false), (:full_stop, 0, false)]
 }
 
 test "a circuit is complete if its downwind only just comes abeam the runway" {
@@ -358,7 +342,7 @@ test "a circuit is complete if its downwind only just comes abeam the runway" {
   pilot.fly_to(-2000, 0, 550)
   pilot.descend_to(0)
   pilot.stop()
-  expect results(pilot.rows) == [(:climb_away, 0, true), (:full_stop, 0, turn_x > 0)]
+  expect results(pilot) == [(:climb_away, 0, true), (:full_stop, 0, turn_x > 0)]
 }
 
 test "a downwind comes abeam a short runway that lies between two of its rows" {
@@ -366,13 +350,13 @@ test "a downwind comes abeam a short runway that lies between two of its rows" {
   pilot.descend_to(0)
 
   // The downwind has a row at 222 m and the next at -222 m.
-  lesson = timeline_of(pilot.rows)
+  lesson = pilot.lesson()
   all = flights(Airfield { ..field(), runways: [strip("09", 0, 0, 210, 0)] }, lesson.stretches())
   expect all.map(each => each.is_complete_circuit()) == [true]
 }
 
 fn runways_used(pilot: Pilot, airfield: Airfield = field()) -> List<Text> {
-  lesson = timeline_of(pilot.rows)
+  lesson = pilot.lesson()
   flights(airfield, lesson.stretches()).map(each => each.runway.name)
 }
 
@@ -399,7 +383,7 @@ test "a climb away is on the runway that it last aimed at" {
 }
 
 test "each point of a flight is on the leg that covers it" {
-  lesson = timeline_of(Pilot.on_final().rows)
+  lesson = Pilot.on_final().lesson()
   all = flights(field(), lesson.stretches())
   for run in all[0].runs {
     expect all[0].leg_at(run.first) == run.leg and all[0].leg_at(run.last) == run.leg
@@ -450,7 +434,7 @@ test "a straight approach is to its own runway, wherever another strip lies" (
   airfield.runways.insert(0, strip("reverse", to_x, to_y, from_x, from_y))
 
   // Wheels that miss 09 and touch the other strip may fairly be said to have landed there.
-  last = timeline_of(pilot.rows).stretches()[0].points.last() else panic("it flew")
+  last = pilot.lesson().stretches()[0].points.last() else panic("it flew")
   is_on_other = airfield.runways[0].meters_away(last) < 1
   if abort is none and offset.abs() >= 15 and is_on_other { return }
 

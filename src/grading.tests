@@ -1,12 +1,10 @@
 import json
 import ./airfield { Airfield }
 import ./limits { Range }
-import ./pilot {
-  CircuitHeight, Detour, Pilot, field, field_with_heights, school, strip, timeline_of,
-}
+import ./pilot { CircuitHeight, Detour, Pilot, field, field_with_heights, school, strip }
 
 fn last_findings(pilot: Pilot, limits: Limits, airfield: Airfield = field()) -> List<Finding> {
-  lesson = timeline_of(pilot.rows)
+  lesson = pilot.lesson()
   all = flights.flights(airfield, lesson.stretches())
   flight = all.last_where(each => each.arrival is not none) else panic("there was an attempt")
   findings(limits, flight, flight.arrival else panic("it has an arrival"))

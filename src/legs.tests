@@ -1,11 +1,11 @@
-import ./pilot { Pilot, field, timeline_of }
+import ./pilot { Pilot, field }
 
 const five_legs: List<Leg> = [:upwind, :crosswind, :downwind, :base, :final]
 
 // The legs, whether they're a whole circuit, and the side, for a flight that ends at runway 09.
 fn flown(pilot: Pilot, has_departed: Bool = true) -> (List<Leg>, Bool, Side?) {
   runway = field().runways[0]
-  points = timeline_of(pilot.rows)
+  points = pilot.lesson()
     .stretches()[0].points
     .filter(point => not point.sample.is_on_ground and point.clock >= 2000)
   runs = recognize(runway, points, has_departed, arrives: true)

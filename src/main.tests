@@ -951,8 +951,7 @@ test "the same flight gets the same debrief, whatever its columns, units and sta
   simulator: Simulator,
 ) {
   student = circuit()
-  expect simulator.debrief(student.rows.map(row => simulator.row(row)))
-    == report.debrief(pilot.field(), pilot.school(), student.lesson())
+  expect simulator.debrief(student.rows.map(row => simulator.row(row))) == student.debrief()
 }
 
 type Place = Int where 0 <= it <= 280

@@ -1,10 +1,13 @@
 // A pilot for the tests, who flies straight lines and writes the log. The airfield is where the
 // equator meets the prime meridian. x is meters east, y is meters north, and heights are in feet.
 import ./airfield { Airfield, Runway }
+import ./damage { Damage }
 import ./geo { Position }
 import ./limits { Limits, Range }
 import ./log { Action, Feet, Flags, Row, Sample }
+import ./report
 import ./timeline { Timeline }
+import ./totals { Flown }
 
 pub data Pilot {
   rows: List<Row> = [],
@@ -117,22 +120,33 @@ pub fn Pilot.act(edit self, action: Action) {
 
 pub fn Pilot.flag(edit self, flags: Flags) { @flagged.get_or_insert(@rows.size, []).push(flags) }
 
-// Shows these rows in a replay that takes a minute.
-pub fn Pilot.replay(edit self, recorded: [Row]) {
+// Logs these rows in a pause, which takes ten minutes unless it's given a time.
+pub fn Pilot.pause(edit self, held: [Row] = [], ms: Int = 600_000) {
+  @act(:pause)
+  @rows.extend(held)
+  @time += ms
+  @act(:resume)
+}
+
+// Shows these rows in a replay, which takes a minute unless it's given a time.
+pub fn Pilot.replay(edit self, recorded: [Row], ms: Int = 60_000) {
   @act(:replay)
   @rows.extend(recorded)
-  @time += 60_000
+  @time += ms
   @act(:replay_end)
 }
 
-// Puts a pause of ten minutes after a row that's already in the log.
-pub fn Pilot.pause_after(edit self, at: Size) {
-  time = @rows[at].time
-  for edit row in @rows[at + 1..] { row.time += 600_000 }
-  @rows.insert(at + 1, Row { time, event: :action(:pause) })
-  @rows.insert(at + 2, Row { time: time + 600_000, event: :action(:resume) })
-  @time += 600_000
+// Goes back to a row that's already in the log, and has `interrupt` add to the log as it was then.
+// The later rows follow, delayed by the time that this took.
+pub fn Pilot.interrupt_after(edit self, at: Size, interrupt: fn(edit Pilot)) {
+  var then = Pilot { rows: copy @rows[..=at], time: @rows[at].time }
+  interrupt(edit then)
+  delay = then.time - @rows[at].time
+  @rows = then.rows + @rows[at + 1..].map(row => Row { ..row, time: row.time + delay })
+  @time += delay
 }
+
+pub fn Pilot.pause_after(edit self, at: Size) { @interrupt_after(at, (edit then) => then.pause()) }
 
 // Turns the log half round the middle of the strip, so that what was flown for 09 is for 27.
 pub fn Pilot.swap_ends(edit self) {
@@ -214,13 +228,6 @@ pub fn Pilot.on_final(step_ms: Int = 1000) -> Pilot {
   pilot
 }
 
-pub fn timeline_of(rows: [Row]) -> Timeline {
-  var result = Timeline.new()
-  for row in rows { result.add(row) }
-  result.finish()
-  result
-}
-
 // The timeline of the rows, with the flagged ones among them.
 pub fn Pilot.lesson(self) -> Timeline {
   var result = Timeline.new()
@@ -234,4 +241,10 @@ pub fn Pilot.lesson(self) -> Timeline {
 
   result.finish()
   result
+}
+
+pub fn Pilot.flown(self) -> Flown { totals.total_flown(@lesson().stretches()) }
+
+pub fn Pilot.debrief(self, airfield: Airfield = field()) -> Text {
+  report.debrief(airfield, school(), @lesson(), Damage.new())
 }

@@ -13,12 +13,7 @@ import ./timeline { Timeline }
 import ./trail { Cut }
 import ./totals { Flown }
 
-pub fn debrief(
-  field: Airfield,
-  school: Limits,
-  lesson: Timeline,
-  damage: Damage = Damage.new(),
-) -> Text {
+pub fn debrief(field: Airfield, school: Limits, lesson: Timeline, damage: Damage) -> Text {
   // Names come from a file, and mustn't reach the terminal as escapes.
   paragraphs(field, school, lesson, damage)
     .map(lines => lines.map(line => "{printf.replace_control_chars(line)}\n").join(""))

@@ -1,8 +1,6 @@
 import ./airfield { Side }
 import ./log { Action, Flags }
-import ./pilot { Pilot, field, school, timeline_of }
-
-fn text_of(pilot: Pilot) -> Text { debrief(field(), school(), pilot.lesson()) }
+import ./pilot { Pilot, field, school }
 
 expect [0, 59_999, 60_000, 3_599_000, 3_725_000].map(ms => clock(ms))
   == ["0:00", "0:59", "1:00", "59:59", "1:02:05"]
@@ -21,7 +19,7 @@ test "a lesson with every outcome" {
   pilot.descend_to(0)
   pilot.stop()
   pilot.act(:pause)
-  expect text_of(pilot) == """
+  expect pilot.debrief() == """
     Debrief at Test Field
     4 attempts: 1 full stop, 1 touch-and-go, 1 climb away, 1 unfinished
     2 complete circuits
@@ -64,7 +62,7 @@ test "a lesson with every outcome" {
 }
 
 test "a lesson with no flying" {
-  expect text_of(each(Pilot {}, Pilot.lined_up()))
+  expect each(Pilot {}, Pilot.lined_up()).debrief()
     == "Debrief at Test Field\n0 attempts\n0 complete circuits\nFlew 0.0 nm in 0:00\n"
 }
 
@@ -73,7 +71,7 @@ test "a reposition doesn't complete a circuit, even if it leaves the aircraft wh
   pilot.reposition(pilot.x, pilot.y, pilot.height)
   pilot.descend_to(0)
   pilot.stop()
-  expect text_of(pilot).contains("\n1 attempt: 1 full stop\n0 complete circuits\n")
+  expect pilot.debrief().contains("\n1 attempt: 1 full stop\n0 complete circuits\n")
 }
 
 test "an attempt names the runway that it approached" {
@@ -81,16 +79,16 @@ test "an attempt names the runway that it approached" {
   pilot.reposition(3000, 0, 550)
   pilot.fly_to(1500, 0, 200)
   if each(false, true) { pilot.fly_to(800, 0, 0) } else { pilot.fly_to(1500, 600, 150) }
-  expect text_of(pilot).contains(", runway 27: unfinished\n")
+  expect pilot.debrief().contains(", runway 27: unfinished\n")
 }
 
 test "a name can't send escapes to the terminal" {
-  text = debrief(Airfield { ..field(), name: "a\u{1b}[2J" }, school(), timeline_of([]))
+  text = Pilot {}.debrief(Airfield { ..field(), name: "a\u{1b}[2J" })
   expect text.starts_with("Debrief at a\u{fffd}[2J\n")
 }
 
 test "a name can't add a line that looks like an attempt" {
-  text = debrief(Airfield { ..field(), name: "a\nAttempt 1" }, school(), timeline_of([]))
+  text = Pilot {}.debrief(Airfield { ..field(), name: "a\nAttempt 1" })
   expect text.starts_with("Debrief at a\u{fffd}Attempt 1\n0 attempts\n")
 }
 
@@ -102,14 +100,14 @@ test "an unfinished attempt says what cut it off" {
 
   pilot.time += silence_ms
   pilot.place(20, 0, 0)
-  expect text_of(pilot).contains("\n  Cut off at 4:13 by {why}\n")
+  expect pilot.debrief().contains("\n  Cut off at 4:13 by {why}\n")
 }
 
 test "an unfinished landing is cut off when its roll is, and not at its touchdown" {
   var pilot = Pilot.on_final()
   pilot.descend_to(0)
   pilot.fly_to(300, 0, 0)
-  text = text_of(pilot)
+  text = pilot.debrief()
   expect text.contains("\nAttempt 1 at 4:49, runway 09: unfinished\n")
   expect text.contains("\n  Cut off at 4:52 by the end of the log\n")
 }
@@ -119,14 +117,14 @@ test "a moment outside a limit is shown as 1 s" {
   pilot.descend_to(200)
   pilot.time += 100
   pilot.place(pilot.x + 3, 0, 199, knots: 76)
-  expect text_of(pilot).contains(" approach speed 76 kt, above the limit of 75 kt for 1 s\n")
+  expect pilot.debrief().contains(" approach speed 76 kt, above the limit of 75 kt for 1 s\n")
 }
 
 test "a replay that never ends is pointed out" {
   var pilot = Pilot.lined_up()
   pilot.act(:replay)
   pilot.take_off()
-  expect text_of(pilot).ends_with("\nThe log ends in a replay, so nothing after 0:05 counts\n")
+  expect pilot.debrief().ends_with("\nThe log ends in a replay, so nothing after 0:05 counts\n")
 }
 
 test "an export ends in a replay, or else a pause, only if its last row says so" {
@@ -158,7 +156,7 @@ test "a pause or a replay that's begun again without ending is pointed out" {
   pilot.act(begin)
   pilot.act(end)
   pilot.descend_to(0)
-  expect text_of(pilot)
+  expect pilot.debrief()
     .contains("\nA resume or a replay_end may be missing, and nothing from 3:43 to 8:21 counts\n")
 }
 
@@ -173,7 +171,7 @@ test "a pause that's marked on every row is pointed out once, and a recorded one
   }
 
   pilot.act(:resume)
-  expect text_of(pilot).lines().filter(line => line.contains("may be missing"))
+  expect pilot.debrief().lines().filter(line => line.contains("may be missing"))
     == if is_marked_again {
       ["A resume or a replay_end may be missing, and nothing from 3:43 to 4:46 counts"]
     } else {
@@ -254,7 +252,7 @@ test "a finding says when, where and for how long" {
   pilot.descend_to(300)
   pilot.fly_to(-600, 0, 200, knots: 78)
   pilot.climb_out()
-  expect text_of(pilot).contains(
+  expect pilot.debrief().contains(
     "    4:14 approach speed 78 kt, above the limit of 75 kt for 10 s\n"
       + "      began at 290 ft (final), 960 m before the threshold, on the centerline\n"
   )
@@ -265,7 +263,7 @@ test "the wrong side of the airfield and a touchdown off the runway are pointed 
   pilot.take_off()
   pilot.fly_to_final(side: -1)
   pilot.fly_to(200, -16, 0)
-  text = text_of(pilot)
+  text = pilot.debrief()
   expect text.contains("Complete circuit, right-hand instead of left-hand: ")
   expect text.contains("Touchdown off the runway: 200 m past the threshold, 16 m right, ")
 }
@@ -291,8 +289,7 @@ test "a circuit is on the wrong side only if it differs from its own runway's" {
   if trip is not :no_approach { pilot.descend_to(0) }
   if used == 1 { pilot.swap_ends() }
   remark = if flown == own { "" } else { " instead of {own.name}-hand" }
-  expect debrief(airfield, school(), timeline_of(pilot.rows))
-    .contains(" circuit, {flown.name}-hand{remark}: ")
+  expect pilot.debrief(airfield).contains(" circuit, {flown.name}-hand{remark}: ")
 }
 
 type Coordinate = Int where -20 <= it <= 30
@@ -312,6 +309,6 @@ test "any flying at all gets a debrief that lists as many attempts as it counts"
     }
   }
 
-  lines = text_of(pilot).lines()
+  lines = pilot.debrief().lines()
   expect lines[1].starts_with("{lines.count(line => line.starts_with("Attempt "))} attempt")
 }

@@ -1,7 +1,6 @@
 import ./geo
 import ./holds { Problem }
-import ./pilot { Pilot, timeline_of }
-import ./totals
+import ./pilot { Pilot }
 
 // Flies 1,000 m east in 30 s.
 fn cruising() -> Pilot {
@@ -12,11 +11,10 @@ fn cruising() -> Pilot {
 }
 
 // The reason for each cut, and the seconds and meters that were flown.
-fn summary(pilot: Pilot) -> (List<Cut>, Int, Int) { summary_of(timeline_of(pilot.rows)) }
-
-fn summary_of(lesson: Timeline) -> (List<Cut>, Int, Int) {
-  total = totals.total_flown(lesson.stretches())
-  (lesson.stretches().map(stretch => stretch.cut), total.ms / 1000, geo.whole(F64(total.mm) / 1000))
+fn summary(pilot: Pilot) -> (List<Cut>, Int, Int) {
+  total = pilot.flown()
+  cuts = pilot.lesson().stretches().map(stretch => stretch.cut)
+  (cuts, total.ms / 1000, geo.whole(F64(total.mm) / 1000))
 }
 
 test "time on the ground isn't flying" {
@@ -42,7 +40,7 @@ test "rates don't depend on how often the log is written" {
   var pilot = Pilot { step_ms: each(20, 1000, 5000) }
   pilot.place(0, 0, 1000)
   pilot.fly_to(1000, 0, 750)
-  last = timeline_of(pilot.rows).stretches()[0].points.last() else panic("it flew")
+  last = pilot.lesson().stretches()[0].points.last() else panic("it flew")
   expect last.velocity.east.is_near(33.33, 0.01)
   expect (last.sink_fpm - 500).abs() <= 6  // A tenth of a foot in a second.
 }
@@ -94,7 +92,7 @@ test "a steady glide has steady rates, whatever interrupts its log" (
     pilot.glide()
   }
 
-  expect_steady_rates(timeline_of(pilot.rows))
+  expect_steady_rates(pilot.lesson())
 }
 
 test "a steady glide has steady rates, however coarse its log's times are" (
@@ -103,7 +101,7 @@ test "a steady glide has steady rates, however coarse its log's times are" (
   var pilot = Pilot.gliding(rows_per_second)
   tick_ms = each(100, 500, 1000)
   for edit row in pilot.rows { row.time -= row.time % tick_ms }
-  expect_steady_rates(timeline_of(pilot.rows))
+  expect_steady_rates(pilot.lesson())
 }
 
 type StepMs = Int where 200 <= it <= 1000
@@ -135,7 +133,7 @@ test "a repeated position keeps its ground speed for 2 s of flying time, and the
   }
 
   if is_paused { pilot.pause_after(first + 1) }
-  points = timeline_of(pilot.rows).stretches()[0].points
+  points = pilot.lesson().stretches()[0].points
   for point in points[first + 1..] {
     speed = if point.clock - points[first].clock <= 2000 { 30.0 } else { 0.0 }
     expect point.velocity.east.is_near(speed, 0.01) and point.sink_fpm == 600 and point.step_mm == 0
@@ -150,7 +148,7 @@ test "a repeated position keeps only a ground speed of over 15 kt" {
     pilot.place(x, 0, 0)
   }
 
-  points = timeline_of(pilot.rows).stretches()[0].points
+  points = pilot.lesson().stretches()[0].points
   expect points[2].velocity == if is_kept { points[1].velocity } else { points[0].velocity }
 }
 
@@ -268,7 +266,7 @@ test "a new resume in a replay ends a pause, and is refused without one" {
   resume = Row { time: each(10_000, 30_000, 35_000), event: :action(:resume) }
   var unpaused = copy pilot
   unpaused.replay([resume])
-  expect timeline_of(unpaused.rows) fails Problem.not_paused
+  expect unpaused.lesson() fails Problem.not_paused
 
   pilot.act(:pause)
   pilot.replay([resume])
@@ -324,7 +322,7 @@ test "a second resume is refused once a sample has been taken as live" {
   pilot.replay(recorded)
   pilot.wait(1)
   pilot.act(:resume)
-  expect timeline_of(pilot.rows) fails Problem.not_paused
+  expect pilot.lesson() fails Problem.not_paused
 }
 
 test "a pause outlasts a replay inside it" {
@@ -407,8 +405,7 @@ test "a rate is taken from the latest point that's at least a second old" {
     pilot.place(0, 0, height)
   }
 
-  expect timeline_of(pilot.rows).stretches()[0].points.map(point => point.sink_fpm)
-    == [0, 0, 0, 600]
+  expect pilot.lesson().stretches()[0].points.map(point => point.sink_fpm) == [0, 0, 0, 600]
 }
 
 test "a silence is a pause if the aircraft stayed put, and a cut if it didn't" {
@@ -420,21 +417,17 @@ test "a silence is a pause if the aircraft stayed put, and a cut if it didn't" {
   expect summary(pilot) == (if has_moved { [:gap, :end_of_log] } else { [:end_of_log] }, 60, 2000)
 }
 
+fn action_at(time: Millis, action: Action) -> Row { Row { time, event: :action(action) } }
+
 test "a log that may hide a pause or a replay is refused" {
   rows = cruising().rows
-  expect timeline_of(rows + rows) fails Problem.time_goes_back
-  expect timeline_of(
-    rows + [Row { time: 40_000, event: :action(:resume) }]
-  ) fails Problem.not_paused
-  expect timeline_of(
-    rows + [Row { time: 40_000, event: :action(:replay_end) }]
-  ) fails Problem.not_replaying
-  expect timeline_of(
-    rows + [
-      Row { time: 40_000, event: :action(:pause) },
-      Row { time: 39_000, event: :action(:resume) },
-    ]
-  ) fails Problem.time_goes_back
+  (more, problem) = each<(List<Row>, Problem)>(
+    (rows, :time_goes_back),
+    ([action_at(40_000, :resume)], :not_paused),
+    ([action_at(40_000, :replay_end)], :not_replaying),
+    ([action_at(40_000, :pause), action_at(39_000, :resume)], :time_goes_back),
+  )
+  expect Pilot { rows: rows + more }.lesson() fails problem
 }
 
 test "a log may begin with a resume" {
@@ -454,7 +447,7 @@ test "a step has the distance over the ground, and the clock leaves out a pause"
   pilot.act(:resume)
   pilot.time += 600
   pilot.place(30, 65, 1100)
-  points = timeline_of(pilot.rows).stretches()[0].points
+  points = pilot.lesson().stretches()[0].points
   expect points.map(point => (point.time, point.clock, point.step_ms, point.step_mm))
     == [(0, 0, 0, 0), (1500, 1500, 1500, 50_000), (62_500, 2500, 1000, 25_000)]
 }
@@ -469,7 +462,7 @@ test "a step across flagged rows has no time and no distance, and is never a gap
   pilot.time += each(0, 1, 5000, 600_000)
   pilot.place(1100, 0, 1000)
   pilot.fly_to(2100, 0, 1000)
-  expect summary_of(pilot.lesson()) == ([:end_of_log], 60, 2000)
+  expect summary(pilot) == ([:end_of_log], 60, 2000)
 }
 
 test "a step across flagged rows is a jump if it can't be flown in 1 s" {
@@ -481,8 +474,7 @@ test "a step across flagged rows is a jump if it can't be flown in 1 s" {
   (y, height, is_jump) = each((147.7, 1180.0, false), (147.8, 1000.0, true), (0.0, 1180.1, true))
   pilot.place(1000, y, height)
   pilot.fly_to(2000, y, height)
-  expect summary_of(pilot.lesson())
-    == (if is_jump { [cut, :end_of_log] } else { [:end_of_log] }, 60, 2000)
+  expect summary(pilot) == (if is_jump { [cut, :end_of_log] } else { [:end_of_log] }, 60, 2000)
 }
 
 test "a change of wheel contact across flagged rows is a cut only after a replayed slew" {
@@ -491,7 +483,7 @@ test "a change of wheel contact across flagged rows is a cut only after a replay
   pilot.place(0, 0, before)
   pilot.flag(flags)
   pilot.fly_to(30, 0, after)
-  expect summary_of(pilot.lesson()).0
+  expect summary(pilot).0
     == if flags.is_slewing and before != after { [:reposition, :end_of_log] } else { [:end_of_log] }
 }
 
@@ -500,14 +492,14 @@ test "a slew cuts the flight, even if it's paused and moves nothing" {
   pilot.flag(Flags { is_paused: each(false, true), is_slewing: true })
   pilot.place(1000, 0, 1000)
   pilot.fly_to(2000, 0, 1000)
-  expect summary_of(pilot.lesson()) == ([:reposition, :end_of_log], 60, 2000)
+  expect summary(pilot) == ([:reposition, :end_of_log], 60, 2000)
 }
 
 test "a replayed slew cuts the flight if no live row follows" {
   var pilot = cruising()
   pilot.flag(replayed_slew)
   if each(false, true) { pilot.flag(replayed) }
-  expect summary_of(pilot.lesson()) == ([:reposition], 30, 1000)
+  expect summary(pilot) == ([:reposition], 30, 1000)
 }
 
 // Flagged rows, how long they last, and how far the aircraft has moved after them.
