@@ -10,25 +10,25 @@ fn flying(x: F64, y: F64, track: F64, height: Feet = 300) -> Point {
   }
 }
 
-fn Airfield.is_on_final(self, point: Point) -> Bool {
-  @runways.any(runway => runway.is_on_final(point))
-}
-
 test "places are measured from the threshold, as the pilot sees them" {
   spot = strip("04", 0, 0, 600, 800).locate(flying(-380, -340, 0))
   expect spot.ahead.is_near(-500, 0.01) and spot.left.is_near(100, 0.01)
 }
 
 test "final is in the funnel, toward the runway, and below the circuit" {
-  airfield = field()
-  expect airfield.is_on_final(flying(-2000, 400, 110))
-  expect airfield.is_on_final(flying(-2000, 0, 90, height: 800))
-  expect airfield.is_on_final(flying(400, 0, 90))
-  expect not airfield.is_on_final(flying(-2000, 0, 90, height: 800.1))
-  expect not airfield.is_on_final(flying(-2000, 500, 90))
-  expect not airfield.is_on_final(flying(-2000, 0, 180))
-  expect not airfield.is_on_final(flying(-10_000, 0, 90))
-  expect not airfield.is_on_final(flying(each(600.0, 2000.0), 0, 90))
+  (point, is_final_for_09) = each(
+    (flying(-2000, 400, 110), true),
+    (flying(-2000, 0, 90, height: 800), true),
+    (flying(400, 0, 90), true),
+    (flying(-2000, 0, 90, height: 800.1), false),
+    (flying(-2000, 500, 90), false),
+    (flying(-2000, 0, 180), false),
+    (flying(-10_000, 0, 90), false),
+    (flying(600, 0, 90), false),
+    (flying(2000, 0, 90), false),
+  )
+  expect field().runways[0].is_on_final(point) == is_final_for_09
+  expect not field().runways[1].is_on_final(point)
 }
 
 test "the funnel's edges" {
