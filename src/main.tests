@@ -1,6 +1,10 @@
 // These tests run the real main on a simulated machine.
 import sim
 import server/scenarios { CommandResult, run_command, start_command, write_file }
+import ./command {
+  Setup, example, expect_golden, golden, header, last_line, read_lines, refusal, run_log, settings,
+  short_log, skipping, with_tool,
+}
 import ./export { HeightUnit, Separator, SpeedUnit }
 import ./log { Action, Flags, Row }
 import ./pilot { Pilot }
@@ -8,27 +12,6 @@ import ./stopwatch { TimeUnit }
 import ./timeline { Timeline }
 import ./trail { Cut }
 import ./totals
-
-const header = "time_s,latitude,longitude,height_ft,speed_kt,on_ground,action\n"
-const short_log = "{header}0,0,0,9,0,0,\n2,0,0,9,0,0,\n"
-const settings = "--airfield field.json --limits school.json"
-
-fn with_tool(scene: fn()) {
-  scenarios.run(
-    main,
-    autostart: false,
-    files: [
-      ("log.csv", short_log),
-      ("field.json", json.encode(pilot.field())),
-      ("school.json", json.encode(pilot.school())),
-    ],
-    scene,
-  )
-}
-
-fn refusal(exit_code: u8, message: Str) -> CommandResult {
-  CommandResult { exit_code, stderr: "debrief: {message}\n" }
-}
 
 test "the log comes from a file or from standard input" with scenarios {
   stdout = "Debrief at Test Field\n0 attempts\n0 complete circuits\nFlew 0.0 nm in 0:02\n"
@@ -38,119 +21,89 @@ test "the log comes from a file or from standard input" with scenarios {
   })
 }
 
-const example_log: [u8] = embed "../example/lesson.csv"
-const example_airfield: [u8] = embed "../example/airfield.json"
-const example_limits: [u8] = embed "../example/school.json"
-const example_debrief: [u8] = embed "../example/debrief.txt"
-
 test "the example lesson" with scenarios {
   with_tool(() => {
-    write_file("log.csv", example_log)
-    write_file("field.json", example_airfield)
-    write_file("school.json", example_limits)
-    expect run_command("log.csv {settings}")
-      == CommandResult { stdout: example_debrief.utf8_lossy() }
+    expect run_log(example("lesson.csv"), Setup { airfield: example("airfield.json") })
+      == CommandResult { stdout: example("debrief.txt") }
   })
 }
 
-// Each lesson is a log, NAME.csv, with its debrief in NAME.txt, and an export's format in
-// NAME.json.
-const golden = embed "golden/"
-
-fn golden_file(name: Str) -> [u8] {
-  (golden.first_where(file => file.0 == name) else panic("there's no such golden file")).1
-}
-
-fn expect_golden_debrief(lesson: Str, airfield: Str = "airfield") {
-  with_tool(() => {
-    write_file("log.csv", golden_file("{lesson}.csv"))
-    write_file("field.json", golden_file("{airfield}.json"))
-    write_file("school.json", `{"downwind_height_error_ft":{"min":-100,"max":100}}`)
-    expect run_command("log.csv {settings}")
-      == CommandResult { stdout: golden_file("{lesson}.txt").utf8_lossy() }
-  })
+// At this golden airfield, with a limit on just the downwind's height.
+fn heights_at(airfield: Str) -> Setup {
+  Setup {
+    airfield: golden("{airfield}.json"),
+    limits: `{"downwind_height_error_ft":{"min":-100,"max":100}}`,
+  }
 }
 
 test "an orbit is part of the downwind leg, whose height is marked" with scenarios {
-  expect_golden_debrief(each("high_downwind", "low_downwind", "paused_orbit"))
+  expect_golden(each("high_downwind", "low_downwind", "paused_orbit"), heights_at("airfield"))
 }
 
 test "an orbit across the centerline keeps its legs, and hides no height" with scenarios {
-  expect_golden_debrief("across_the_centerline")
+  expect_golden("across_the_centerline", heights_at("airfield"))
 }
 
 test "only the last downwind leg that comes abeam is judged" with scenarios {
-  expect_golden_debrief(each("overhead_join", "long_detour"))
+  expect_golden(each("overhead_join", "long_detour"), heights_at("airfield"))
 }
 
 test "an orbit on a long final isn't a complete circuit" with scenarios {
-  expect_golden_debrief("orbit_on_final")
+  expect_golden("orbit_on_final", heights_at("airfield"))
 }
 
 test "a climb-out from 24 isn't marked as a low downwind for 09" with scenarios {
-  expect_golden_debrief("climb_out", airfield: "three_runways")
+  expect_golden("climb_out", heights_at("three_runways"))
 }
 
 test "a climb away that has already turned has its downwind judged at once" with scenarios {
-  expect_golden_debrief("climb_away_on_downwind")
+  expect_golden("climb_away_on_downwind", heights_at("airfield"))
 }
 
 test "a replay that shows a reposition with a new time leaves the approach one attempt"
     with scenarios {
-  expect_golden_debrief("replayed_reposition")
+  expect_golden("replayed_reposition", heights_at("airfield"))
 }
 
 test "a reposition in a replay that moves the aircraft cuts off the approach" with scenarios {
-  expect_golden_debrief("reposition_in_a_replay")
+  expect_golden("reposition_in_a_replay", heights_at("airfield"))
 }
 
 test "a touch-and-go with a failed airspeed isn't a full stop" with scenarios {
-  expect_golden_debrief("failed_airspeed")
+  expect_golden("failed_airspeed", heights_at("airfield"))
 }
 
 test "a landing that's left out for its failed airspeed gets a warning" with scenarios {
-  expect_golden_debrief("failed_airspeed_after_a_reposition")
+  expect_golden("failed_airspeed_after_a_reposition", heights_at("airfield"))
 }
 
 test "a right-hand circuit is on the correct side of a right-hand runway" with scenarios {
-  expect_golden_debrief("right_hand_circuit", airfield: "right_hand_for_09")
+  expect_golden("right_hand_circuit", heights_at("right_hand_for_09"))
 }
 
 test "a go-around from 1,100 ft under a 1,500 ft circuit is an attempt" with scenarios {
-  expect_golden_debrief("high_go_around", airfield: "high_circuit")
-}
-
-// Debriefs this log, in the format of a golden export.
-fn run_export(format: Str, log: [u8], airfield: Str = "airfield") -> CommandResult {
-  write_file("log.csv", log)
-  write_file("format.json", golden_file("{format}.json"))
-  write_file("field.json", golden_file("{airfield}.json"))
-  write_file("school.json", example_limits)
-  run_command("log.csv --format format.json {settings}")
-}
-
-fn expect_golden_export(lesson: Str, airfield: Str) {
-  with_tool(() => {
-    expect run_export(lesson, golden_file("{lesson}.csv"), airfield)
-      == CommandResult { stdout: golden_file("{lesson}.txt").utf8_lossy() }
-  })
+  expect_golden("high_go_around", heights_at("high_circuit"))
 }
 
 test "an export may be padded, above the sea, metric, or cross midnight" with scenarios {
-  expect_golden_export(each("padded_export", "export_over_midnight"), "elevated_airfield")
+  lesson = each("padded_export", "export_over_midnight")
+  expect_golden(lesson, Setup {
+    airfield: golden("elevated_airfield.json"),
+    format: golden("{lesson}.json"),
+  })
 }
 
 test "an export's paused, replayed and slewing rows aren't flown" with scenarios {
-  expect_golden_export(
-    each("paused_export", "replayed_export", "slewed_export"),
-    each("airfield", "elevated_airfield"),
-  )
+  lesson = each("paused_export", "replayed_export", "slewed_export")
+  airfield = golden(each("airfield.json", "elevated_airfield.json"))
+  expect_golden(lesson, Setup { airfield, format: golden("{lesson}.json") })
 }
 
 test "heights above the sea need the airfield's elevation" with scenarios {
   with_tool(() => {
-    expect run_export("export_over_midnight", golden_file("export_over_midnight.csv"))
-      == refusal(1, "field.json: elevation_ft is required, since the format has above_sea")
+    expect run_log(golden("export_over_midnight.csv"), Setup {
+      format: golden("export_over_midnight.json"),
+    }) == refusal(1, "field.json: elevation_ft is required, since the format has above_sea")
   })
 }
 
@@ -169,14 +122,20 @@ test "a mistake in an export exits with 1, and gives its line and its column" wi
     0:00:03;52;-1,01784;234,05592;137,048;0
     23:59:59;52;-1,01727;230,33736;142,604;0
     """
+  with_flags = Setup { format: golden("slewed_export.json") }
+  with_clock = Setup {
+    airfield: golden("elevated_airfield.json"),
+    format: golden("export_over_midnight.json"),
+  }
+
   with_tool(() => {
-    expect run_export("slewed_export", flags)
+    expect run_log(flags, with_flags)
       == refusal(1, "log.csv: line 4: Frozen must be true, false or a number")
-    expect run_export("export_over_midnight", clock, "elevated_airfield")
+    expect run_log(clock, with_clock)
       == refusal(1, "log.csv: line 5: UTC is earlier than in the last live row")
-    expect run_export("slewed_export", short_log)
+    expect run_log(short_log, with_flags)
       == refusal(1, "log.csv: line 1: the header has no column Time")
-    expect run_export("slewed_export", "") == refusal(1, "log.csv: the log has no header")
+    expect run_log("", with_flags) == refusal(1, "log.csv: the log has no header")
   })
 }
 
@@ -195,20 +154,20 @@ test "a bad format exits with 1, and a missing one with 2" with scenarios {
     (`["on_ground"]`, "[]", "on_ground"),
   )
   with_tool(() => {
-    command = "log.csv --format format.json {settings}"
-    expect run_command(command) == refusal(2, "\"format.json\": no such file or folder")
+    line = "log.csv --format format.json {settings}"
+    expect run_command(line) == refusal(2, "\"format.json\": no such file or folder")
     write_file("format.json", good)
-    expect run_command(command) == run_command("log.csv {settings}")
+    expect run_command(line) == run_command("log.csv {settings}")
 
     write_file("format.json", good.replace(part, mistake))
-    refused = run_command(command)
+    refused = run_command(line)
     expect refused.exit_code == 1 and refused.stdout == ""
     expect refused.stderr.starts_with("debrief: format.json: ") and refused.stderr.contains(entry)
   })
 }
 
 test "an unknown separator is told the choices, as JSON spells them" with scenarios {
-  format = golden_text("export_over_midnight.json").replace(`";"`, each(`":"`, "9"))
+  format = golden("export_over_midnight.json").replace(`";"`, each(`":"`, "9"))
   with_tool(() => {
     write_file("format.json", format)
     expect run_command("log.csv --format format.json {settings}")
@@ -217,7 +176,7 @@ test "an unknown separator is told the choices, as JSON spells them" with scenar
 }
 
 test "every choice that a bad format is offered can be pasted into it" with scenarios {
-  good = golden_text("export_over_midnight.json")
+  good = golden("export_over_midnight.json")
   entry = each("time_unit", "height_unit", "speed_unit", "separator")
   value = "\"{entry}\": {json.quote(json.parse(good).at(entry).text())}"
   with_tool(() => {
@@ -231,39 +190,24 @@ test "every choice that a bad format is offered can be pasted into it" with scen
   })
 }
 
-// Debriefs this log at a golden airfield.
-fn run_log(
-  log: [u8],
-  options: Str = "--skip-damaged",
-  airfield: Str = "airfield",
-) -> CommandResult {
-  write_file("log.csv", log)
-  write_file("field.json", golden_file("{airfield}.json"))
-  write_file("school.json", example_limits)
-  run_command("log.csv {settings} {options}")
-}
-
-fn golden_text(name: Str) -> Text { golden_file(name).utf8_lossy() }
-
 test "a position that's repeated for 2 s at a touchdown isn't a stop, and one for 3 s is"
     with scenarios {
-  (log, stdout) = (golden_text("repeated_position.csv"), golden_text("repeated_position.txt"))
+  (log, stdout) = (golden("repeated_position.csv"), golden("repeated_position.txt"))
   with_tool(() => {
-    expect run_log(log, options: "") == CommandResult { stdout }
-    expect run_log(log.replace("54,52.0,-0.99535,", "54,52.0,-0.9965,"), options: "")
+    expect run_log(log) == CommandResult { stdout }
+    expect run_log(log.replace("54,52.0,-0.99535,", "54,52.0,-0.9965,"))
       == CommandResult { stdout: stdout.replace("touch-and-go", "full stop") }
   })
 }
 
 test "a repeated position changes no outcome, runway or circuit in the example" with scenarios {
   at = each(27, 270, 502) - 1
-  var lines = example_log.utf8_lossy().lines().map(line => line.split(',').map(cell => "{cell}"))
+  var lines = example("lesson.csv").lines().map(line => line.split(',').map(cell => "{cell}"))
   for column in [1, 2] { lines[at][column] = lines[at - 1][column] }
   with_tool(() => {
-    write_file("field.json", example_airfield)
     log = lines.map(cells => cells.join(",")).join("\n")
-    expect headlines(run_command("- {settings}", input: log).stdout)
-      == headlines(example_debrief.utf8_lossy())
+    expect headlines(run_log(log, Setup { airfield: example("airfield.json") }).stdout)
+      == headlines(example("debrief.txt"))
   })
 }
 
@@ -275,60 +219,42 @@ fn headlines(text: Str) -> List<Str> {
 test "a downwind that sags by 99 ft isn't an approach, and a final that loses 100 ft is"
     with scenarios {
   (lesson, airfield) = each(("sagging_downwind", "parallel_strip"), ("high_approach", "airfield"))
-  with_tool(() => {
-    expect run_log(golden_file("{lesson}.csv"), options: "", airfield)
-      == CommandResult { stdout: golden_text("{lesson}.txt") }
-  })
+  expect_golden(lesson, Setup { airfield: golden("{airfield}.json") })
 }
 
 test "a circuit at 105 kt isn't cut where two rows share a whole second" with scenarios {
-  with_tool(() => {
-    expect run_log(golden_file("whole_seconds.csv"), options: "")
-      == CommandResult { stdout: golden_text("whole_seconds.txt") }
-  })
+  expect_golden("whole_seconds")
 }
 
 test "marks are listed in the order in which they began, on past the hour" with scenarios {
-  with_tool(() => {
-    write_file("field.json", golden_file("airfield.json"))
-    write_file("school.json", example_limits.utf8_lossy().replace(`_ft": 300`, `_ft": 500`))
-    expect run_command("- {settings}", input: golden_file("outside_many_limits.csv"))
-      == CommandResult { stdout: golden_text("outside_many_limits.txt") }
-  })
+  limits = example("school.json").replace(`_ft": 300`, `_ft": 500`)
+  expect_golden("outside_many_limits", Setup { limits })
 }
 
 test "damaged rows are left out and counted, and over 10 s of them is a gap" with scenarios {
-  lesson = each("damaged_readings", "cut_short", "damaged_gap")
-  with_tool(() => {
-    expect run_log(golden_file("{lesson}.csv"))
-      == CommandResult { stdout: golden_text("{lesson}.txt") }
-  })
+  expect_golden(each("damaged_readings", "cut_short", "damaged_gap"), skipping)
 }
 
 test "an export's times count from the first live row that's kept" with scenarios {
-  with_tool(() => {
-    write_file("format.json", golden_file("damaged_export.json"))
-    expect run_log(golden_file("damaged_export.csv"), "--format format.json --skip-damaged")
-      == CommandResult { stdout: golden_text("damaged_export.txt") }
-  })
+  expect_golden("damaged_export", Setup { ..skipping, format: golden("damaged_export.json") })
 }
 
 test "without the option, a damaged row refuses the log" with scenarios {
   with_tool(() => {
-    expect run_log(golden_file("damaged_readings.csv"), options: "")
+    expect run_log(golden("damaged_readings.csv"))
       == refusal(1, "log.csv: line 12: height_ft must be a number from -1000000 to 1000000")
   })
 }
 
 test "a log with no damaged row gets the same debrief with the option" with scenarios {
-  mended = golden_text("damaged_readings.csv")
+  mended = golden("damaged_readings.csv")
     .replace("NaN", "345.4")
     .replace("335.3,,", "335.3,79,")
     .replace(",999,", ",52.0,")
-  stdout = golden_text("damaged_readings.txt")
-    .replace("Left out 3 damaged rows, the first at line 12\n", "")
+  stdout =
+    golden("damaged_readings.txt").replace("Left out 3 damaged rows, the first at line 12\n", "")
   with_tool(() => {
-    expect run_log(mended, each("", "--skip-damaged")) == CommandResult { stdout }
+    expect run_log(mended, each(Setup {}, skipping)) == CommandResult { stdout }
   })
 }
 
@@ -344,22 +270,22 @@ test "any other mistake still refuses the log, with its own line" with scenarios
     7.0,52.0,-1.02124,383.6,67,0,
     """
   with_tool(() => {
-    expect run_log(backward)
+    expect run_log(backward, skipping)
       == refusal(1, "log.csv: line 8: time_s goes backward outside a pause or a replay")
-    expect run_log("time_s\n1") == refusal(1, "log.csv: line 1: the header has no column latitude")
-    expect run_log("{short_log}3,0\n4,\"0") == refusal(1, "log.csv: the log ends inside quotes")
+    expect run_log("time_s\n1", skipping)
+      == refusal(1, "log.csv: line 1: the header has no column latitude")
+    expect run_log("{short_log}3,0\n4,\"0", skipping)
+      == refusal(1, "log.csv: the log ends inside quotes")
   })
 }
 
-// The last line of the summary of a log that has no attempt.
-fn last_line(log: Str) -> Text? { run_log(log).stdout.lines().last() }
-
 test "a damaged row has the line that its refusal would, even in a pause" with scenarios {
   with_tool(() => {
-    expect last_line("note,{header}\n\"two\nlines\",NaN,0,0,9,0,0,\n")
+    expect last_line(run_log("note,{header}\n\"two\nlines\",NaN,0,0,9,0,0,\n", skipping))
       == "Left out 1 damaged row, at line 4"
-    expect last_line("{short_log}3,,,,,,pause\n4,0\n") == "Left out 1 damaged row, at line 5"
-    expect last_line(header + "\n".repeat(1000) + "x\n".repeat(1500))
+    expect last_line(run_log("{short_log}3,,,,,,pause\n4,0\n", skipping))
+      == "Left out 1 damaged row, at line 5"
+    expect last_line(run_log(header + "\n".repeat(1000) + "x\n".repeat(1500), skipping))
       == "Left out 1,500 damaged rows, the first at line 1002"
   })
 }
@@ -369,24 +295,17 @@ test "rows that an open quote took in aren't left out as one" with scenarios {
     each((`1,"0`, `3,"`), (`1,0,0,9,0,0,"pa`, `3,"`), (`1,0,0,9,0,0,2,"0`, `3,"0",0,9,0,0,`))
   log = "{header}{opening}\n2,0,0,9,0,0,\n{closing}\n4,0,0,9,0,0,\n"
   with_tool(() => {
-    refused = run_log(log)
+    refused = run_log(log, skipping)
     expect refused.stderr.starts_with("debrief: log.csv: line 4: ")
-    expect refused == run_log(log, options: "")
+    expect refused == run_log(log)
   })
 }
 
 test "a line with too many cells is left out, whatever its quotes hold" with scenarios {
   with_tool(() => {
-    expect last_line("{short_log}3,0,0,9,0,0,,{each(`5"`, `"a,b,c,d,e,f,g"`)}\n")
+    expect last_line(run_log("{short_log}3,0,0,9,0,0,,{each(`5"`, `"a,b,c,d,e,f,g"`)}\n", skipping))
       == "Left out 1 damaged row, at line 4"
   })
-}
-
-fn read_lines(take source: Source, lines: [Str], skips_damage: Bool = true) -> Intake {
-  var so_far = Intake.new(source, skips_damage)
-  for line in lines { so_far.add_line(line) }
-  so_far.finish()
-  so_far
 }
 
 // Why each stretch ended, and the seconds and meters that were flown.
@@ -411,18 +330,19 @@ test "a reposition in a damaged row adds no distance, however small it is" {
 }
 
 test "a damaged reposition is an action between two samples in one whole second" with scenarios {
-  log = golden_text("damaged_reposition.csv")
+  log = golden("damaged_reposition.csv")
   with_tool(() => {
-    expect run_log(log) == CommandResult { stdout: golden_text("damaged_reposition.txt") }
+    expect run_log(log, skipping) == CommandResult { stdout: golden("damaged_reposition.txt") }
 
     // With no action between them, the same move of 100 m could have been flown.
-    expect run_log(log.replace(",reposition", ",")).stdout.contains("\n1 attempt: 1 full stop\n")
+    expect run_log(log.replace(",reposition", ","), skipping).stdout
+      .contains("\n1 attempt: 1 full stop\n")
   })
 }
 
 // The same in an export, whose rows end with the flags for a pause, a replay and a slew.
 fn around_in_an_export(rows: Str, feet: Int = 500) -> Intake {
-  format = json.decode<Format>(golden_text("slewed_export.json"))
+  format = json.decode<Format>(golden("slewed_export.json"))
   text = """
     Time,Lat,Lon,AGL,IAS,Ground,Frozen,Replay,Slew
     0,0,0,500,65,0,0,0,0
@@ -460,7 +380,8 @@ test "a damaged pause or replay refuses the log if its rows would pass for fligh
   row = each("NaN,,,,,,pause", "3,,,,,,pau", "3,replay", "3,,,,,,repl")
   ending = each("", "x,,,,,,resume\n", "5,,,,,,pause\n6,,,,,,resume\n")
   with_tool(() => {
-    expect run_log("{short_log}{row}\n4,0,0,9,0,0,\n{ending}") == refusal_of_a_damaged_start(4)
+    expect run_log("{short_log}{row}\n4,0,0,9,0,0,\n{ending}", skipping)
+      == refusal_of_a_damaged_start(4)
   })
 }
 
@@ -473,13 +394,13 @@ fn refusal_of_a_damaged_start(line: Int) -> CommandResult {
 
 test "a damaged pause refuses the log, though a replay shows an earlier resume" with scenarios {
   with_tool(() => {
-    expect run_log(golden_file("damaged_pause.csv")) == refusal_of_a_damaged_start(75)
+    expect run_log(golden("damaged_pause.csv"), skipping) == refusal_of_a_damaged_start(75)
   })
 }
 
 test "the end of a damaged pause is refused as one with no start" with scenarios {
   with_tool(() => {
-    expect run_log("{short_log}NaN,,,,,,pause\n4,0,0,9,0,0,\n5,,,,,,resume\n") == refusal(
+    expect run_log("{short_log}NaN,,,,,,pause\n4,0,0,9,0,0,\n5,,,,,,resume\n", skipping) == refusal(
       1,
       "log.csv: line 6: resume without a pause, so it isn't known which rows were paused",
     )
@@ -495,57 +416,52 @@ test "a damaged action that hides no row is left out" with scenarios {
       + "5,,,,,,replay_end\n6,0,0,9,0,0,",
   )
   with_tool(() => {
-    expect (last_line(short_log + rows) else "").starts_with("Left out 1 damaged row, at line ")
+    expect last_line(run_log(short_log + rows, skipping))
+      .starts_with("Left out 1 damaged row, at line ")
   })
 }
 
 test "a damaged resume is a lost one, and the debrief says what that hides" with scenarios {
   with_tool(() => {
-    expect run_log("{short_log}3,,,,,,pause\n4,,,,,,resu\n5,0,0,9,0,0,\n").stdout.lines()[4..] == [
-      "The log ends in a pause, so nothing after 0:03 counts",
-      "Left out 1 damaged row, at line 5",
-    ]
+    expect run_log("{short_log}3,,,,,,pause\n4,,,,,,resu\n5,0,0,9,0,0,\n", skipping).stdout
+        .lines()[4..]
+      == [
+        "The log ends in a pause, so nothing after 0:03 counts",
+        "Left out 1 damaged row, at line 5",
+      ]
   })
 }
 
 test "a damaged or missing resume is pointed out, though a replay shows it" with scenarios {
-  (log, stdout) = (golden_text("damaged_resume.csv"), golden_text("damaged_resume.txt"))
+  (log, stdout) = (golden("damaged_resume.csv"), golden("damaged_resume.txt"))
   with_tool(() => {
-    expect run_log(log) == CommandResult { stdout }
-    expect run_log(log.replace("34,,,,,,resu\n", ""), each("", "--skip-damaged"))
+    expect run_log(log, skipping) == CommandResult { stdout }
+    expect run_log(log.replace("34,,,,,,resu\n", ""), each(Setup {}, skipping))
       == CommandResult { stdout: stdout.replace("Left out 1 damaged row, at line 18\n", "") }
   })
 }
 
 test "a missing resume is pointed out when the pause is begun again" with scenarios {
-  with_tool(() => {
-    expect run_log(golden_file("missing_resume.csv"), options: "")
-      == CommandResult { stdout: golden_text("missing_resume.txt") }
-  })
+  expect_golden("missing_resume")
 }
 
 test "a damaged replay_end is pointed out, though the next replay is damaged too" with scenarios {
-  with_tool(() => {
-    expect run_log(golden_file("damaged_replay_end.csv"))
-      == CommandResult { stdout: golden_text("damaged_replay_end.txt") }
-  })
+  expect_golden("damaged_replay_end", skipping)
 }
 
 test "a damaged copy of a recorded pause leaves the approach one attempt" with scenarios {
-  with_tool(() => {
-    expect run_log(golden_file("damaged_recorded_pause.csv"))
-      == CommandResult { stdout: golden_text("damaged_recorded_pause.txt") }
-  })
+  expect_golden("damaged_recorded_pause", skipping)
 }
 
 test "a damaged resume is pointed out, though the next pause is damaged too" with scenarios {
-  log = example_log.utf8_lossy().replace("\n523.22,", "\nNaN,").replace("\n595.86,", "\nNaN,")
+  log = example("lesson.csv").replace("\n523.22,", "\nNaN,").replace("\n595.86,", "\nNaN,")
   with_tool(() => {
-    write_file("field.json", example_airfield)
-    expect run_command("- {settings} --skip-damaged", input: log).stdout.lines()[4..6] == [
-      "A resume or a replay_end may be missing, and nothing from 7:58 to 10:15 counts",
-      "Left out 2 damaged rows, the first at line 481",
-    ]
+    expect run_log(log, Setup { ..skipping, airfield: example("airfield.json") }).stdout
+        .lines()[4..6]
+      == [
+        "A resume or a replay_end may be missing, and nothing from 7:58 to 10:15 counts",
+        "Left out 2 damaged rows, the first at line 481",
+      ]
   })
 }
 
@@ -586,7 +502,7 @@ test "a resume that may be a recorded one doesn't end the instructor's damaged p
     ("3:replay 3:pause 3:replay_end x:resume 5:replay 2 x:pause 4:resume 6:replay_end", 10),
   )
   with_tool(() => {
-    expect run_log(log_with(rows)) == refusal_of_a_damaged_start(line)
+    expect run_log(log_with(rows), skipping) == refusal_of_a_damaged_start(line)
   })
 }
 
@@ -598,7 +514,8 @@ test "a damaged pause that's only shown, or that the instructor ends, is left ou
     "x:pause 2:replay 2 2:pause 2:replay_end 8:resume",
   )
   with_tool(() => {
-    expect (last_line(log_with(rows)) else "").starts_with("Left out 1 damaged row, at line ")
+    expect last_line(run_log(log_with(rows), skipping))
+      .starts_with("Left out 1 damaged row, at line ")
   })
 }
 
@@ -623,7 +540,7 @@ test "a lost end has one line, which covers the samples that it may have hidden"
     ("3:pause 6:replay 6:resume 8:replay_end", none),
   )
   with_tool(() => {
-    debriefed = run_log(log_with(rows))
+    debriefed = run_log(log_with(rows), skipping)
     expect debriefed.exit_code == 0
     expect debriefed.stdout.lines().filter(line => line.ends_with(" counts")) == match until {
       some(to) => ["A resume or a replay_end may be missing, and nothing from 0:03 to {to} counts"]
@@ -1021,7 +938,7 @@ test "the example lesson's damaged samples are counted, and the rest is as if th
   start: Place,
 ) with scenarios {
   var written: Text = header, kept: Text = header, places = List<Int>()
-  for at, line in example_log.utf8_lossy().lines()[1..] {
+  for at, line in example("lesson.csv").lines()[1..] {
     fault = if line.ends_with(",") { fault_at(faults, at - 2 * start) } else { none }
     written += match fault {
       none => "{line}\n"
@@ -1033,10 +950,9 @@ test "the example lesson's damaged samples are counted, and the rest is as if th
     if fault is none { kept += "{line}\n" } else { places.push(at) }
   }
 
+  airfield = example("airfield.json")
   with_tool(() => {
-    write_file("field.json", example_airfield)
-    expect run_command("- {settings} --skip-damaged", input: written) == CommandResult {
-      stdout: with_left_out(run_command("- {settings}", input: kept).stdout, places),
-    }
+    stdout = with_left_out(run_log(kept, Setup { airfield }).stdout, places)
+    expect run_log(written, Setup { ..skipping, airfield }) == CommandResult { stdout }
   })
 }
