@@ -30,7 +30,7 @@ pub fn LostActions.add(edit self, line: Int, shown: [Action], holds: Holds) {
 
 // Takes every row that's kept, even one that's only shown again, with the holds on each side of it.
 pub fn LostActions.follow(edit self, row: Row, before: Holds, after: Holds) {
-  proved require is_change_of(row, before, after)
+  proved require is_obeyed_if_live(row, before, after)
   claim notes_lost_flying(old @ends, @ends, row, before, after)
 
   author = author_of(row, after, @ends.replay_may_be_over)
@@ -176,7 +176,7 @@ pub type LostEnds {
   claim every from, to in @spans { from <= to }
 
 fn LostEnds.note_flying(edit self, row: Row, before: Holds, after: Holds) {
-  proved require is_change_of(row, before, after)
+  proved require is_obeyed_if_live(row, before, after)
   claim notes_lost_flying(old self, self, row, before, after)
 
   stopped = before.live_until
@@ -232,7 +232,7 @@ fn LostEnds.revise(
 // The terms of the claims.
 
 // Whether a row that leaves the simulator live has been obeyed, and didn't take the time backward.
-spec fn is_change_of(row: Row, before: Holds, after: Holds) -> Bool {
+spec fn is_obeyed_if_live(row: Row, before: Holds, after: Holds) -> Bool {
   if not after.is_paused and not after.is_replaying {
     after == before.after(row) and row.time >= before.live_until
   } else {

@@ -36,20 +36,21 @@ pub fn Timeline.add(edit self, row: Row) {
   spec is_held_sample =
     row.event is :sample(_) and (old @holds.is_paused or old @holds.is_replaying)
 
-  // A row is refused only if it may hide a pause or a replay.
+  // A row is refused only if it may hide a pause or a replay, and then it changes nothing.
   claim fails == (is_new and may_hide_a_hold(old self, row))
-
   claim if fails { identical(self, old self) }
 
   // A held sample changes nothing of the flight, and nor does an action that's only shown again.
   claim if is_held_sample or not is_new { identical(self, Timeline { ..old self, lost: @lost }) }
   claim if not is_new { lost.has_same_warnings(old @lost.ends, @lost.ends) }
 
+  // Any other action or sample is obeyed, and no sign of lost flying is missed.
   claim if succeeds and is_new { has_obeyed(old self, self, row) }
   claim if succeeds {
     lost.notes_lost_flying(old @lost.ends, @lost.ends, row, old @holds, @holds)
   }
 
+  // A recorded action isn't obeyed, but it still shows how far its replay has got.
   is_repeat = @is_repeat(row)
   if is_repeat and not @holds.allows_as_new(row) {
     @lost.follow(row, @holds, @holds)
